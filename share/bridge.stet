@@ -1,0 +1,61 @@
+// A bridge leads from an old total to a new one, by way of the five causes of change.
+import ./trees { CubicMeters }
+
+// Corrections come first, since they restate the old total that the rest are measured from.
+pub table Cause | label: Str    | meaning: Str {
+  corrections   | "Corrections" | "Mistakes put right. No timber was gained or lost."
+  growth        | "Growth"      | "What the surviving trees put on, less any shrinkage."
+  new_trees     | "New trees"   | "Trees that were tagged for the first time."
+  death         | "Death"       | "Trees that died, at their last volume."
+  harvest       | "Harvest"     | "Trees that were felled, at their last volume."
+}
+
+// A loss is negative.
+pub data Changes {
+  corrections: CubicMeters = 0,
+  growth: CubicMeters = 0,
+  new_trees: CubicMeters = 0,
+  death: CubicMeters = 0,
+  harvest: CubicMeters = 0,
+}
+
+pub fn Changes.due_to(self, cause: Cause) -> CubicMeters {
+  match cause {
+    :corrections => @corrections
+    :growth => @growth
+    :new_trees => @new_trees
+    :death => @death
+    :harvest => @harvest
+  }
+}
+
+pub data Bridge { old_total: CubicMeters = 0, changes: Changes = Changes {}, new_total: CubicMeters = 0 }
+
+// The old total plus the listed changes equals the new total, exactly.
+pub spec fn Bridge.adds_up(self) -> Bool {
+  Changes { corrections, growth, new_trees, death, harvest } = @changes
+  @old_total + corrections + growth + new_trees + death + harvest == @new_total
+}
+
+// Adds up the bridges of several trees, or of several plots.
+pub fn combined(parts: [Bridge]) -> Bridge {
+  claim result.old_total == parts.sum(part => part.old_total)
+  claim result.new_total == parts.sum(part => part.new_total)
+  claim result.changes.growth == parts.sum(part => part.changes.growth)
+  claim result.changes.corrections == parts.sum(part => part.changes.corrections)
+  claim result.changes.new_trees == parts.sum(part => part.changes.new_trees)
+  claim if (every part in parts { part.adds_up() }) { result.adds_up() }
+
+  var whole = Bridge {}
+  for part in parts {
+    whole.old_total += part.old_total
+    whole.changes.corrections += part.changes.corrections
+    whole.changes.growth += part.changes.growth
+    whole.changes.new_trees += part.changes.new_trees
+    whole.changes.death += part.changes.death
+    whole.changes.harvest += part.changes.harvest
+    whole.new_total += part.new_total
+  }
+
+  whole
+}

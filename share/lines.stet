@@ -1,0 +1,55 @@
+// A line of the survey book has what two surveys in a row say about one tag.
+import ./bridge { Bridge, Changes }
+import ./trees { Correction, CubicMeters, Reading, Tag, Volume }
+
+// `reported` is the tree's volume in the previous survey, if it was standing in that. `reading` is
+// none until the crew has accounted for the tree.
+pub data Line { key tag: Tag, species: Text = "", reported: Volume?, reading: Reading? }
+
+// The tree's volume at the previous survey, once any mistake has been corrected.
+pub fn Line.restated(self) -> Volume? {
+  if @reading?.correction is some(correction) { correction.volume } else { @reported }
+}
+
+pub fn Line.is_missing(self) -> Bool { @reading is none }
+
+pub fn Line.is_shrinking(self) -> Bool {
+  @reading?.finding is some(:standing(now)) and @restated() is some(before) and now < before
+}
+
+// Says why the tree's volume has changed. A missing tree counts for nothing, on either side.
+pub fn Line.explain(self) -> Bridge {
+  claim result.adds_up()
+
+  reading = @reading else return Bridge {}
+  old_total: CubicMeters = @reported else 0
+  before: CubicMeters = @restated() else 0
+  corrections = before - old_total
+  changes = match reading.finding {
+    :standing(now) if @restated() is none => Changes { new_trees: now }
+    :standing(now) => Changes { corrections, growth: now - before }
+    :dead => Changes { corrections, death: -before }
+    :harvested => Changes { corrections, harvest: -before }
+    :struck_off(_) => Changes { corrections: -old_total }
+  }
+
+  Bridge { old_total, changes, new_total: reading.volume() }
+}
+
+// The whole of a mistake goes to corrections, and growth is measured from the corrected figure.
+pub proof fn mistake_is_a_correction(line: Line, now: Volume, fix: Correction) {
+  require line.reading is some(found)
+    and found.finding == :standing(now)
+    and found.correction == fix
+  claim line.explain().changes.growth == now - fix.volume
+  claim line.explain().changes.corrections == fix.volume - line.explain().old_total
+  claim line.explain().changes.new_trees == 0
+}
+
+// However wrong the previous survey was, and even if it overlooked the tree, nobody is told of any
+// more or less growth because of it.
+pub proof fn mistake_never_moves_growth(line: Line, other_mistake: Volume?) {
+  require line.reading is some(found) and (found.correction is not none or not found.is_standing())
+  claim line.explain().changes.growth
+    == Line { ..line, reported: other_mistake }.explain().changes.growth
+}
