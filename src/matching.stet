@@ -1,0 +1,57 @@
+// Matches the tags in two surveys of a plot, and explains the difference between their totals.
+import ../share/bridge { Bridge }
+import ../share/lines { Line }
+import ../share/trees { CubicMeters, Readings, Tag }
+
+pub fn total(readings: Readings) -> CubicMeters {
+  readings.values().sum(reading => reading.volume())
+}
+
+// Every tree that stood in the previous survey has a reading in this one.
+pub fn accounts_for(previous: Readings, current: Readings) -> Bool {
+  claim result == (every tag, reading in previous {
+    if reading.finding is :standing(_) { current.has(tag) }
+  })
+
+  previous.all((tag, reading) => not reading.is_standing() or current.has(tag))
+}
+
+spec fn old_total(matched: [Line]) -> CubicMeters { matched.sum(line => line.explain().old_total) }
+spec fn new_total(matched: [Line]) -> CubicMeters { matched.sum(line => line.explain().new_total) }
+
+// There's a line for each tree that stood in the previous survey, and each that's in this one.
+pub fn match_tags(previous: Readings, current: Readings) -> List<Line> {
+  claim new_total(result) == total(current)
+  claim if accounts_for(previous, current) { old_total(result) == total(previous) }
+
+  var matched = List<Line>(), unmatched = copy current
+  for tag, earlier in previous {
+    invariant new_total(matched) + total(unmatched) == total(current)
+    invariant every other, _ in _rest { unmatched.has(other) == current.has(other) }
+    invariant if accounts_for(previous, current) {
+      old_total(matched) + _rest.entry_list().sum(left => left.value.volume()) == total(previous)
+    }
+
+    :standing(reported) = earlier.finding else continue
+    reading = unmatched.swap_remove(tag)
+    matched.push(Line { tag, species: reading?.species else earlier.species, reported, reading })
+  }
+
+  for tag, reading in unmatched {
+    invariant new_total(matched) + _rest.entry_list().sum(left => left.value.volume())
+      == total(current)
+    invariant if accounts_for(previous, current) { old_total(matched) == total(previous) }
+
+    matched.push(Line { tag, species: reading.species, reported: none, reading })
+  }
+
+  matched
+}
+
+pub fn restate(previous: Readings, current: Readings) -> Bridge {
+  claim result.adds_up()
+  claim result.new_total == total(current)
+  claim if accounts_for(previous, current) { result.old_total == total(previous) }
+
+  bridge.combined(match_tags(previous, current).map(line => line.explain()))
+}
