@@ -29,7 +29,11 @@ pub fn Changes.due_to(self, cause: Cause) -> CubicMeters {
   }
 }
 
-pub data Bridge { old_total: CubicMeters = 0, changes: Changes = Changes {}, new_total: CubicMeters = 0 }
+pub data Bridge {
+  old_total: CubicMeters = 0,
+  changes: Changes = Changes {},
+  new_total: CubicMeters = 0,
+}
 
 // The old total plus the listed changes equals the new total, exactly.
 pub spec fn Bridge.adds_up(self) -> Bool {

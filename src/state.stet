@@ -1,8 +1,13 @@
 // What the server saves, and the rules that it follows. Rows are held in memory, and each change is
 // synced to a log on disk before the reply is sent.
+import time
 import server/members
+import server/private_rows { Private }
 import server/saved_state
 import server/store
+import ../share/trees { Readings, Reason }
+import ./matching
+import ./objections
 import ./roles { Role }
 
 // A form shows the message that follows each `where`.
@@ -21,10 +26,46 @@ pub PlotIndexes is store.Indexes<Text, Plot> {
   fn add_keys(edit self, _id: Text, plot: Plot) { @owner.add(plot.owner_id) }
 }
 
+pub type Stage = in_field | handed_in | sent_back(Reason)
+
+// A survey that's under way. `revision` goes up with each change to it.
+pub data OpenSurvey {
+  date: time.Date,
+  readings: Readings = Map(),
+  crew_ids: List<Text> = [],
+  stage: Stage = :in_field,
+  revision: Int = 0,
+}
+
+pub data OpenSurveyIndexes { plot: store.Index<Text> }
+
+// A plot has one survey under way at a time.
+pub OpenSurveyIndexes is store.Indexes<Text, Private<OpenSurvey>> {
+  fn add_keys(edit self, _id: Text, row: Private<OpenSurvey>) { @plot.add_unique(row.owner) }
+}
+
+pub type Remarks = Text where it.char_count() <= 2_000, "Keep the remarks to 2,000 characters."
+
+// No total is saved. Each is worked out from the readings, so the two can't disagree.
+pub data Survey {
+  date: time.Date,
+  readings: Readings,
+  crew_ids: List<Text>,
+  publisher_id: Text,
+  published_at: Moment,
+  remarks: Remarks,
+}
+
+// A private row's owner is its plot's id, so that a plot's surveys go with it when it's sold.
 pub type State {
   // By user id. Show these to others, and not email addresses.
   pub names: store.Table<Text, UserName> = store.Table(),
   pub plots: store.Table<Text, Plot, store.InMemory, PlotIndexes> = store.Table(),  // by id
+  pub open_surveys: store.Table<Text, Private<OpenSurvey>, store.InMemory, OpenSurveyIndexes> =
+    store.Table(),
+
+  // By the plot's id and the survey's number, which counts from 1.
+  pub published: store.Table<(Text, Int), Private<Survey>> = store.Table(),
 }
 
 pub State is store.Tables
@@ -49,7 +90,7 @@ pub State is saved_state.Stored {
   // This runs after every change, whichever mutation, job or sign-up made it. If a rule is broken,
   // nothing is saved.
   fn rules(before: State, after: State, edit tx: saved_state.Tx) {
-    State { names, plots } = after
+    State { names, plots, open_surveys, published } = after
     is_chief = tx.role >= Role.chief.rank()
 
     only_own_name = names.all_changes(before.names, (member_id, _, _) => member_id == tx.user_id)
@@ -58,5 +99,59 @@ pub State is saved_state.Stored {
     plots_by_chief = plots.all_changes(before.plots, (_, _, _) => is_chief)
     kept_plots_by_chief = tx.keeps_rule("only a chief forester can change a plot", plots_by_chief)
     proved require kept_plots_by_chief
+
+    is_forester = tx.role >= Role.crew.rank()
+    by_foresters = open_surveys.all_changes(before.open_surveys, (_, _, _) => is_forester)
+    kept_by_foresters = tx.keeps_rule("only foresters can work on a survey", by_foresters)
+    proved require kept_by_foresters
+
+    by_chief = published.all_changes(before.published, (_, _, _) => is_chief)
+    kept_by_chief = tx.keeps_rule("only a chief forester can publish", by_chief)
+    proved require kept_by_chief
+
+    is_final = published.all_old_rows(before.published, _ => false)
+    kept_final = tx.keeps_rule("a published survey is never changed or removed", is_final)
+    proved require kept_final
+
+    is_complete = published.all_changes(before.published, (key, _, row) => {
+      (plot_id, number) = key
+      number == 1 or accounts_for_previous(before.published.get((plot_id, number - 1)), row)
+    })
+
+    kept_complete = tx.keeps_rule("no survey is published with a tree missing", is_complete)
+    proved require kept_complete
+
+    fits = published.all_changes(before.published, (key, _, row) => {
+      row is some(added) and added.owner == key.0 and before.fits_history(added)
+    })
+
+    tx.guard_rule("a survey's date and corrections fit the plot's earlier surveys", fits)
+
+    keeps_plots =
+      plots.all_changes(before.plots, (id, _, _) => { plots.has(id) or not after.has_surveys(id) })
+    tx.guard_rule("a plot that has surveys isn't removed", keeps_plots)
   }
+}
+
+pub fn State.has_surveys(self, plot_id: Str) -> Bool {
+  @published.count_under(plot_id) > 0 or @open_surveys.count_by(it => it.plot, plot_id) > 0
+}
+
+fn accounts_for_previous(previous: Private<Survey>?, next: Private<Survey>?) -> Bool {
+  previous is some(earlier)
+    and next is some(later)
+    and matching.accounts_for(unsealed(earlier).readings, unsealed(later).readings)
+}
+
+fn State.fits_history(self, row: Private<Survey>) -> Bool {
+  survey = unsealed(row)
+  history = @published.all().under(row.owner).values().map(earlier => copy unsealed(earlier))
+  past_readings = history.map(earlier => copy earlier.readings)
+  history.all(earlier => earlier.date <= survey.date)
+    and survey.readings.all((tag, reading) => objections.find(past_readings, tag, reading) is none)
+}
+
+// The rules may look inside any survey, since they show it to nobody.
+fn unsealed(row: Private<Survey>) -> read Survey {
+  row.read(private_rows.read_as(row.owner)) else never
 }

@@ -1,15 +1,36 @@
 // These tests break each rule in `State.rules` on purpose. The mutations never do, so nothing else
 // would notice if a rule were weakened or removed.
+import ../share/trees { Correction, Reading, Tag }
 
+const day = time.Date.of(2025, 6, 1) else never
+
+fn survey_of(tag: Tag, reading: Reading, date: time.Date = day) -> Private<Survey> {
+  var readings: Readings = Map()
+  readings[tag] = reading
+  published_at = Moment.epoch()
+  Private("ridge", Survey {
+    date,
+    readings,
+    crew_ids: [],
+    publisher_id: "",
+    published_at,
+    remarks: "",
+  })
+}
+
+const dead = Reading { finding: :dead }
+const alive = Reading { finding: :standing(1) }
+
+// Ann's plot has one published survey, in which tree 1 is standing.
 fn sample_state() -> State {
   var sample = State {}
   sample.plots.insert("ridge", Plot { name: "Ridge", location: "", owner_id: "ann" })
+  sample.published.insert(("ridge", 1), survey_of("1", alive))
   sample
 }
 
 // Returns whether the rules let Ann make this edit while she has this role.
-fn is_allowed(role: Role, make_edit: fn(edit State)) -> Bool {
-  before = sample_state()
+fn is_allowed(role: Role, before: State = sample_state(), make_edit: fn(edit State)) -> Bool {
   var after = copy before, tx = saved_state.fake_tx("ann", Moment.epoch(), role.rank())
   make_edit(edit after)
   saved_state.run_rules(before, after, edit tx)
@@ -27,4 +48,42 @@ test "only a chief forester can change a plot" {
   expect is_allowed(:chief, db => db.plots.put("ridge", sold))
   expect not is_allowed(each(Role.owner, Role.crew), db => db.plots.put("ridge", sold))
   expect not is_allowed(:crew, db => db.plots.remove("ridge"))
+}
+
+test "only foresters can work on a survey" {
+  started = Private("ridge", OpenSurvey { date: day })
+  expect is_allowed(:crew, db => db.open_surveys.put("next", started))
+  expect not is_allowed(:owner, db => db.open_surveys.put("next", started))
+}
+
+test "only a chief forester can publish" {
+  next = survey_of("1", dead)
+  expect is_allowed(:chief, db => db.published.put(("ridge", 2), next))
+  expect not is_allowed(each(Role.owner, Role.crew), db => db.published.put(("ridge", 2), next))
+}
+
+test "a published survey is never changed or removed, and nor is its plot removed" {
+  expect not is_allowed(:chief, db => db.published.put(("ridge", 1), survey_of("2", alive)))
+  expect not is_allowed(:chief, db => db.published.remove(("ridge", 1)))
+  expect not is_allowed(:chief, db => db.plots.remove("ridge"))
+}
+
+test "no survey is published with a tree missing, even by skipping a number" {
+  expect not is_allowed(
+    :chief,
+    db => db.published.put(("ridge", each(0, 2, 3)), survey_of("2", alive)),
+  )
+}
+
+test "a survey isn't dated before the previous one" {
+  earlier = survey_of("1", alive, day.plus_days(-1) else never)
+  expect not is_allowed(:chief, db => db.published.put(("ridge", 2), earlier))
+}
+
+test "a tree that was written off only comes back as a correction" {
+  var felled = sample_state()
+  felled.published.insert(("ridge", 2), survey_of("1", dead))
+  corrected = Reading { ..alive, correction: Correction { volume: 1, reason: "It was dormant" } }
+  expect is_allowed(:chief, felled, db => db.published.put(("ridge", 3), survey_of("1", corrected)))
+  expect not is_allowed(:chief, felled, db => db.published.put(("ridge", 3), survey_of("1", alive)))
 }
