@@ -2,8 +2,9 @@
 // test the user themselves.
 import calls
 import server/backend { User }
+import server/private_rows { Private }
 import ./roles { Role }
-import ./state { Plot, State }
+import ./state { OpenSurvey, Plot, State, Survey }
 
 // The crew and the chief foresters are both foresters.
 pub fn is_forester(user: User) -> Bool { user.role >= Role.crew.rank() }
@@ -19,4 +20,60 @@ pub fn plot(db: State, user: User, id: Str) -> Plot {
 // The plots that this user may see, with their ids.
 pub fn plots(db: State, user: User) -> List<(Text, Plot)> {
   db.plots.all().to_list().filter(((_, saved)) => may_see(user, saved))
+}
+
+// ## Published surveys
+
+// This is the only way for a query to look inside a published survey.
+pub fn read_published(db: State, user: User, row: Private<Survey>) -> read Survey? {
+  from row
+
+  claim (result is not none)
+    == (db.plots.row(row.owner) is some(land)
+      and (land.owner_id == user.id or user.role > Role.owner.rank()))
+
+  if not may_see(user, try db.plots.get(row.owner)) { return none }
+  row.read(private_rows.read_as(row.owner))
+}
+
+// A plot's published surveys, oldest first.
+pub fn history(db: State, user: User, plot_id: Str) -> List<Survey> {
+  _ = plot(db, user, plot_id)
+  db.published.all().under(plot_id).values().filter_map(row => copy read_published(db, user, row))
+}
+
+pub fn latest(db: State, user: User, plot_id: Str) -> Survey? {
+  row = try db.published.get((plot_id, db.published.count_under(plot_id)))
+  copy read_published(db, user, row)
+}
+
+// ## Surveys that are under way
+
+pub fn check_forester(user: User) {
+  if not is_forester(user) { fail calls.forbidden("Only foresters can work on a survey.") }
+}
+
+// This is the only way for a query to look inside a survey that hasn't been published.
+pub fn read_open(user: User, row: Private<OpenSurvey>) -> read OpenSurvey? {
+  from row
+
+  claim (result is not none) == (user.role > Role.owner.rank())
+
+  if not is_forester(user) { return none }
+  row.read(private_rows.read_as(row.owner))
+}
+
+pub data Fieldwork { id: Text, plot_id: Text, survey: OpenSurvey }
+
+pub fn fieldwork(db: State, user: User, id: Str) -> Fieldwork {
+  check_forester(user)
+  row = db.open_surveys.get(id)
+    else fail calls.not_found("That survey is no longer under way. It was published or discarded.")
+  Fieldwork { id, plot_id: row.owner, survey: read_open(user, row) else never }
+}
+
+// For an owner this is always none.
+pub fn fieldwork_on(db: State, user: User, plot_id: Str) -> Fieldwork? {
+  (id, row) = try db.open_surveys.find(it => it.plot, plot_id)
+  Fieldwork { id, plot_id, survey: try read_open(user, row) }
 }

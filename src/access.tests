@@ -2,6 +2,7 @@ import server/access_test { Customer }
 import server/scenarios { anonymous }
 import server/two_worlds
 import ./account { joined, signed_in }
+import ./forest { record, start_survey }
 import ./main { play }
 import ./people { invited }
 import ./plots { add_plot }
@@ -41,11 +42,12 @@ fn set_up_users(name: Str) -> Customer {
   ((owner, owner_id), signed_out, chief) = (invited(name), joined("old-{name}"), signed_in("admin"))
   expect signed_out.post("/_calls/sign_out", "").status() == 204
   ((crew, _), (leaver, leaver_id)) = (invited("crew-{name}", :crew), invited("left-{name}", :chief))
-  _ = add_plot(chief, "{name} wood", owner_id)
+  plot_id = add_plot(chief, "{name} wood", owner_id)
+  record(crew, start_survey(crew, plot_id, "2020-06-01"), "1", :standing(1))
   Customer {
     people: [owner],
     staff: [copy chief, copy crew],  // They may see every owner's plots.
-    staff_only: ["/_calls/people/*", "/_calls/plots/add"],
+    staff_only: ["/_calls/people/*", "/_calls/plots/add", "/_calls/fieldwork/*"],
     refused: [(signed_out, "/_calls/account/me"), (crew, only_for_chiefs)],
     leavers: [(leaver, chief.new_call(Server.people.set_disabled(leaver_id, true)))],
   }

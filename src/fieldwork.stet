@@ -1,0 +1,143 @@
+// What the crew does: starting a survey, and recording its trees.
+import calls { Edit }
+import time
+import server/backend { Tx, User }
+import server/private_rows { Private }
+import ../share/lines { Line }
+import ../share/trees { Reading, Readings, Tag }
+import ./access { Fieldwork }
+import ./account
+import ./matching
+import ./objections
+import ./state { OpenSurvey, State }
+
+pub type Stage = state.Stage
+
+// A survey is saved as one row, which this keeps quick to save. A sample plot has far fewer.
+const max_trees = 2_000
+
+pub data Sheet {
+  id: Text,
+  revision: Int,
+  plot_id: Text,
+  plot: Text,
+  owner: Text,
+  date: time.Date,
+  previous_date: time.Date?,
+  stage: Stage,
+  lines: List<Line>,
+}
+
+export query sheet(user: User, db: State, id: Text) -> Sheet {
+  Fieldwork { plot_id, survey, .. } = access.fieldwork(db, user, id)
+  (plot, previous) = (access.plot(db, user, plot_id), access.latest(db, user, plot_id))
+  Sheet {
+    id,
+    revision: survey.revision,
+    plot_id,
+    plot: plot.name,
+    owner: account.name_of(db, plot.owner_id),
+    date: survey.date,
+    previous_date: previous?.date,
+    stage: survey.stage,
+    lines: matching.match_tags(previous?.readings else Map(), survey.readings),
+  }
+}
+
+export mutation start(
+  user: User,
+  edit db: State,
+  edit tx: Tx,
+  plot_id: Text,
+  date: time.Date,
+) -> Text {
+  access.check_forester(user)
+  _ = access.plot(db, user, plot_id)
+  if access.fieldwork_on(db, user, plot_id) is not none {
+    fail calls.invalid("A survey of this plot is already under way.")
+  }
+
+  check_date(date, access.latest(db, user, plot_id)?.date, tx.now)
+  id = tx.new_id()
+  db.open_surveys.insert(id, Private(plot_id, OpenSurvey { date }))
+  id
+}
+
+export mutation set_date(
+  user: User,
+  edit db: State,
+  edit tx: Tx,
+  id: Text,
+  change: Edit<time.Date>,
+) -> time.Date {
+  var work = in_field(db, user, id)
+  date = change.over(work.survey.date)
+  check_date(date, access.latest(db, user, work.plot_id)?.date, tx.now)
+  work.survey.date = date
+  save(edit db, work)
+  date
+}
+
+fn check_date(date: time.Date, previous: time.Date?, now: Moment) {
+  // No place on earth is more than 14 hours ahead of UTC.
+  if date > time.date(now + 14h) { fail calls.invalid("A survey can't be dated in the future.") }
+  if date.year < 1900 { fail calls.invalid("A survey can't be dated before 1900.") }
+  if previous is some(earliest) and date < earliest {
+    fail calls.invalid("The previous survey was on {earliest}, so this one can't be earlier.")
+  }
+}
+
+// Saves what was found of one tree. A reading of none takes back what was entered.
+export mutation record(
+  user: User,
+  edit db: State,
+  id: Text,
+  tag: Text,
+  change: Edit<Reading?>,
+) -> Reading? {
+  var work = in_field(db, user, id)
+  key = trees.read_tag(tag)
+    else fail calls.invalid("Enter a tag of up to 12 letters, digits and dashes.")
+  clash = "Someone has just changed the entry for tree {key}. Look at theirs before you replace it."
+  saved = change.over(copy work.survey.readings.get(key), message: clash)
+  match saved {
+    some(reading) => enter(db, user, edit work, [(key, copy reading)])
+    none => _ = work.survey.readings.swap_remove(key)
+  }
+
+  save(edit db, work)
+  saved
+}
+
+fn enter(db: State, user: User, edit work: Fieldwork, found: [(Tag, Reading)]) {
+  history: List<Readings> = access.history(db, user, work.plot_id).map(past => copy past.readings)
+  for (tag, reading) in found {
+    if objections.find(history, tag, reading) is some(objection) {
+      fail calls.invalid("Tree {tag} {objection.message()}")
+    }
+
+    work.survey.readings[tag] = reading
+  }
+
+  // Missing trees count too, so that new ones can't take up the room that those need.
+  if matching.match_tags(history.last() else Map(), work.survey.readings).size > max_trees {
+    fail calls.invalid("A plot can have up to 2,000 trees. Put the rest in another plot.")
+  }
+
+  if not work.survey.crew_ids.has(user.id) { work.survey.crew_ids.push(user.id) }
+}
+
+// The survey, as long as its entries may still be changed.
+fn in_field(db: State, user: User, id: Str) -> Fieldwork {
+  work = access.fieldwork(db, user, id)
+  if work.survey.stage is :handed_in {
+    fail calls.invalid("This survey has been handed in. A chief forester can send it back.")
+  }
+
+  work
+}
+
+pub fn save(edit db: State, take work: Fieldwork) {
+  work.survey.revision += 1
+  db.open_surveys.put(work.id, Private(work.plot_id, work.survey))
+}

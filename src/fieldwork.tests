@@ -1,0 +1,76 @@
+import tasks
+import server/scenarios { kill }
+import ./forest { day, new_forest, start_survey }
+import ./main { play }
+import ./people { invited }
+
+with scenarios
+
+const measured: Reading? = Reading { finding: :standing(1.5), species: "Oak" }
+
+test "the crew records a tree, which outlasts a restart, and takes it back" {
+  play(() => {
+    site = new_forest()
+    id = start_survey(site.crew, site.ridge, "2020-06-01")
+    forest.record(site.crew, id, " 007", :standing(1.5))
+    kill()
+    scenarios.start([])
+    expect site.crew.send(Server.fieldwork.sheet(id)).lines
+      == [Line { tag: "7", species: "Oak", reported: none, reading: measured }]
+    _ = site.crew.send(Server.fieldwork.record(id, "7", Edit.of(measured, none)))
+    expect site.crew.send(Server.fieldwork.sheet(id)).lines.is_empty()
+  })
+}
+
+test "a reading that makes no sense is refused, with the reason" {
+  play(() => {
+    site = new_forest()
+    id = start_survey(site.crew, site.ridge, "2020-06-01")
+    expect forest.record(site.crew, id, "9", :dead) fails e
+      and e.message == "Tree 9 wasn't standing in the previous survey. Check the tag."
+    expect forest.record(site.crew, id, "a b", :standing(1)) fails e
+      and e.message.starts_with("Enter a tag")
+  })
+}
+
+test "a survey isn't dated in the future, or in a mistyped year" {
+  play(() => {
+    site = new_forest()
+    wrong = each("2027-03-02", "0027-03-01")
+    expect start_survey(site.crew, site.ridge, wrong) fails e
+      and e.message.contains("can't be dated")
+    id = start_survey(site.crew, site.ridge, "2027-03-01")
+    redating = Server.fieldwork.set_date(id, Edit.of(day("2027-03-01"), day(wrong)))
+    expect site.crew.send(redating) fails e and e.message.contains("can't be dated")
+  })
+}
+
+test "an owner can't start, read or change a survey, even of their own plot" {
+  play(() => {
+    site = new_forest()
+    expect start_survey(site.ann, site.ridge, "2020-06-01") fails e and e.kind is :forbidden
+    id = start_survey(site.crew, site.ridge, "2020-06-01")
+    expect site.ann.send(Server.fieldwork.sheet(id)) fails e and e.kind is :forbidden
+    expect forest.record(site.ann, id, "1", :standing(9)) fails e and e.kind is :forbidden
+  })
+}
+
+test "of three people who act at once, one starts the survey and one records each tree" {
+  play(() => {
+    site = new_forest()
+    crew = [copy site.crew, copy site.chief, invited("di", :crew).0]
+    simulate(only: [], () => {
+      starting = Server.fieldwork.start(site.ridge, day("2020-06-01"))
+      started = tasks.map_index(3, i => some(crew[i].send(starting)) catch _ { none })
+      [id] = started.filter_map(it => copy it) else panic("exactly one should have started")
+      replies = tasks.map_index(3, i => {
+        forest.record(crew[i], id, "OWN-{i}", :standing(1))
+        reading = Reading { finding: :standing(1), note: "By number {i}" }
+        crew[i].post_call(Server.fieldwork.record(id, "1", Edit.of(none, some(reading))))
+      })
+
+      expect replies.count(reply => reply.status() == 200) == 1
+      expect site.crew.send(Server.fieldwork.sheet(id)).lines.size == 4
+    })
+  })
+}
