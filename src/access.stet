@@ -36,6 +36,15 @@ pub fn read_published(db: State, user: User, row: Private<Survey>) -> read Surve
   row.read(private_rows.read_as(row.owner))
 }
 
+pub fn published(db: State, user: User, plot_id: Str, number: Int) -> Survey {
+  if db.published.get((plot_id, number)) is some(row)
+      and read_published(db, user, row) is some(survey) {
+    return survey
+  }
+
+  fail calls.not_found("That survey can't be found.")
+}
+
 // A plot's published surveys, oldest first.
 pub fn history(db: State, user: User, plot_id: Str) -> List<Survey> {
   _ = plot(db, user, plot_id)

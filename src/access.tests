@@ -1,11 +1,12 @@
 import server/access_test { Customer }
-import server/scenarios { anonymous }
+import server/scenarios { TestClient, anonymous }
 import server/two_worlds
 import ./account { joined, signed_in }
-import ./forest { record, start_survey }
+import ./forest { record, seen_now, start_survey }
 import ./main { play }
 import ./people { invited }
 import ./plots { add_plot }
+import ./review
 
 // This fails if an owner can see or change what's another's, or if anyone can use what's only for a
 // higher role. It finds each export by itself.
@@ -34,7 +35,7 @@ test "only a chief forester can tell what someone's email address is" with scena
 
 // What the crew may use is listed after `except`, so a route that's added later is refused too.
 const only_for_chiefs = """
-  /_calls/people/* /_calls/plots/* except /_calls/plots/list
+  /_calls/people/* /_calls/plots/* /_calls/review/* except /_calls/plots/list /_calls/review/hand_in
   """
 
 // This is called for each of two owners, on one server.
@@ -43,12 +44,29 @@ fn set_up_users(name: Str) -> Customer {
   expect signed_out.post("/_calls/sign_out", "").status() == 204
   ((crew, _), (leaver, leaver_id)) = (invited("crew-{name}", :crew), invited("left-{name}", :chief))
   plot_id = add_plot(chief, "{name} wood", owner_id)
-  record(crew, start_survey(crew, plot_id, "2020-06-01"), "1", :standing(1))
+  take_every_step(chief, crew, plot_id, name)
   Customer {
     people: [owner],
     staff: [copy chief, copy crew],  // They may see every owner's plots.
-    staff_only: ["/_calls/people/*", "/_calls/plots/add", "/_calls/fieldwork/*"],
+    staff_only: [
+      "/_calls/people/*", "/_calls/plots/add", "/_calls/fieldwork/*", "/_calls/review/*",
+    ],
     refused: [(signed_out, "/_calls/account/me"), (crew, only_for_chiefs)],
     leavers: [(leaver, chief.new_call(Server.people.set_disabled(leaver_id, true)))],
   }
+}
+
+// This leaves the plot with a published survey, and another that's under way.
+fn take_every_step(chief: TestClient, crew: TestClient, plot_id: Str, name: Str) {
+  false_start = start_survey(crew, plot_id, "2020-06-01")
+  chief.send(Server.review.discard(seen_now(chief, false_start)))
+  first = start_survey(crew, plot_id, "2020-06-01")
+  for tag in ["1", "2", "3"] { record(crew, first, tag, :standing(1)) }
+  crew.send(Server.review.hand_in(seen_now(crew, first)))
+  chief.send(Server.review.send_back(seen_now(chief, first), "Check for {name}"))
+  _ = chief.send(Server.review.publish(seen_now(chief, first), "Remarks for {name}"))
+  second = start_survey(crew, plot_id, "2025-06-01")
+  record(crew, second, "1", :dead, corrected_to: 2)
+  record(crew, second, "2", :harvested)
+  record(crew, second, "3", :struck_off("Not in {name} wood"))
 }

@@ -1,5 +1,5 @@
 // The people, plots and surveys that the scenes share.
-import calls { Edit }
+import calls { Edit, Seen }
 import time
 import server/scenarios { TestClient }
 import ../share/trees { Correction, Finding, Reading, Volume }
@@ -7,6 +7,7 @@ import ./account { signed_in }
 import ./fieldwork
 import ./people { invited }
 import ./plots { add_plot }
+import ./review { Version }
 
 pub data Forest { chief: TestClient, crew: TestClient, ann: TestClient, ann_id: Text, ridge: Text }
 
@@ -33,4 +34,37 @@ pub fn record(
   correction = corrected_to.map(volume => Correction { volume, reason: "Misread the tape" })
   reading = Reading { finding, correction, species: "Oak" }
   _ = forester.send(Server.fieldwork.record(id, tag, Edit.of(none, some(reading))))
+}
+
+pub fn seen_now(forester: TestClient, id: Str) -> Seen<Version> {
+  Seen.of(Version { id, revision: forester.send(Server.fieldwork.sheet(id)).revision })
+}
+
+pub fn publish_survey(chief: TestClient, id: Str) {
+  _ = chief.send(Server.review.publish(seen_now(chief, id), ""))
+}
+
+// Ridge was surveyed in 2020, and had 30 m³ in six trees.
+pub fn surveyed_forest() -> Forest {
+  site = new_forest()
+  id = start_survey(site.crew, site.ridge, "2020-06-01")
+  volumes: List<(Str, Volume)> = [("1", 4), ("2", 1), ("3", 2), ("4", 5), ("5", 17.5), ("10", 0.5)]
+  for (tag, volume) in volumes { record(site.crew, id, tag, :standing(volume)) }
+  publish_survey(site.chief, id)
+  site
+}
+
+// Something different has happened to each tree by 2025. Worked out by hand, that's 30 m³, plus 3.5
+// of corrections, 0.85 of growth and 0.125 of new trees, less 2 of death and 5 of harvest: 27.475.
+pub fn open_second_survey(site: Forest) -> Text {
+  id = start_survey(site.crew, site.ridge, "2025-06-01")
+  record(site.crew, id, "1", :standing(4.75))
+  record(site.crew, id, "2", :standing(3.2), corrected_to: 3)
+  record(site.crew, id, "3", :dead)
+  record(site.crew, id, "4", :harvested)
+  record(site.crew, id, "5", :standing(17.1))
+  record(site.crew, id, "10", :struck_off("Outside the plot"))
+  record(site.crew, id, "11", :standing(0.125))
+  record(site.crew, id, "12", :standing(2.3), corrected_to: 2)
+  id
 }

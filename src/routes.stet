@@ -7,6 +7,7 @@ import ./fieldwork
 import ./people
 import ./plots
 import ./reset
+import ./review
 import ./state { database }
 
 // To keep one user from filling the server, add `calls_per_tenant` (`stet doc OVERLOAD`).
@@ -23,6 +24,7 @@ pub fn add(edit router: backend.Router) {
   people.add_routes(edit router)
   plots.add_routes(edit router)
   reset.add_routes(edit router)
+  review.add_routes(edit router)
   backend.add_sign_out(edit router, database)
   router.background(() => account_mail.send_codes(database))
   router.background(() => account_mail.send_links(database))
