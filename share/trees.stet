@@ -37,6 +37,11 @@ pub type Readings = Map<Tag, Reading>
 
 pub fn Reading.is_standing(self) -> Bool { @finding is :standing(_) }
 
+// If this reading corrects the previous survey, returns what was wrong with that.
+pub fn Reading.mistake(self) -> Text? {
+  if @finding is :struck_off(reason) { reason } else { @correction?.reason }
+}
+
 // What the tree adds to its survey's total.
 pub fn Reading.volume(self) -> CubicMeters {
   claim if @finding is :standing(measured) { result == measured } else { result == 0 }

@@ -6,6 +6,7 @@ import ./account_mail
 import ./fieldwork
 import ./people
 import ./plots
+import ./reports
 import ./reset
 import ./review
 import ./state { database }
@@ -23,6 +24,7 @@ pub fn add(edit router: backend.Router) {
   fieldwork.add_routes(edit router)
   people.add_routes(edit router)
   plots.add_routes(edit router)
+  reports.add_routes(edit router)
   reset.add_routes(edit router)
   review.add_routes(edit router)
   backend.add_sign_out(edit router, database)
