@@ -29,6 +29,14 @@ pub fn Changes.due_to(self, cause: Cause) -> CubicMeters {
   }
 }
 
+pub fn Changes.add(edit self, more: Changes) {
+  @corrections += more.corrections
+  @growth += more.growth
+  @new_trees += more.new_trees
+  @death += more.death
+  @harvest += more.harvest
+}
+
 pub data Bridge {
   old_total: CubicMeters = 0,
   changes: Changes = Changes {},
@@ -53,11 +61,7 @@ pub fn combined(parts: [Bridge]) -> Bridge {
   var whole = Bridge {}
   for part in parts {
     whole.old_total += part.old_total
-    whole.changes.corrections += part.changes.corrections
-    whole.changes.growth += part.changes.growth
-    whole.changes.new_trees += part.changes.new_trees
-    whole.changes.death += part.changes.death
-    whole.changes.harvest += part.changes.harvest
+    whole.changes.add(part.changes)
     whole.new_total += part.new_total
   }
 

@@ -22,6 +22,17 @@ pub fn plots(db: State, user: User) -> List<(Text, Plot)> {
   db.plots.all().to_list().filter(((_, saved)) => may_see(user, saved))
 }
 
+pub data Estate { owner: Text, plots: List<(Text, Plot)> }
+
+// An owner's name and all of their plots.
+pub fn estate(db: State, user: User, owner_id: Str) -> Estate {
+  if db.names.get(owner_id) is some(owner) and (is_forester(user) or owner_id == user.id) {
+    return Estate { owner, plots: db.plots.all_with_key(it => it.owner, owner_id).to_list() }
+  }
+
+  fail calls.not_found("That owner can't be found.")
+}
+
 // ## Published surveys
 
 // This is the only way for a query to look inside a published survey.

@@ -8,7 +8,7 @@ import ../share/trees { Readings }
 import ./access
 import ./account
 import ./matching
-import ./state { State }
+import ./state { State, Survey }
 
 pub data Report {
   plot: Text,
@@ -27,7 +27,7 @@ pub data Report {
 export query survey(user: User, db: State, plot_id: Text, number: Int) -> Report {
   (plot, current) = (access.plot(db, user, plot_id), access.published(db, user, plot_id, number))
   history = access.history(db, user, plot_id)
-  (previous, next) = (history.get(number - 2), history.get(number))
+  previous: read Survey? = history.get(number - 2)
   before: Readings = previous?.readings else Map()
   Report {
     plot: plot.name,
@@ -40,7 +40,7 @@ export query survey(user: User, db: State, plot_id: Text, number: Int) -> Report
     remarks: current.remarks,
     bridge: matching.restate(before, current.readings),
     lines: matching.match_tags(before, current.readings),
-    is_corrected_later: next is some(later)
+    is_corrected_later: history.get(number) is some(later)
       and later.readings.any((_, it) => it.mistake() is not none),
   }
 }
