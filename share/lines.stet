@@ -17,6 +17,17 @@ pub fn Line.is_shrinking(self) -> Bool {
   @reading?.finding is some(:standing(now)) and @restated() is some(before) and now < before
 }
 
+pub data Tally { recorded: Int, missing: Int, shrinking: Int }
+
+pub fn tally(lines: [Line]) -> Tally {
+  missing = lines.count(line => line.is_missing())
+  Tally {
+    recorded: lines.size - missing,
+    missing,
+    shrinking: lines.count(line => line.is_shrinking()),
+  }
+}
+
 // Says why the tree's volume has changed. A missing tree counts for nothing, on either side.
 pub fn Line.explain(self) -> Bridge {
   claim result.adds_up()

@@ -2,7 +2,7 @@ import server/access_test { Customer }
 import server/scenarios { TestClient, anonymous }
 import server/two_worlds
 import ./account { joined, signed_in }
-import ./forest { record, seen_now, start_survey }
+import ./forest { open_second_survey, record, seen_now, start_survey, surveyed_forest }
 import ./main { play }
 import ./people { invited }
 import ./plots { add_plot }
@@ -33,9 +33,31 @@ test "only a chief forester can tell what someone's email address is" with scena
   })
 }
 
+test "an owner can't tell that a survey is under way" with scenarios {
+  set_time_limit(5m)
+  two_worlds.run(play, worlds => {
+    site = surveyed_forest()
+    _ = worlds.secretly(owner: site.crew, outsiders: [site.ann, anonymous()], () => {
+      site.crew.post_call(Server.review.hand_in(seen_now(site.crew, open_second_survey(site))))
+    })
+  })
+}
+
+test "an owner can't tell that someone else's survey has been published" with scenarios {
+  set_time_limit(5m)
+  two_worlds.run(play, worlds => {
+    (site, (bo, _)) = (surveyed_forest(), invited("bo"))
+    seen = seen_now(site.chief, open_second_survey(site))
+    _ = worlds.secretly(owner: site.ann, outsiders: [bo, anonymous()], () => {
+      site.chief.post_call(Server.review.publish(seen, "A good year"))
+    })
+  })
+}
+
 // What the crew may use is listed after `except`, so a route that's added later is refused too.
 const only_for_chiefs = """
-  /_calls/people/* /_calls/plots/* /_calls/review/* except /_calls/plots/list /_calls/review/hand_in
+  /_calls/people/* /_calls/plots/* /_calls/review/*
+  except /_calls/plots/list /_calls/plots/one /_calls/review/hand_in
   """
 
 // This is called for each of two owners, on one server.
@@ -49,7 +71,8 @@ fn set_up_users(name: Str) -> Customer {
     people: [owner],
     staff: [copy chief, copy crew],  // They may see every owner's plots.
     staff_only: [
-      "/_calls/people/*", "/_calls/plots/add", "/_calls/fieldwork/*", "/_calls/review/*",
+      "/_calls/people/*", "/_calls/plots/add", "/_calls/plots/update", "/_calls/plots/remove",
+      "/_calls/fieldwork/*", "/_calls/review/*",
     ],
     refused: [(signed_out, "/_calls/account/me"), (crew, only_for_chiefs)],
     leavers: [(leaver, chief.new_call(Server.people.set_disabled(leaver_id, true)))],

@@ -1,29 +1,85 @@
 // The plots, and whose they are.
-import calls
+import calls { Edit, Seen }
+import time
 import unicode
 import server/backend { Staff, Tx, User }
+import ../share/lines { Tally }
+import ../share/trees { CubicMeters }
 import ./access
 import ./account
+import ./matching
 import ./roles { Role }
-import ./state { Location, Plot, PlotName, State }
+import ./state { Location, Plot, PlotName, Stage, State }
 
 pub data Details { name: PlotName, location: Location, owner_id: Text }
-pub data ListedPlot { key id: Text, name: Text, location: Text, owner_id: Text, owner: Text }
+pub data Progress { survey_id: Text, date: time.Date, stage: Stage, tally: Tally }
 
-export query list(user: User, db: State) -> List<ListedPlot> {
-  access.plots(db, user).map(((id, plot)) => ListedPlot {
-    id,
-    name: plot.name,
-    location: plot.location,
-    owner_id: plot.owner_id,
-    owner: account.name_of(db, plot.owner_id),
+// `surveyed` and `volume` are from the latest published survey.
+pub data Overview {
+  key id: Text,
+  details: Details,
+  owner: Text,
+  surveyed: time.Date?,
+  volume: CubicMeters?,
+  under_way: Progress?,
+}
+
+export query list(user: User, db: State) -> List<Overview> {
+  access.plots(db, user).map(((id, plot)) => overview(db, user, id, plot))
+}
+
+export query one(user: User, db: State, id: Text) -> Overview {
+  overview(db, user, id, access.plot(db, user, id))
+}
+
+fn overview(db: State, user: User, id: Str, plot: Plot) -> Overview {
+  latest = access.latest(db, user, id)
+  under_way = access.fieldwork_on(db, user, id).map(work => Progress {
+    survey_id: work.id,
+    date: work.survey.date,
+    stage: work.survey.stage,
+    tally: lines.tally(matching.match_tags(latest?.readings else Map(), work.survey.readings)),
   })
+
+  Overview {
+    id,
+    details: details_of(plot),
+    owner: account.name_of(db, plot.owner_id),
+    surveyed: latest?.date,
+    volume: latest.map(survey => matching.total(survey.readings)),
+    under_way,
+  }
+}
+
+fn details_of(plot: Plot) -> Details {
+  Details { name: plot.name, location: plot.location, owner_id: plot.owner_id }
 }
 
 export mutation add(_: Staff, edit db: State, edit tx: Tx, details: Details) -> Text {
   id = tx.new_id()
   save(edit db, tx, id, details)
   id
+}
+
+export mutation update(
+  chief: Staff,
+  edit db: State,
+  edit tx: Tx,
+  id: Text,
+  change: Edit<Details>,
+) -> Details {
+  details = change.over(details_of(access.plot(db, User.of_staff(chief), id)))
+  save(edit db, tx, id, details)
+  details
+}
+
+export mutation remove(chief: Staff, edit db: State, id: Text, seen: Seen<Details>) {
+  seen.check_unchanged(details_of(access.plot(db, User.of_staff(chief), id)))
+  if db.has_surveys(id) {
+    fail calls.invalid("A plot that has surveys can't be removed.")
+  }
+
+  db.plots.remove(id)
 }
 
 fn save(edit db: State, tx: Tx, id: Str, details: Details) {

@@ -7,6 +7,6 @@ view HomeScreen() at "/" in Shell {
 
   <h1>"Plots"</h1>
   <ul class="list">
-    for plot in @listed { <li>{plot.name}</li> }
+    for plot in @listed { <li>{plot.details.name}</li> }
   </ul>
 }
