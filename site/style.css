@@ -18,3 +18,13 @@
 .sign-in-again > .row { order: -1 }
 .sign-in-again::backdrop { background: var(--background) }
 fieldset[name=code] { display: contents }
+
+/* Each cause has one color, wherever it's shown. */
+.cause-corrections { --cause: light-dark(#6b66c4, #9d99e6) }
+.cause-growth { --cause: light-dark(#2f7d4a, #55b378) }
+.cause-new_trees { --cause: light-dark(#86ad3c, #aacd66) }
+.cause-death { --cause: light-dark(#ad4a3c, #db7b6d) }
+.cause-harvest { --cause: light-dark(#c98a2b, #e2ac57) }
+
+.period { width: auto }
+.under { display: block; color: var(--muted-foreground); font-weight: 400 }

@@ -13,7 +13,6 @@ pub data PlotChange {
   name: Text,
   old_date: time.Date?,
   new_date: time.Date?,
-  latest_number: Int,
   bridge: Bridge,
 }
 
@@ -38,7 +37,6 @@ export query of(user: User, db: State, owner_id: Text?, from_year: Int?) -> Stat
       name: plot.name,
       old_date: history.get(skipped - 1)?.date,
       new_date: history.last()?.date,
-      latest_number: history.size,
       bridge: bridge_after(history.map(survey => copy survey.readings), skipped),
     })
   }

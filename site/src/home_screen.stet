@@ -1,12 +1,21 @@
-// The first screen.
+// The first screen is an owner's statement, or the foresters' list of plots.
+import ../../src/account
 import ../../src/plots
+import ../../src/statements
 import ./layout { Shell }
+import ./statement_screen { StatementView }
 
-view HomeScreen() at "/" in Shell {
+view HomeScreen(edit from: Int? = none) at "/" in Shell {
+  live me = await Server.account.me()
+  live statement = await Server.statements.of(none, @from)
   live listed = await Server.plots.list()
 
-  <h1>"Plots"</h1>
-  <ul class="list">
-    for plot in @listed { <li>{plot.details.name}</li> }
-  </ul>
+  if @me.role is :owner {
+    <StatementView title="Your timber" statement={@statement} from={edit @from}/>
+  } else {
+    <h1>"Plots"</h1>
+    <ul class="list">
+      for plot in @listed { <li>{plot.details.name}</li> }
+    </ul>
+  }
 }

@@ -1,0 +1,69 @@
+// The chart that leads from an old total to a new one, and the figures that sum it up.
+import locale
+import ../../share/bridge { Bridge }
+import ./amounts
+import ./waterfall { Bar }
+
+pub view Headline(whole: Bridge) {
+  live restated = whole.old_total + whole.changes.corrections
+
+  <dl class="stats">
+    <div><dt>"Reported before"</dt><dd>"{amounts.plain(whole.old_total)} m³"</dd></div>
+    <div><dt>"After corrections"</dt><dd>"{amounts.plain(@restated)} m³"</dd></div>
+    <div>
+      <dt>"Change in the forest"</dt><dd>"{amounts.signed(whole.new_total - @restated)} m³"</dd>
+    </div>
+    <div><dt>"Standing timber"</dt><dd>"{amounts.plain(whole.new_total)} m³"</dd></div>
+  </dl>
+}
+
+// `old_note` and `new_note` say when each total is from.
+pub view Chart(whole: Bridge, old_note: Str, new_note: Str) {
+  live chart = waterfall.lay_out(whole)
+
+  <figure class="card chart">
+    <div class="drawing">
+      <div class="scale" aria-hidden="true">
+        for i, tick in @chart.ticks key i {
+          <div style.bottom="{tick.place}%"><span>{locale.number(tick.amount)}</span></div>
+        }
+      </div>
+      <ol aria-label="From the old total to the new, in cubic meters">
+        for i, bar in @chart.bars key i {
+          match bar.cause {
+            some(cause) => <Step bar={bar} label={cause.label} note={cause.meaning}/>
+            none if i == 0 => <Step bar={bar} label="Old total" note={old_note}/>
+            none => <Step bar={bar} label="New total" note={new_note}/>
+          }
+        }
+      </ol>
+    </div>
+    <figcaption class="muted">
+      "Volumes are in cubic meters."
+      if @chart.floor > 0 {
+        " The scale starts at {locale.number(@chart.floor)}, so that small changes show."
+      }
+    </figcaption>
+  </figure>
+}
+
+view Step(bar: Bar, label: Str, note: Str) {
+  <li
+    class={if bar.cause is some(cause) { "cause-{cause.name}" } else { "total" }}
+    style.--low="{min(bar.start, bar.end)}%"
+    style.--size="{(bar.end - bar.start).abs()}%"
+    style.--end="{bar.end}%"
+  >
+    <div class="name"><strong>{label}</strong><small class="muted">{note}</small></div>
+    <div class="track">
+      <div class="bar" class.nothing={bar.amount == 0}></div>
+      <span class="amount">
+        if bar.cause is none {
+          "{amounts.plain(bar.amount)}"
+        } else {
+          "{amounts.signed(bar.amount)}"
+        }
+      </span>
+    </div>
+  </li>
+}

@@ -1,0 +1,47 @@
+// An owner's first screen.
+import test_tabs { css }
+import server/scenarios { becomes_true }
+import ../forest { new_forest, open_second_survey, publish_survey, surveyed_forest }
+import ../main { play }
+
+with scenarios, test_tabs
+
+test "an owner's chart leads from the old total to the new, once that's published" {
+  play(() => {
+    site = surveyed_forest()
+    id = open_second_survey(site)
+    tab = site.ann.open_tab("/")
+    expect tab.texts(css(".amount"))
+      == ["0.000", "0.000", "0.000", "+30.000", "0.000", "0.000", "30.000"]
+    expect tab.has_text(css(".alert"), "the first survey of Ridge")
+
+    publish_survey(site.chief, id)
+    figures: List<Text> = ["30.000", "+3.500", "+0.850", "+0.125", "−2.000", "−5.000", "27.475"]
+    expect becomes_true(15s, () => tab.texts(css(".amount")) == figures)
+    expect tab.texts(css(".name strong"))
+      == ["Old total", "Corrections", "Growth", "New trees", "Death", "Harvest", "New total"]
+    expect tab.texts(css(".stats dd")) == ["30.000 m³", "33.500 m³", "−6.025 m³", "27.475 m³"]
+    expect tab.texts(css("tbody td"))[1..] == figures
+    expect tab.is_visible("Jun 1, 2020 to Jun 1, 2025") and tab.count(css(".alert")) == 0
+
+    // The scale runs from 24 to 36, so the corrections' bar starts halfway up.
+    expect tab.has_text(css("figcaption"), "The scale starts at 24")
+    corrections = tab.attribute(css("li.cause-corrections"), "style") else ""
+    expect corrections.contains("--low: 50%") and corrections.contains("--size: 29.16")
+    harvest = tab.attribute(css("li.cause-harvest"), "style") else ""
+    expect harvest.contains("--low: 28.95") and harvest.contains("--size: 41.66")
+
+    tab.type("Period", "2020")
+    expect tab.texts(css(".amount"))
+      == ["0.000", "+3.500", "+0.850", "+30.125", "−2.000", "−5.000", "27.475"]
+    tab.type("Period", "")
+    expect tab.texts(css(".amount")) == figures
+  })
+}
+
+test "an owner whose plot hasn't been surveyed is told so" {
+  play(() => {
+    tab = new_forest().ann.open_tab("/")
+    expect tab.is_visible("Not surveyed yet") and tab.count(css(".chart")) == 0
+  })
+}
