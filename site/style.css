@@ -28,3 +28,26 @@ fieldset[name=code] { display: contents }
 
 .period { width: auto }
 .under { display: block; color: var(--muted-foreground); font-weight: 400 }
+.row-link { color: var(--primary-text); font-weight: 600 }
+.back { display: flex; align-items: center; gap: 0.375rem; width: fit-content; text-decoration: none }
+.remarks { white-space: pre-line; overflow-wrap: anywhere }
+
+.dot::before {
+  content: "";
+  display: inline-block;
+  width: 0.625rem;
+  height: 0.625rem;
+  margin-inline-end: 0.5rem;
+  border-radius: 50%;
+  background: var(--cause);
+}
+
+/* A tag looks like the metal one that's nailed to the tree. */
+.tag {
+  padding: 0.125rem 0.5rem;
+  border: 1px solid var(--border);
+  border-radius: 1rem 4px 4px 1rem;
+  background: var(--muted);
+  font-weight: 600;
+  font-variant-numeric: tabular-nums;
+}

@@ -12,7 +12,6 @@ import ./state { State, Survey }
 
 pub data Report {
   plot: Text,
-  owner: Text,
   date: time.Date,
   previous_date: time.Date?,
   crew: List<Text>,
@@ -31,7 +30,6 @@ export query survey(user: User, db: State, plot_id: Text, number: Int) -> Report
   before: Readings = previous?.readings else Map()
   Report {
     plot: plot.name,
-    owner: account.name_of(db, plot.owner_id),
     date: current.date,
     previous_date: previous?.date,
     crew: current.crew_ids.map(id => account.name_of(db, id)),

@@ -1,4 +1,4 @@
-.chart { --height: 17rem; margin-inline: 0; break-inside: avoid; print-color-adjust: exact }
+.chart { --height: 17rem; --upward: to top; margin-inline: 0; break-inside: avoid; print-color-adjust: exact }
 .drawing { position: relative; margin-block: 1.5rem 1rem; padding-left: 2.75rem }
 figcaption { font-size: 0.8125rem }
 
@@ -19,6 +19,7 @@ li { display: flex; flex-direction: column; min-width: 0; margin: 0; text-align:
 
 .track { position: relative; order: -1; height: var(--height) }
 .bar { position: absolute; inset: auto 18% var(--low); height: max(var(--size), 2px); background: var(--cause) }
+.cut-short .total .bar { mask-image: linear-gradient(var(--upward), transparent, black 1.5rem) }
 .bar.nothing { background: none }
 .amount {
   position: absolute;
@@ -40,7 +41,7 @@ li:not(:last-child) .track::before {
 
 /* A phone has no room for seven columns, so there the chart lies on its side. */
 @media screen and (max-width: 48rem) {
-  .chart { --height: 2.5rem }
+  .chart { --height: 2.5rem; --upward: to right }
   .drawing { margin-top: 0; padding: 0 }
   .scale, .name small { display: none }
   ol { grid-template-columns: 1fr }

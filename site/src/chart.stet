@@ -21,7 +21,7 @@ pub view Headline(whole: Bridge) {
 pub view Chart(whole: Bridge, old_note: Str, new_note: Str) {
   live chart = waterfall.lay_out(whole)
 
-  <figure class="card chart">
+  <figure class="card chart" class.cut-short={@chart.floor > 0}>
     <div class="drawing">
       <div class="scale" aria-hidden="true">
         for i, tick in @chart.ticks key i {

@@ -1,0 +1,67 @@
+// One published survey.
+import icons { Icon }
+import locale
+import extra/data_table { DataTable }
+import ../../src/reports { Report }
+import ./amounts
+import ./chart { Chart, Headline }
+import ./layout { BackLink, Shell }
+import ./spreadsheet
+import ./tree_table { Corrections, TreeCell }
+
+view ReportScreen(id: Text, number: Int) at "/plots/{id}/surveys/{number}" in Shell {
+  live report = await Server.reports.survey(id, number)
+  live lines = tree_table.in_tag_order(@report.lines)
+  live rows = @lines.map(line => tree_table.row_of(line))
+  live columns = tree_table.columns()
+  live table = data_table.table(@rows, row => row.tag, @columns)
+
+  fn download() {
+    name = "{@report.plot} {@report.date}.csv"
+    Files.download(Files.from_bytes(name, "text/csv", spreadsheet.of(@lines)))
+  }
+
+  <title>"{@report.plot}, survey {number}"</title>
+  <BackLink href="/plots/{id}">{@report.plot}</BackLink>
+  <header>
+    <hgroup><h1>"Survey of {locale.date(@report.date)}"</h1><Credits report={@report}/></hgroup>
+    <button on.click={download()}><Icon name={icons.download}/>"Download CSV"</button>
+  </header>
+  if @report.is_corrected_later {
+    <p class="alert">
+      <span>
+        "These figures are as they were published. "
+        <a href="/plots/{id}/surveys/{number + 1}">"The next survey"</a>
+        " corrects some of them."
+      </span>
+    </p>
+  }
+  if not @report.remarks.is_blank() { <blockquote class="remarks">{@report.remarks}</blockquote> }
+  if @report.previous_date is some(previous) {
+    <Headline whole={@report.bridge}/>
+    <Chart
+      whole={@report.bridge}
+      old_note={locale.date(previous)}
+      new_note={locale.date(@report.date)}
+    />
+  } else {
+    <dl class="stats">
+      <div><dt>"Standing timber"</dt><dd>"{amounts.plain(@report.bridge.new_total)} m³"</dd></div>
+      <div><dt>"Trees tagged in this first survey"</dt><dd>"{@lines.size}"</dd></div>
+    </dl>
+  }
+  <Corrections lines={@lines}/>
+  <section>
+    <h2>"Tree by tree, in m³"</h2>
+    <DataTable table={@table} label="Trees" empty="This survey found no trees.">
+      view cell(row, field) { <TreeCell row={row} field={field}/> }
+    </DataTable>
+  </section>
+}
+
+view Credits(report: Report) {
+  <p>
+    if not report.crew.is_empty() { "Measured by {locale.list(report.crew)}. " }
+    "Published by {report.publisher} on {locale.moment_date(report.published_at)}."
+  </p>
+}

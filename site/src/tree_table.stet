@@ -1,0 +1,99 @@
+// The table of a survey's trees, which the crew's sheet and the published report share.
+import fields
+import locale
+import extra/data_table { Column, FilterOption }
+import ../../share/lines { Line }
+import ../../share/trees { CubicMeters }
+import ./amounts { Change }
+import ./status { Status, StatusLabel }
+
+// `change` is what has really happened to the tree, and leaves out any correction.
+pub data TreeRow {
+  tag: Text,
+  species: Text,
+  status: Status,
+  is_corrected: Bool,
+  reported: CubicMeters?,
+  correction: CubicMeters,
+  change: CubicMeters,
+  now: CubicMeters?,
+  note: Text,
+}
+
+pub TreeRow is fields.Fields
+
+pub fn row_of(line: Line) -> TreeRow {
+  explained = line.explain()
+  TreeRow {
+    tag: line.tag,
+    species: line.species,
+    status: status.of(line),
+    is_corrected: line.reading?.mistake() is not none,
+    reported: line.reported,
+    correction: explained.changes.corrections,
+    change: explained.new_total - explained.old_total - explained.changes.corrections,
+    now: line.reading?.volume(),
+    note: line.reading?.note else "",
+  }
+}
+
+pub fn in_tag_order(take lines: List<Line>) -> List<Line> {
+  locale.sort_by(edit lines, line => line.tag)
+  lines
+}
+
+pub fn columns() -> List<Column> {
+  statuses = Status.all.map(it => FilterOption { value: it.name, label: it.label })
+  [
+    data_table.column("tag", "Tag"),
+    data_table.column("species", "Species", filter: true),
+    data_table.column("status", "Status", options: statuses, cell_class: "card-top"),
+    data_table.column("is_corrected", "Corrected", filter: true, hidden: true),
+    data_table.column("reported", "Before", searchable: false),
+    data_table.column("correction", "Correction", searchable: false),
+    data_table.column("change", "Change", searchable: false),
+    data_table.column("now", "Now", searchable: false),
+    data_table.column("note", "Note", cell_class: "wrap"),
+  ]
+}
+
+pub view TreeCell(row: TreeRow, field: Str) {
+  match field {
+    "species" => "{row.species}"
+    "status" => <StatusLabel status={row.status}/>
+    "reported" => "{amounts.or_dash(row.reported)}"
+    "is_corrected" => if row.is_corrected { "Yes" }
+    "correction" => <Change amount={row.correction}/>
+    "change" => <Change amount={row.change}/>
+    "now" => "{amounts.or_dash(row.now)}"
+    "note" => "{row.note}"
+    else => <span class="tag">{row.tag}</span>
+  }
+}
+
+// Each mistake that a survey puts right, with the crew's reason.
+pub view Corrections(lines: List<Line>) {
+  live corrected = in_tag_order(lines.filter(line => line.reading?.mistake() is not none))
+
+  if @corrected.is_empty() { return }
+  <section>
+    <h2>"Corrections to the previous survey"</h2>
+    <ul class="list corrections">
+      for line in @corrected {
+        <li>
+          <div>
+            <span>"Tree {line.tag} {what_was_wrong(line)}"</span>
+            <small>{line.reading?.mistake() else ""}</small>
+          </div>
+          <strong class="number">"{amounts.signed(line.explain().changes.corrections)} m³"</strong>
+        </li>
+      }
+    </ul>
+  </section>
+}
+
+pub fn what_was_wrong(line: Line) -> Text {
+  correction = line.reading?.correction else return "shouldn't have been counted"
+  reported = line.reported else return "was left out, but had {amounts.plain(correction.volume)} m³"
+  "was reported as {amounts.plain(reported)} m³, but had {amounts.plain(correction.volume)}"
+}
