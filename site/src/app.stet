@@ -6,6 +6,7 @@ import ./layout { Porch }
 import ./account_screen
 import ./home_screen
 import ./people_screen
+import ./plot_screen
 import ./report_screen
 import ./reset_screens
 import ./sign_in { SignInForm }

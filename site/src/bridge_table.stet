@@ -47,5 +47,5 @@ view Title(row: Row) {
   } else {
     <a class="row-link" href="/plots/{row.plot_id}">{row.title}</a>
   }
-  <small class="under">{row.note}</small>
+  <small class="under">" {row.note}"</small>
 }

@@ -3,6 +3,7 @@ import ../../src/account
 import ../../src/plots
 import ../../src/statements
 import ./layout { Shell }
+import ./plot_list { PlotList }
 import ./statement_screen { StatementView }
 
 view HomeScreen(edit from: Int? = none) at "/" in Shell {
@@ -13,9 +14,6 @@ view HomeScreen(edit from: Int? = none) at "/" in Shell {
   if @me.role is :owner {
     <StatementView title="Your timber" statement={@statement} from={edit @from}/>
   } else {
-    <h1>"Plots"</h1>
-    <ul class="list">
-      for plot in @listed { <li>{plot.details.name}</li> }
-    </ul>
+    <PlotList listed={@listed} may_add={@me.role is :chief}/>
   }
 }
