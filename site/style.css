@@ -51,3 +51,15 @@ fieldset[name=code] { display: contents }
   font-weight: 600;
   font-variant-numeric: tabular-nums;
 }
+
+form > footer > .apart { margin-inline-end: auto }
+.surveys { display: grid; grid-template-columns: repeat(auto-fill, minmax(min(21rem, 100%), 1fr)); gap: 1rem }
+.survey-card { color: inherit; text-decoration: none }
+.survey-card:hover { border-color: var(--primary) }
+.tally { display: grid; gap: 0.375rem }
+.tally progress { width: 100% }
+
+.quick-entry > .row { align-items: start }
+.quick-entry > .row > * { flex: 1 1 7rem; max-width: 14rem }
+.quick-entry > .row > .row { flex: none; max-width: 100%; align-self: end }
+.quick-entry .row :is(input, button) { min-height: 2.75rem; font-size: 1rem }

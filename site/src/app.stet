@@ -9,6 +9,7 @@ import ./people_screen
 import ./plot_screen
 import ./report_screen
 import ./reset_screens
+import ./sheet_screen
 import ./sign_in { SignInForm }
 
 // The page's settings, which an ordinary app leaves as they are.

@@ -8,6 +8,7 @@ import ../../share/trees { CubicMeters }
 import ../../src/plots { Overview }
 import ./amounts
 import ./plot_forms { NewPlotDialog }
+import ./survey_card { SurveyCard }
 
 pub data PlotRow {
   id: Text,
@@ -32,7 +33,15 @@ pub view PlotList(listed: List<Overview>, may_add: Bool) {
       </button>
     }
   </header>
-  <PlotTable listed={listed}/>
+  if listed.any(plot => plot.under_way is not none) {
+    <section>
+      <h2>"Surveys under way"</h2>
+      <div class="surveys">
+        for plot in listed { <SurveyCard plot={plot}/> }
+      </div>
+    </section>
+  }
+  <section><h2>"All plots"</h2><PlotTable listed={listed}/></section>
   if @is_adding { <NewPlotDialog on.close={@is_adding = false}/> }
 }
 

@@ -7,12 +7,14 @@ import ./bridge_table { BridgeTable }
 import ./chart { Chart, Headline }
 import ./layout { BackLink, Shell }
 import ./plot_forms { EditPlotDialog }
+import ./survey_card { StartDialog, SurveyCard }
 
 view PlotScreen(id: Text) at "/plots/{id}" in Shell {
   live me = await Server.account.me()
   live plot = await Server.plots.one(id)
   live surveys = await Server.reports.surveys(id)
   var is_editing = false
+  var is_starting = false
 
   <title>{@plot.details.name}</title>
   <BackLink href="/">"All plots"</BackLink>
@@ -25,7 +27,11 @@ view PlotScreen(id: Text) at "/plots/{id}" in Shell {
       </p>
     </hgroup>
     if @me.role is :chief { <button on.click={@is_editing = true}>"Edit plot"</button> }
+    if @me.role is not :owner and @plot.under_way is none {
+      <button class="primary" on.click={@is_starting = true}>"Start a survey"</button>
+    }
   </header>
+  <SurveyCard plot={@plot}/>
   if @surveys.is_empty() {
     <p class="empty">"No survey of this plot has been published yet."</p>
   } else {
@@ -34,6 +40,9 @@ view PlotScreen(id: Text) at "/plots/{id}" in Shell {
       <h2>"Published surveys"</h2>
       <BridgeTable rows={rows_of(id, @surveys)} label="Published surveys" heading="Survey"/>
     </section>
+  }
+  if @is_starting {
+    <StartDialog plot_id={id} on.close={@is_starting = false}/>
   }
   if @is_editing {
     <EditPlotDialog plot={@plot} on.close={@is_editing = false}/>

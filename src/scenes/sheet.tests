@@ -1,0 +1,76 @@
+// The crew at work on a survey.
+import test_tabs { BrowserTab, css }
+import server/scenarios { becomes_true, wait }
+import ../forest { new_forest, record, start_survey, surveyed_forest }
+import ../main { play }
+import ./report { table_rows }
+
+with scenarios, test_tabs
+
+fn measure(tab: BrowserTab, tag: Str, volume: Str) {
+  tab.type(css("#quick-tag"), tag)
+  tab.type("Volume (m³)", volume)
+  tab.press_in("Volume (m³)", "enter")
+}
+
+test "the crew starts a first survey, and tags trees from the keyboard" {
+  play(() => {
+    site = new_forest()
+    tab = site.crew.open_tab("/plots/{site.ridge}")
+    tab.click("Start a survey")
+    tab.click("Start")
+    expect tab.is_visible("Survey of Mar 1, 2027")
+    tab.type("Species of the new tree", "Ash")
+    measure(tab, "10", "1.25")
+    expect tab.is_focused(css("#quick-tag")) and tab.value("Volume (m³)") == ""
+    measure(tab, "9", "2")
+    expect table_rows(tab) == ["9|Ash|New|–|–|+2.000|2.000|", "10|Ash|New|–|–|+1.250|1.250|"]
+  })
+}
+
+test "a volume that can't be right isn't saved" {
+  play(() => {
+    site = new_forest()
+    tab = site.crew.open_tab("/surveys/{start_survey(site.crew, site.ridge, "2025-06-01")}")
+    for volume in ["", "0", "-1", "2001", "1.2345", "big"] {
+      measure(tab, "1", volume)
+      expect tab.count(css(".field-error, .form-error")) == 1
+      expect tab.is_visible("0 recorded · 0 missing · 0 shrinking")
+    }
+  })
+}
+
+test "tags are matched as they're typed, and a colleague's entries come in" {
+  play(() => {
+    site = surveyed_forest()
+    id = start_survey(site.crew, site.ridge, "2025-06-01")
+    tab = site.crew.open_tab("/")
+    tab.click("Open the survey of Ridge")
+    tab.type(css("#quick-tag"), "03")
+    expect tab.is_visible("Tree 3 (Oak) had 2.000 m³ last time.")
+    tab.click("Dead")
+    tab.type(css("#quick-tag"), "4")
+    tab.click("Harvested")
+    measure(tab, "5", "17.1")
+    expect tab.is_visible("Tree 5 (Oak) is recorded at 17.100 m³, down from 17.500. Check it.")
+
+    record(site.chief, id, "1", :standing(4.5))
+    expect becomes_true(15s, () => tab.is_visible("4 recorded · 2 missing · 1 shrinking"))
+    expect tab.texts(css("tbody .dot, tbody .badge"))
+      == ["Standing", "Missing", "Dead", "Harvested", "Shrinking", "Missing"]
+    tab.type(css("#quick-tag"), "1")
+    expect tab.is_disabled("Record") and tab.is_disabled("Dead")
+  })
+}
+
+test "a tree is recorded, with no complaint, whatever the network does" {
+  play(() => {
+    site = surveyed_forest()
+    tab = site.crew.open_tab("/surveys/{start_survey(site.crew, site.ridge, "2025-06-01")}")
+    tab.set_network(each(:lost_request(1), :lost_reply(1), :repeat(5s)))
+    measure(tab, "1", "4.5")
+    wait(45s)
+    expect tab.is_visible("1 recorded · 5 missing · 0 shrinking")
+    expect tab.count(css(".form-error")) == 0 and tab.value(css("#quick-tag")) == ""
+  })
+}
