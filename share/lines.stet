@@ -1,10 +1,10 @@
 // A line of the survey book has what two surveys in a row say about one tag.
 import ./bridge { Bridge, Changes }
-import ./trees { Correction, CubicMeters, Reading, Tag, Volume }
+import ./trees { Correction, CubicMeters, Reading, Species, Tag, Volume }
 
 // `reported` is the tree's volume in the previous survey, if it was standing in that. `reading` is
 // none until the crew has accounted for the tree.
-pub data Line { key tag: Tag, species: Text = "", reported: Volume?, reading: Reading? }
+pub data Line { key tag: Tag, species: Species = "", reported: Volume?, reading: Reading? }
 
 // The tree's volume at the previous survey, once any mistake has been corrected.
 pub fn Line.restated(self) -> Volume? {

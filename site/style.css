@@ -59,7 +59,17 @@ form > footer > .apart { margin-inline-end: auto }
 .tally { display: grid; gap: 0.375rem }
 .tally progress { width: 100% }
 
+.desk { display: flex; flex-wrap: wrap; align-items: start; gap: 1rem }
+.desk > * { flex: 1 1 24rem }
+.desk > :empty { display: none }
 .quick-entry > .row { align-items: start }
-.quick-entry > .row > * { flex: 1 1 7rem; max-width: 14rem }
-.quick-entry > .row > .row { flex: none; max-width: 100%; align-self: end }
+.quick-entry > .row > * { flex: 1 1 7rem }
+.quick-entry > .row > .row { flex-basis: 100% }
 .quick-entry .row :is(input, button) { min-height: 2.75rem; font-size: 1rem }
+.hint { display: flex; flex-wrap: wrap; gap: 0 0.5rem }
+
+.flags { --gap: 0.375rem; width: 100% }
+.flags p { width: 100%; max-width: none }
+.flags .tag { background: var(--card) }
+.pair { display: grid; grid-auto-flow: column; grid-auto-columns: 1fr; gap: 1rem }
+.correction { padding-inline-start: 0.75rem; border-inline-start: 3px solid var(--cause) }

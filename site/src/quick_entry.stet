@@ -3,12 +3,12 @@ import calls { Edit }
 import text_search
 import widgets/combobox
 import ../../share/lines { Line }
-import ../../share/trees { Finding, Reading, Species, Volume }
+import ../../share/trees { Finding, Reading, Species, Tag, Volume }
 import ../../src/fieldwork { Sheet }
 import ./amounts
 import ./status
 
-pub view QuickEntry(sheet: Sheet) {
+pub view QuickEntry(sheet: Sheet, on.open: Tag) {
   var typed_tag = ""
   var typed_species = ""
   var last_saved = ""
@@ -23,6 +23,11 @@ pub view QuickEntry(sheet: Sheet) {
     entry = Edit.of(none, some(Reading { finding, species }))
     _ = await Server.fieldwork.record(sheet.id, @typed_tag, entry)
     @last_saved = @tag else ""
+    @typed_tag = ""
+  }
+
+  fn open() {
+    on.open(@tag else return)
     @typed_tag = ""
   }
 
@@ -69,13 +74,33 @@ pub view QuickEntry(sheet: Sheet) {
         }
       </div>
     </div>
-    <p class="muted" role="status">
+    <p class="muted hint" role="status">
       if @known is some(line) {
-        "{describe(line)}"
+        <span>{describe(line)}</span>
+        <button
+          type="button"
+          class="link"
+          on.click={
+            open()
+            form.reset()
+          }
+        >
+          if line.is_missing() { "Was that a mistake?" } else { "Change its entry" }
+        </button>
       } else if @is_new and sheet.previous_date is not none {
-        "No tree with that tag was standing last time."
+        <span>"No tree with that tag was standing last time."</span>
+        <button
+          type="button"
+          class="link"
+          on.click={
+            open()
+            form.reset()
+          }
+        >
+          "Was it overlooked?"
+        </button>
       } else if sheet.lines.first_where(line => line.tag == @last_saved) is some(line) {
-        "{describe(line)}"
+        <span>{describe(line)}</span>
       } else {
         "Type a tag and its volume, and press Enter."
       }

@@ -1,5 +1,7 @@
-// What has become of a tree, in one word.
+// What has become of a tree, in a word or two.
+import ../../share/bridge { Cause }
 import ../../share/lines { Line }
+import ./amounts
 
 pub table Status | label: Str   | class: Literal {
   missing        | "Missing"    | "badge danger"
@@ -25,3 +27,16 @@ pub fn of(line: Line) -> Status {
 }
 
 pub view StatusLabel(status: Status) { <span class={status.class}>{status.label}</span> }
+
+// What one tree adds to each bar of the chart.
+pub view Causes(line: Line) {
+  changes = line.explain().changes
+
+  <span class="row causes">
+    for cause in Cause.all if changes.due_to(cause) != 0 {
+      <span class="dot cause-{cause.name}">
+        "{cause.label} {amounts.signed(changes.due_to(cause))}"
+      </span>
+    }
+  </span>
+}

@@ -24,7 +24,7 @@ test "the crew starts a first survey, and tags trees from the keyboard" {
     measure(tab, "10", "1.25")
     expect tab.is_focused(css("#quick-tag")) and tab.value("Volume (m³)") == ""
     measure(tab, "9", "2")
-    expect table_rows(tab) == ["9|Ash|New|–|–|+2.000|2.000|", "10|Ash|New|–|–|+1.250|1.250|"]
+    expect table_rows(tab) == ["9|Ash|New|–|–|+2.000|2.000||", "10|Ash|New|–|–|+1.250|1.250||"]
   })
 }
 
