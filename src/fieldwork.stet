@@ -3,6 +3,7 @@ import calls { Edit }
 import time
 import server/backend { Tx, User }
 import server/private_rows { Private }
+import ../share/bridge { Bridge }
 import ../share/lines { Line }
 import ../share/trees { Reading, Readings, Tag }
 import ./access { Fieldwork }
@@ -26,11 +27,13 @@ pub data Sheet {
   previous_date: time.Date?,
   stage: Stage,
   lines: List<Line>,
+  bridge: Bridge,
 }
 
 export query sheet(user: User, db: State, id: Text) -> Sheet {
   Fieldwork { plot_id, survey, .. } = access.fieldwork(db, user, id)
   (plot, previous) = (access.plot(db, user, plot_id), access.latest(db, user, plot_id))
+  before: Readings = previous?.readings else Map()
   Sheet {
     id,
     revision: survey.revision,
@@ -40,7 +43,8 @@ export query sheet(user: User, db: State, id: Text) -> Sheet {
     date: survey.date,
     previous_date: previous?.date,
     stage: survey.stage,
-    lines: matching.match_tags(previous?.readings else Map(), survey.readings),
+    lines: matching.match_tags(before, survey.readings),
+    bridge: matching.restate(before, survey.readings),
   }
 }
 

@@ -66,3 +66,11 @@ pub view Field(label: Str, ...input) {<div><label>{label} <input .../></label></
 pub view BackLink(children: view(), ...a) {
   <a class="back" ...><Icon name={icons.arrow_left}/>children()</a>
 }
+
+// The foot of a form in a dialog.
+pub view Buttons(accept: Str, on.cancel) {
+  <footer>
+    <button type="button" on.click={on.cancel()}>"Cancel"</button>
+    <button class="primary">{accept}</button>
+  </footer>
+}

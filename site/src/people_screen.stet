@@ -6,7 +6,7 @@ import widgets/menus
 import widgets/toasts
 import ../../src/people { Person }
 import ../../src/roles { Role }
-import ./layout { Field, Shell }
+import ./layout { Buttons, Field, Shell }
 
 view PeopleScreen() at "/people" in Shell {
   live everyone = await Server.people.list()
@@ -85,10 +85,7 @@ view InviteDialog(on.close) {
         </select>
       </label>
       <p class="muted">"A chief forester can demote or disable any other, including you."</p>
-      <footer>
-        <button type="button" on.click={on.close()}>"Cancel"</button>
-        <button class="primary">"Invite"</button>
-      </footer>
+      <Buttons accept="Invite" on.cancel={on.close()}/>
     </form>
   </dialog.Dialog>
 }

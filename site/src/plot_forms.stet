@@ -5,7 +5,7 @@ import router
 import widgets/dialog
 import ../../src/people
 import ../../src/plots { Details, Overview }
-import ./layout { Field }
+import ./layout { Buttons, Field }
 
 pub view NewPlotDialog(on.close) {
   var draft = Draft<Details>.blank()
@@ -21,10 +21,7 @@ pub view NewPlotDialog(on.close) {
     >
       <h2>"Add a plot"</h2>
       <PlotFields plot={edit @draft}/>
-      <footer>
-        <button type="button" on.click={on.close()}>"Cancel"</button>
-        <button class="primary">"Add"</button>
-      </footer>
+      <Buttons accept="Add" on.cancel={on.close()}/>
     </form>
   </dialog.Dialog>
 }

@@ -1,21 +1,32 @@
-// A survey that's under way, where the crew records its trees.
+// A survey that's under way, where the crew records its trees and a chief forester reviews them.
 import icons { Icon }
 import locale
 import extra/data_table { DataTable }
+import widgets/tabs
 import ../../share/lines { Line }
 import ../../share/trees { Tag }
-import ../../src/fieldwork
+import ../../src/account
+import ../../src/fieldwork { Sheet }
+import ./chart { Chart, Headline }
+import ./decisions { Decisions }
 import ./entry_editor { EntryEditor }
 import ./flags { Flags }
 import ./layout { BackLink, Shell }
 import ./quick_entry { QuickEntry }
 import ./survey_card { ProgressBar, StageBadge }
-import ./tree_table { TreeCell }
+import ./tree_table { Corrections, TreeCell }
+
+table Part | label: Str {
+  trees    | "Trees"
+  changes  | "What the owner will see"
+}
 
 view SheetScreen(id: Text) at "/surveys/{id}" in Shell {
+  live me = await Server.account.me()
   live sheet = await Server.fieldwork.sheet(id)
   live ordered = tree_table.in_tag_order(@sheet.lines)
   live is_locked = @sheet.stage is :handed_in
+  var part = Part.trees
   var open_tag: Tag? = none
 
   <title>"Survey of {@sheet.plot}"</title>
@@ -25,7 +36,11 @@ view SheetScreen(id: Text) at "/surveys/{id}" in Shell {
       <h1>"Survey of {locale.date(@sheet.date)}"</h1>
       <p><StageBadge stage={@sheet.stage}/>" Hidden from {@sheet.owner} until it's published."</p>
     </hgroup>
+    <div class="row"><Decisions sheet={@sheet} is_chief={@me.role is :chief}/></div>
   </header>
+  if @sheet.stage is :sent_back(reason) {
+    <p class="alert warning remarks">"Sent back: {reason}"</p>
+  }
   <ProgressBar tally={lines.tally(@ordered)}/>
   <div class="desk">
     if not @is_locked { <QuickEntry sheet={@sheet} on.open={@open_tag = value}/> }
@@ -33,7 +48,25 @@ view SheetScreen(id: Text) at "/surveys/{id}" in Shell {
       <Flags ordered={@ordered} is_locked={@is_locked} on.open={@open_tag = value}/>
     </div>
   </div>
-  <Trees ordered={@ordered} is_locked={@is_locked} on.open={@open_tag = Tag.of(value)}/>
+  <tabs.Tabs
+    id="parts"
+    aria-label="Parts"
+    items={Part.all}
+    selected={@part}
+    on.select={@part = value}
+  >
+    view label(tab) { "{tab.label}" }
+  </tabs.Tabs>
+  <tabs.Panel id="parts" class="stack">
+    match @part {
+      :trees => <Trees
+        ordered={@ordered}
+        is_locked={@is_locked}
+        on.open={@open_tag = Tag.of(value)}
+      />
+      :changes => <Preview sheet={@sheet}/>
+    }
+  </tabs.Panel>
   if @open_tag is some(tag) {
     line = @ordered.first_where(it => it.tag == tag)
       else Line { tag, reported: none, reading: none }
@@ -61,4 +94,19 @@ view Trees(ordered: List<Line>, is_locked: Bool, on.open: Text) {
       }
     }
   </DataTable>
+}
+
+view Preview(sheet: Sheet) {
+  if sheet.lines.any(line => line.is_missing()) {
+    <p class="alert">
+      "The missing trees are left out of both totals until they're accounted for."
+    </p>
+  }
+  <Headline whole={sheet.bridge}/>
+  <Chart
+    whole={sheet.bridge}
+    old_note={sheet.previous_date.map(date => locale.date(date)) else "Not surveyed before."}
+    new_note={locale.date(sheet.date)}
+  />
+  <Corrections lines={sheet.lines}/>
 }

@@ -5,7 +5,7 @@ import widgets/dialog
 import ../../share/lines { Tally }
 import ../../src/fieldwork { Stage }
 import ../../src/plots { Overview }
-import ./layout { Field }
+import ./layout { Buttons, Field }
 
 pub view SurveyCard(plot: Overview) {
   survey = plot.under_way else return
@@ -61,10 +61,7 @@ pub view StartDialog(plot_id: Str, on.close) {
       <h2>"Start a survey"</h2>
       <Field label="Date of the fieldwork" name="date" type="date" value={@today} required/>
       <p class="muted">"The owner sees nothing of it until a chief forester publishes it."</p>
-      <footer>
-        <button type="button" on.click={on.close()}>"Cancel"</button>
-        <button class="primary">"Start"</button>
-      </footer>
+      <Buttons accept="Start" on.cancel={on.close()}/>
     </form>
   </dialog.Dialog>
 }
