@@ -73,3 +73,4 @@ form > footer > .apart { margin-inline-end: auto }
 .flags .tag { background: var(--card) }
 .pair { display: grid; grid-auto-flow: column; grid-auto-columns: 1fr; gap: 1rem }
 .correction { padding-inline-start: 0.75rem; border-inline-start: 3px solid var(--cause) }
+.rows-to-import { min-height: 8rem; max-height: 40vh; font-family: ui-monospace, monospace }

@@ -7,6 +7,7 @@ import ./main { play }
 import ./people { invited }
 import ./plots { add_plot }
 import ./review
+import ./fieldwork
 
 // This fails if an owner can see or change what's another's, or if anyone can use what's only for a
 // higher role. It finds each export by itself.
@@ -84,7 +85,8 @@ fn take_every_step(chief: TestClient, crew: TestClient, plot_id: Str, name: Str)
   false_start = start_survey(crew, plot_id, "2020-06-01")
   chief.send(Server.review.discard(seen_now(chief, false_start)))
   first = start_survey(crew, plot_id, "2020-06-01")
-  for tag in ["1", "2", "3"] { record(crew, first, tag, :standing(1)) }
+  crew.send(Server.fieldwork.record_many(first, "1,1\n2,1"))
+  record(crew, first, "3", :standing(1))
   crew.send(Server.review.hand_in(seen_now(crew, first)))
   chief.send(Server.review.send_back(seen_now(chief, first), "Check for {name}"))
   _ = chief.send(Server.review.publish(seen_now(chief, first), "Remarks for {name}"))

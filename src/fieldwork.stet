@@ -4,6 +4,7 @@ import time
 import server/backend { Tx, User }
 import server/private_rows { Private }
 import ../share/bridge { Bridge }
+import ../share/field_file
 import ../share/lines { Line }
 import ../share/trees { Reading, Readings, Tag }
 import ./access { Fieldwork }
@@ -111,6 +112,32 @@ export mutation record(
 
   save(edit db, work)
   saved
+}
+
+// Records every row of a file, or none of them. It never replaces an entry, so the same file can be
+// imported again once it has more rows.
+export mutation record_many(user: User, edit db: State, id: Text, rows: Text) {
+  var work = in_field(db, user, id)
+  in_file = field_file.read(rows) catch problem { fail calls.invalid(problem.message) }
+  previous: Readings = access.latest(db, user, work.plot_id)?.readings else Map()
+  var found = List<(Tag, Reading)>()
+  for tag, reading in in_file {
+    if work.survey.readings.get(tag) is some(saved) {
+      if saved.finding == reading.finding { continue }
+      fail calls.invalid("Tree {tag} already has a different entry. Clear that, or remove its row.")
+    }
+
+    species = if reading.species.is_empty() {
+      previous.get(tag)?.species else ""
+    } else {
+      reading.species
+    }
+
+    found.push((tag, Reading { ..reading, species }))
+  }
+
+  enter(db, user, edit work, found)
+  save(edit db, work)
 }
 
 fn enter(db: State, user: User, edit work: Fieldwork, found: [(Tag, Reading)]) {

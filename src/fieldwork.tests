@@ -1,6 +1,6 @@
 import tasks
 import server/scenarios { kill }
-import ./forest { day, new_forest, start_survey }
+import ./forest { day, new_forest, publish_survey, start_survey }
 import ./main { play }
 import ./people { invited }
 
@@ -72,5 +72,22 @@ test "of three people who act at once, one starts the survey and one records eac
       expect replies.count(reply => reply.status() == 200) == 1
       expect site.crew.send(Server.fieldwork.sheet(id)).lines.size == 4
     })
+  })
+}
+
+test "a plot that's full can still be resurveyed, but takes no more trees" {
+  set_time_limit(2m)
+  play(() => {
+    site = new_forest()
+    for year in 2020..=2021 {
+      id = start_survey(site.crew, site.ridge, "{year}-06-01")
+      rows = List.filled_by(2_000, i => "{i},{year - 21},Giant sequoia")
+      site.crew.send(Server.fieldwork.record_many(id, rows.join("\n")))
+      expect forest.record(site.crew, id, "EXTRA", :standing(1)) fails e
+        and e.message.contains("up to 2,000 trees")
+      expect site.crew.send(Server.fieldwork.sheet(id)).bridge.new_total.to_int(:down)
+        == 2_000 * (year - 21)
+      publish_survey(site.chief, id)
+    }
   })
 }

@@ -11,6 +11,7 @@ import ./chart { Chart, Headline }
 import ./decisions { Decisions }
 import ./entry_editor { EntryEditor }
 import ./flags { Flags }
+import ./import_dialog { ImportDialog }
 import ./layout { BackLink, Shell }
 import ./quick_entry { QuickEntry }
 import ./survey_card { ProgressBar, StageBadge }
@@ -27,6 +28,7 @@ view SheetScreen(id: Text) at "/surveys/{id}" in Shell {
   live ordered = tree_table.in_tag_order(@sheet.lines)
   live is_locked = @sheet.stage is :handed_in
   var part = Part.trees
+  var is_importing = false
   var open_tag: Tag? = none
 
   <title>"Survey of {@sheet.plot}"</title>
@@ -36,7 +38,12 @@ view SheetScreen(id: Text) at "/surveys/{id}" in Shell {
       <h1>"Survey of {locale.date(@sheet.date)}"</h1>
       <p><StageBadge stage={@sheet.stage}/>" Hidden from {@sheet.owner} until it's published."</p>
     </hgroup>
-    <div class="row"><Decisions sheet={@sheet} is_chief={@me.role is :chief}/></div>
+    <div class="row">
+      if not @is_locked {
+        <button on.click={@is_importing = true}><Icon name={icons.upload}/>"Import"</button>
+      }
+      <Decisions sheet={@sheet} is_chief={@me.role is :chief}/>
+    </div>
   </header>
   if @sheet.stage is :sent_back(reason) {
     <p class="alert warning remarks">"Sent back: {reason}"</p>
@@ -67,6 +74,9 @@ view SheetScreen(id: Text) at "/surveys/{id}" in Shell {
       :changes => <Preview sheet={@sheet}/>
     }
   </tabs.Panel>
+  if @is_importing {
+    <ImportDialog sheet={@sheet} on.close={@is_importing = false}/>
+  }
   if @open_tag is some(tag) {
     line = @ordered.first_where(it => it.tag == tag)
       else Line { tag, reported: none, reading: none }

@@ -74,3 +74,28 @@ test "a tree is recorded, with no complaint, whatever the network does" {
     expect tab.count(css(".form-error")) == 0 and tab.value(css("#quick-tag")) == ""
   })
 }
+
+test "an import matches tags, and records nothing if it contradicts an entry" {
+  play(() => {
+    site = surveyed_forest()
+    id = start_survey(site.crew, site.ridge, "2025-06-01")
+    record(site.crew, id, "2", :standing(3.2), corrected_to: 3)
+    tab = site.crew.open_tab("/surveys/{id}")
+    tab.click("Import")
+    tab.type("Rows", "1,4.75\n2,3.3")
+    tab.click("Record them")
+    expect tab.has_text(css("dialog"), "Tree 2 already has a different entry.")
+    expect table_rows(tab)[0] == "1|Oak|Missing|4.000|–|–|–||"
+
+    tab.add_file("logger.csv", "text/csv", "1,4.75\n2,3.2\n3,dead\n11,0.125,Ash")
+    tab.type(css("input[type=file]"), "logger.csv")
+    expect tab.is_visible("3 matched · 1 new · 3 still missing")
+    tab.click("Record them")
+    expect table_rows(tab).filter(row => not row.contains("Missing")) == [
+      "1|Oak|Standing|4.000|–|+0.750|4.750||",
+      "2|Oak|Standing|1.000|+2.000|+0.200|3.200||",
+      "3|Oak|Dead|2.000|–|−2.000|0.000||",
+      "11|Ash|New|–|–|+0.125|0.125||",
+    ]
+  })
+}

@@ -1,0 +1,49 @@
+// Reads the rows that a crew brings from a spreadsheet or a data logger. Each has a tag, then a
+// volume or "dead" or "harvested", and then perhaps a species.
+import csv
+import ./trees { CubicMeters, Finding, Reading, Readings, Species, Tag, Volume }
+
+pub data Unreadable { message: Text }
+
+pub fn read(text: Str) -> Readings {
+  separator = csv.guess_separator(text)
+  rows = csv.rows(csv.repair(text, separator), separator) catch error {
+    fail Unreadable { message: "Line {error.line} can't be read. Check its quotation marks." }
+  }
+
+  var found: Readings = Map()
+  for i, cells in rows {
+    if cells.all(cell => cell.is_blank()) { continue }
+    if i == 0 and cell_at(cells, 0).equals_no_case_ascii("tag") { continue }
+    tag = trees.read_tag(cell_at(cells, 0))
+      else fail Unreadable { message: "“{cell_at(cells, 0).first_bytes(40)}” isn't a tag." }
+    if found.has(tag) { fail Unreadable { message: "Tree {tag} is listed twice." } }
+    found[tag] = reading_of(tag, cells)
+  }
+
+  if found.size == 0 { fail Unreadable { message: "There are no trees in that." } }
+  found
+}
+
+fn cell_at(cells: [Text], column: Int) -> Str { cells.get(column)?.trim() else "" }
+
+fn reading_of(tag: Tag, cells: [Text]) -> Reading {
+  finding = finding_of(cell_at(cells, 1)) else fail Unreadable {
+    message: "Tree {tag} needs “dead”, “harvested” or a volume from 0.001 to 2,000, with up to three decimals.",
+  }
+
+  // A decimal comma in a file that's split at commas would put half of a volume in this column.
+  if Species.of(cell_at(cells, 2)) is some(species) and species.to_float() is none {
+    return Reading { finding, species }
+  }
+
+  fail Unreadable { message: "The third column of tree {tag} should be its species." }
+}
+
+fn finding_of(cell: Str) -> Finding? {
+  match cell.lower_ascii() {
+    "dead" => :dead
+    "harvested" => :harvested
+    else => :standing(try Volume.of(try CubicMeters.read(cell.replace(",", "."))))
+  }
+}
