@@ -74,3 +74,6 @@ form > footer > .apart { margin-inline-end: auto }
 .pair { display: grid; grid-auto-flow: column; grid-auto-columns: 1fr; gap: 1rem }
 .correction { padding-inline-start: 0.75rem; border-inline-start: 3px solid var(--cause) }
 .rows-to-import { min-height: 8rem; max-height: 40vh; font-family: ui-monospace, monospace }
+.causes { --gap: 1rem }
+.life { max-width: 44rem }
+.life .stack { gap: 0.375rem }

@@ -11,6 +11,7 @@ import ./report_screen
 import ./reset_screens
 import ./sheet_screen
 import ./sign_in { SignInForm }
+import ./tree_screen
 
 // The page's settings, which an ordinary app leaves as they are.
 const config = site.Config {}

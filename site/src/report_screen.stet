@@ -54,7 +54,15 @@ view ReportScreen(id: Text, number: Int) at "/plots/{id}/surveys/{number}" in Sh
   <section>
     <h2>"Tree by tree, in m³"</h2>
     <DataTable table={@table} label="Trees" empty="This survey found no trees.">
-      view cell(row, field) { <TreeCell row={row} field={field}/> }
+      view cell(row, field) {
+        if field == "tag" {
+          <a class="row-link tag" href="/plots/{id}/trees/{row.tag}" aria-label="Tree {row.tag}">
+            {row.tag}
+          </a>
+        } else {
+          <TreeCell row={row} field={field}/>
+        }
+      }
     </DataTable>
   </section>
 }

@@ -54,6 +54,19 @@ test "a report explains every tree, and gives the reason for each correction" {
   })
 }
 
+test "an owner follows one tree through the surveys" {
+  play(() => {
+    site = surveyed_forest()
+    publish_survey(site.chief, open_second_survey(site))
+    tab = site.ann.open_tab("/plots/{site.ridge}/surveys/1")
+    tab.click("Tree 2")
+    expect tab.texts(css(".life strong")) == ["1.000 m³", "3.200 m³"]
+    expect tab.texts(css(".life .dot"))
+      == ["New trees +1.000", "Corrections +2.000", "Growth +0.200"]
+    expect tab.is_visible("Last time it was reported as 1.000 m³, but had 3.000: Misread the tape")
+  })
+}
+
 test "another owner who follows a link to a report is told that it can't be found" {
   play(() => {
     site = surveyed_forest()
