@@ -5,13 +5,15 @@ import ./amounts
 import ./waterfall { Bar }
 
 pub view Headline(whole: Bridge) {
-  live restated = whole.old_total + whole.changes.corrections
+  live real_change = whole.new_total - whole.old_total - whole.changes.corrections
 
   <dl class="stats">
     <div><dt>"Reported before"</dt><dd>"{amounts.plain(whole.old_total)} m³"</dd></div>
-    <div><dt>"After corrections"</dt><dd>"{amounts.plain(@restated)} m³"</dd></div>
     <div>
-      <dt>"Change in the forest"</dt><dd>"{amounts.signed(whole.new_total - @restated)} m³"</dd>
+      <dt>"Mistakes corrected"</dt><dd>"{amounts.signed(whole.changes.corrections)} m³"</dd>
+    </div>
+    <div>
+      <dt>"Change in the forest"</dt><dd>"{amounts.signed(@real_change)} m³"</dd>
     </div>
     <div><dt>"Standing timber"</dt><dd>"{amounts.plain(whole.new_total)} m³"</dd></div>
   </dl>

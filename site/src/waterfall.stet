@@ -28,11 +28,13 @@ pub fn lay_out(whole: Bridge) -> Waterfall {
 }
 
 // A few years' change is small beside a forest's volume, and wouldn't show on a scale from zero. So
-// the scale starts a little below the lowest level.
+// the scale starts a little below the lowest level. That can be below zero, if a period includes
+// both a plot's first survey and the corrections to it.
 fn scale_for(lowest: Int, highest: Int) -> Scale {
-  start = if lowest == highest { 0 } else { max(0, lowest - (highest - lowest).ceil_div(3)) }
+  margin = if lowest == highest { lowest } else { (highest - lowest).ceil_div(3) }
+  start = if lowest < 0 { lowest } else { max(0, lowest - margin) }
   step = round_step((highest - start).ceil_div(6))
-  floor = start / step * step
+  floor = start.floor_div(step) * step
   Scale { floor, ceiling: max(floor + step, highest.ceil_div(step) * step), step }
 }
 
@@ -48,7 +50,7 @@ fn Scale.place(self, amount: CubicMeters) -> F64 {
 }
 
 fn Scale.total_bar(self, amount: CubicMeters) -> Bar {
-  Bar { cause: none, amount, start: 0.0, end: @place(amount) }
+  Bar { cause: none, amount, start: max(0.0, @place(0)), end: @place(amount) }
 }
 
 fn Scale.ticks(self) -> List<Tick> {

@@ -1,4 +1,4 @@
-import ../../share/bridge
+import ../../share/bridge { Changes }
 import ../../share/lines { Line }
 
 test "the bars join up, and stay on the scale" (trees: List<Line>) {
@@ -13,4 +13,13 @@ test "the bars join up, and stay on the scale" (trees: List<Line>) {
 test "a forest that hasn't changed is drawn from zero" {
   chart = lay_out(Bridge { old_total: 50, new_total: 50 })
   expect chart.floor == 0 and chart.bars[0].end == 100.0
+}
+
+test "the scale goes below zero if a period starts from nothing and its corrections are negative" {
+  chart = lay_out(Bridge { changes: Changes { corrections: -10, new_trees: 50 }, new_total: 40 })
+  expect chart.floor == -10
+  expect chart.bars.map(bar => (bar.start, bar.end)) == [
+    (20.0, 20.0), (20.0, 0.0), (0.0, 0.0), (0.0, 100.0), (100.0, 100.0), (100.0, 100.0),
+    (20.0, 100.0),
+  ]
 }

@@ -20,7 +20,7 @@ test "an owner's chart leads from the old total to the new, once that's publishe
     expect becomes_true(15s, () => tab.texts(css(".amount")) == figures)
     expect tab.texts(css(".name strong"))
       == ["Old total", "Corrections", "Growth", "New trees", "Death", "Harvest", "New total"]
-    expect tab.texts(css(".stats dd")) == ["30.000 m³", "33.500 m³", "−6.025 m³", "27.475 m³"]
+    expect tab.texts(css(".stats dd")) == ["30.000 m³", "+3.500 m³", "−6.025 m³", "27.475 m³"]
     expect tab.texts(css("tbody td"))[1..] == figures
     expect tab.is_visible("Jun 1, 2020 to Jun 1, 2025") and tab.count(css(".alert")) == 0
 
