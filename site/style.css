@@ -8,7 +8,8 @@
 }
 
 .short-form { max-width: 28rem }
-.porch { padding-top: 12vh }
+.porch { max-width: 36rem; margin-inline: auto; padding: 12vh 1rem 2rem }
+.sign-in :is(button, a) { width: 100%; text-align: center }
 .sign-in hgroup { text-align: center }
 .sign-in hgroup svg { width: 3rem; height: 3rem; margin-inline: auto; color: var(--primary-text) }
 .sign-in { width: 100%; max-width: 24rem; margin-inline: auto }
@@ -31,6 +32,13 @@ fieldset[name=code] { display: contents }
 .row-link { color: var(--primary-text); font-weight: 600 }
 .back { display: flex; align-items: center; gap: 0.375rem; width: fit-content; text-decoration: none }
 .remarks { white-space: pre-line; overflow-wrap: anywhere }
+blockquote.remarks {
+  margin-block-end: 1rem;
+  padding: 0.25rem 1rem;
+  border-inline-start: 3px solid var(--primary);
+  color: var(--foreground);
+  font: italic 1.125rem / 1.5 var(--font-heading);
+}
 
 .dot::before {
   content: "";
@@ -55,6 +63,7 @@ fieldset[name=code] { display: contents }
 form > footer > .apart { margin-inline-end: auto }
 .surveys { display: grid; grid-template-columns: repeat(auto-fill, minmax(min(21rem, 100%), 1fr)); gap: 1rem }
 .survey-card { color: inherit; text-decoration: none }
+.survey-card strong { color: var(--primary-text) }
 .survey-card:hover { border-color: var(--primary) }
 .tally { display: grid; gap: 0.375rem }
 .tally progress { width: 100% }
