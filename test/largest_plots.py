@@ -1,0 +1,75 @@
+#!/usr/bin/env python3
+"""Takes plots of the largest size through ten surveys on the built server, and checks the sums."""
+import http.cookiejar
+import json
+import os
+import subprocess
+import time
+import urllib.request
+import uuid
+from decimal import Decimal
+
+PLOTS, SURVEYS, TREES = 5, 10, 2000
+URL = os.environ["URL"]
+browser = urllib.request.build_opener(
+    urllib.request.ProxyHandler({}), urllib.request.HTTPCookieProcessor(http.cookiejar.CookieJar())
+)
+slowest = {}
+
+
+def call(export, **arguments):
+    headers = {"Content-Type": "application/json", "Idempotency-Key": str(uuid.uuid4()), "Origin": URL}
+    request = urllib.request.Request(f"{URL}/_calls/{export}", json.dumps(arguments).encode(), headers)
+    started = time.monotonic()
+    body = browser.open(request, timeout=30).read()
+    slowest[export] = max(slowest.get(export, 0), time.monotonic() - started)
+    return json.loads(body or "null", parse_float=Decimal)
+
+
+def wait_for_server():
+    for _ in range(300):
+        try:
+            return browser.open(f"{URL}/healthz", timeout=5)
+        except OSError:
+            time.sleep(0.1)
+    raise SystemExit("The server didn't start.")
+
+
+def survey(plot_id, year, volume):
+    survey_id = call("fieldwork/start", plot_id=plot_id, date=f"{year}-06-01")
+    rows = "\n".join(f"TREE-{tag:07},{volume},{'x' * 60}" for tag in range(TREES))
+    call("fieldwork/record_many", id=survey_id, rows=rows)
+    revision = call("fieldwork/sheet", id=survey_id)["revision"]
+    call("review/publish", seen={"id": survey_id, "revision": revision}, remarks="")
+
+
+def check():
+    call("account/sign_in", email="chief@example.com", password="a-long-password")
+    call("people/invite", name="Ann", email="ann@example.com", role="owner")
+    owner_id = call("people/list")[1]["id"]
+    for plot in range(PLOTS):
+        details = {"name": f"Plot {plot}", "location": "", "owner_id": owner_id}
+        plot_id = call("plots/add", details=details)
+        for number in range(SURVEYS):
+            survey(plot_id, 2000 + number, f"1999.{number:03}")
+
+    call("plots/list")
+    call("reports/survey", plot_id=plot_id, number=SURVEYS)
+    bridge = call("statements/of", owner_id=owner_id, from_year=2001)["bridge"]
+    old_total, growth = PLOTS * TREES * 1999, PLOTS * TREES * (SURVEYS - 1) * Decimal("0.001")
+    assert Decimal(bridge["old_total"]) == old_total, bridge
+    assert Decimal(bridge["changes"]["growth"]) == growth, bridge
+    assert Decimal(bridge["new_total"]) == old_total + growth, bridge
+    for export, seconds in slowest.items():
+        print(f"{export}: {seconds * 1000:.0f} ms at worst")
+
+
+settings = {"ADMIN_EMAIL": "chief@example.com", "ADMIN_PASSWORD": "a-long-password", "SMTP": "log"}
+with open("server.log", "w") as log:
+    server = subprocess.Popen([os.environ["PROGRAM"]], env=os.environ | settings, stdout=log, stderr=log)
+    try:
+        wait_for_server()
+        check()
+    finally:
+        server.terminate()
+        server.wait()
