@@ -51,6 +51,9 @@ test "an owner can't start, read or change a survey, even of their own plot" {
     expect start_survey(site.ann, site.ridge, "2020-06-01") fails e and e.kind is :forbidden
     id = start_survey(site.crew, site.ridge, "2020-06-01")
     expect site.ann.send(Server.fieldwork.sheet(id)) fails e and e.kind is :forbidden
+    expect site.ann.send(Server.fieldwork.record_many(id, "1,9")) fails e and e.kind is :forbidden
+    redating = Server.fieldwork.set_date(id, Edit.of(day("2020-06-01"), day("2020-06-02")))
+    expect site.ann.send(redating) fails e and e.kind is :forbidden
     expect forest.record(site.ann, id, "1", :standing(9)) fails e and e.kind is :forbidden
   })
 }

@@ -19,14 +19,29 @@ pub fn accounts_for(previous: Readings, current: Readings) -> Bool {
 spec fn old_total(matched: [Line]) -> CubicMeters { matched.sum(line => line.explain().old_total) }
 spec fn new_total(matched: [Line]) -> CubicMeters { matched.sum(line => line.explain().new_total) }
 
+// A line has what the two surveys say of its own tag, and not of another tree's.
+spec fn is_paired(line: Line, previous: Readings, current: Readings) -> Bool {
+  line.reading == current.get(line.tag) and match previous.get(line.tag)?.finding {
+    some(:standing(volume)) => line.reported == volume
+    else => line.reported is none
+  }
+}
+
 // There's a line for each tree that stood in the previous survey, and each that's in this one.
 pub fn match_tags(previous: Readings, current: Readings) -> List<Line> {
+  claim every line in result { is_paired(line, previous, current) }
   claim new_total(result) == total(current)
   claim if accounts_for(previous, current) { old_total(result) == total(previous) }
 
   var matched = List<Line>(), unmatched = copy current
   for tag, earlier in previous {
     invariant new_total(matched) + total(unmatched) == total(current)
+    invariant every line in matched { is_paired(line, previous, current) }
+    invariant every other, left in unmatched {
+      current.get(other) == left
+        and (_rest.has(other) or previous.get(other)?.is_standing() != true)
+    }
+
     invariant every other, _ in _rest { unmatched.has(other) == current.has(other) }
     invariant if accounts_for(previous, current) {
       old_total(matched) + _rest.entry_list().sum(left => left.value.volume()) == total(previous)
@@ -38,6 +53,7 @@ pub fn match_tags(previous: Readings, current: Readings) -> List<Line> {
   }
 
   for tag, reading in unmatched {
+    invariant every line in matched { is_paired(line, previous, current) }
     invariant new_total(matched) + _rest.entry_list().sum(left => left.value.volume())
       == total(current)
     invariant if accounts_for(previous, current) { old_total(matched) == total(previous) }

@@ -1,7 +1,7 @@
 import tasks
 import server/scenarios
 import ./forest {
-  open_second_survey, publish_survey, record, seen_now, start_survey, surveyed_forest,
+  day, open_second_survey, publish_survey, record, seen_now, start_survey, surveyed_forest,
 }
 import ./main { play }
 
@@ -44,6 +44,10 @@ test "a survey that's handed in is locked until it's sent back" {
       and e.message == "The crew still has this survey."
     site.crew.send(Server.review.hand_in(seen_now(site.crew, id)))
     expect record(site.crew, id, "20", :standing(1)) fails e and e.message.contains("handed in")
+    expect site.crew.send(Server.fieldwork.record_many(id, "20,1")) fails e
+      and e.message.contains("handed in")
+    redating = Server.fieldwork.set_date(id, calls.Edit.of(day("2025-06-01"), day("2025-06-02")))
+    expect site.crew.send(redating) fails e and e.message.contains("handed in")
     site.chief.send(Server.review.send_back(seen_now(site.chief, id), "Look by the stream"))
     record(site.crew, id, "20", :standing(1))
   })
