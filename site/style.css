@@ -27,10 +27,17 @@ fieldset[name=code] { display: contents }
 .cause-death { --cause: light-dark(#ad4a3c, #db7b6d) }
 .cause-harvest { --cause: light-dark(#c98a2b, #e2ac57) }
 
+.stats dd { font-size: clamp(1.375rem, 2.5vw, 1.875rem) }
 .period { width: auto }
 .under { display: block; color: var(--muted-foreground); font-weight: 400 }
 .row-link { color: var(--primary-text); font-weight: 600 }
-.back { display: flex; align-items: center; gap: 0.375rem; width: fit-content; text-decoration: none }
+.back {
+  display: flex;
+  align-items: center;
+  gap: 0.375rem;
+  width: fit-content;
+  text-decoration: none;
+}
 .remarks { white-space: pre-line; overflow-wrap: anywhere }
 blockquote.remarks {
   margin-block-end: 1rem;
@@ -61,7 +68,11 @@ blockquote.remarks {
 }
 
 form > footer > .apart { margin-inline-end: auto }
-.surveys { display: grid; grid-template-columns: repeat(auto-fill, minmax(min(21rem, 100%), 1fr)); gap: 1rem }
+.surveys {
+  display: grid;
+  grid-template-columns: repeat(auto-fill, minmax(min(21rem, 100%), 1fr));
+  gap: 1rem;
+}
 .survey-card { color: inherit; text-decoration: none }
 .survey-card strong { color: var(--primary-text) }
 .survey-card:hover { border-color: var(--primary) }
@@ -80,7 +91,13 @@ form > footer > .apart { margin-inline-end: auto }
 .flags { --gap: 0.375rem; width: 100% }
 .flags p { width: 100%; max-width: none }
 .flags .tag { background: var(--card) }
-.pair { display: grid; grid-auto-flow: column; grid-auto-columns: 1fr; gap: 1rem }
+.pair {
+  display: grid;
+  grid-auto-flow: column;
+  grid-auto-columns: 1fr;
+  align-items: start;
+  gap: 1rem;
+}
 .correction { padding-inline-start: 0.75rem; border-inline-start: 3px solid var(--cause) }
 .rows-to-import { min-height: 8rem; max-height: 40vh; font-family: ui-monospace, monospace }
 .causes { --gap: 1rem }

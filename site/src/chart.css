@@ -1,4 +1,10 @@
-.chart { --height: 17rem; --upward: to top; margin-inline: 0; break-inside: avoid; print-color-adjust: exact }
+.chart {
+  --height: 17rem;
+  --upward: to top;
+  margin-inline: 0;
+  break-inside: avoid;
+  print-color-adjust: exact;
+}
 .drawing { position: relative; margin-block: 1.5rem 1rem; padding-left: 2.75rem }
 figcaption { font-size: 0.8125rem }
 
@@ -18,7 +24,12 @@ li { display: flex; flex-direction: column; min-width: 0; margin: 0; text-align:
 .name { display: grid; gap: 0.125rem; padding: 0.75rem 0.5rem 0; line-height: 1.3 }
 
 .track { position: relative; order: -1; height: var(--height) }
-.bar { position: absolute; inset: auto 18% var(--low); height: max(var(--size), 2px); background: var(--cause) }
+.bar {
+  position: absolute;
+  inset: auto 18% var(--low);
+  height: max(var(--size), 2px);
+  background: var(--cause);
+}
 .cut-short .total .bar { mask-image: linear-gradient(var(--upward), transparent, black 1.5rem) }
 .bar.nothing { background: none }
 .amount {

@@ -32,6 +32,11 @@ pub view QuickEntry(sheet: Sheet, on.open: Tag) {
   }
 
   fn submit(outcome: Outcome, volume: Volume?) {
+    // The buttons are side by side, so this is more likely a slip of the thumb than a choice.
+    if outcome is not :standing and volume is not none {
+      fail calls.invalid("A {outcome.name} tree takes no volume. Clear it, or press Record.")
+    }
+
     await save(match outcome {
       :standing => :standing(volume else fail calls.invalid("Enter the tree's volume."))
       :dead => :dead

@@ -48,6 +48,10 @@ test "tags are matched as they're typed, and a colleague's entries come in" {
     tab.click("Open the survey of Ridge")
     tab.type(css("#quick-tag"), "03")
     expect tab.is_visible("Tree 3 (Oak) had 2.000 m³ last time.")
+    tab.type("Volume (m³)", "2.1")
+    tab.click("Dead")
+    expect tab.is_visible("A dead tree takes no volume. Clear it, or press Record.")
+    tab.type("Volume (m³)", "")
     tab.click("Dead")
     tab.type(css("#quick-tag"), "4")
     tab.click("Harvested")
