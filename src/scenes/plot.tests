@@ -42,6 +42,7 @@ test "the crew goes from the list to a plot's surveys, and on to its owner's sta
       "Survey of Jun 1, 2020 6 standing trees|0.000|–|–|+30.000|–|–|30.000",
     ]
     expect tab.texts(css(".total .amount")) == ["30.000", "27.475"]
+    expect tab.texts(css(".total small")) == ["Jun 1, 2020", "Jun 1, 2025"]
     expect not tab.is_visible("Edit plot")
     tab.click("ann")
     expect tab.is_visible("ann's timber") and tab.is_visible("27.475 m³")

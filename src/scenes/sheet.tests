@@ -1,7 +1,8 @@
 // The crew at work on a survey.
 import test_tabs { BrowserTab, css }
 import server/scenarios { becomes_true, wait }
-import ../forest { new_forest, record, start_survey, surveyed_forest }
+import ../fieldwork
+import ../forest { new_forest, publish_survey, record, start_survey, surveyed_forest }
 import ../main { play }
 import ./report { table_rows }
 
@@ -101,5 +102,20 @@ test "an import matches tags, and records nothing if it contradicts an entry" {
       "3|Oak|Dead|2.000|–|−2.000|0.000||",
       "11|Ash|New|–|–|+0.125|0.125||",
     ]
+  })
+}
+
+test "a large plot's progress is drawn, and the missing trees that don't fit are counted" {
+  play(() => {
+    site = new_forest()
+    first = start_survey(site.crew, site.ridge, "2020-06-01")
+    site.crew.send(Server.fieldwork.record_many(first, List.filled_by(30, i => "{i},1").join("\n")))
+    publish_survey(site.chief, first)
+    second = start_survey(site.crew, site.ridge, "2025-06-01")
+    record(site.crew, second, "1", :dead)
+    tab = site.crew.open_tab("/surveys/{second}")
+    expect tab.count(css(".danger .tag")) == 24 and tab.is_visible("and 5 more")
+    expect tab.attribute(css("progress"), "value") == "1"
+    expect tab.attribute(css("progress"), "max") == "30"
   })
 }

@@ -26,6 +26,8 @@ test "an owner's chart leads from the old total to the new, once that's publishe
 
     // The scale runs from 24 to 36, so the corrections' bar starts halfway up.
     expect tab.has_text(css("figcaption"), "The scale starts at 24")
+    expect tab.texts(css(".scale span")) == ["24", "26", "28", "30", "32", "34", "36"]
+    expect (tab.attribute(css(".scale div:last-child"), "style") else "").contains("bottom: 100%")
     corrections = tab.attribute(css("li.cause-corrections"), "style") else ""
     expect corrections.contains("--low: 50%") and corrections.contains("--size: 29.16")
     harvest = tab.attribute(css("li.cause-harvest"), "style") else ""
