@@ -21,3 +21,15 @@ The book:
 - A published survey is never changed or removed. Its mistakes are corrected in the next one, with a reason.
 - A plot has one survey under way at a time, and its surveys are in the order of their dates.
 - Nobody overwrites a colleague's entry, or publishes figures, that they haven't seen.
+
+## Other rules
+- A volume is in cubic meters, from 0.001 to 2,000, with up to three decimals. A plot has up to 2,000 trees in a survey.
+- A tag has up to 12 letters, digits and dashes. Its case doesn't matter, and nor do the leading zeros of one that's all digits.
+- A dead or harvested tree is lost at its previous volume, after any correction.
+- A tree that should never have been counted is struck off, which is a correction and not a death.
+- A tag that was dead, harvested or struck off is never given to a new tree. It can only come back as a correction.
+- Only the previous survey can be corrected. Its report stays as it was published, and points to the next one.
+- A survey's date is from 1900 to today, wherever on earth that's latest. It may be the same as the previous survey's.
+- Handing in takes a complete survey, and locks it until it's sent back. A chief forester may publish one that hasn't been handed in, or that they measured themselves.
+- An import records all of its rows or none. It skips a row whose finding is already recorded, and is refused if one disagrees.
+- An owner's plots have different names. An invitation can't be withdrawn from someone who has a plot.
