@@ -23,14 +23,14 @@ For the functions that work out the figures (share/lines.stet, src/matching.stet
 - The old total plus the five changes equals the new total exactly: for a tree, a survey, several plots together, and a run of surveys with no tree missing.
 - The new total is the sum of the survey's standing trees. When no tree is missing, the old total is the previous survey's.
 - A tree is only ever compared with the one that had its tag.
-- A corrected tree's growth is measured from its corrected volume, and the whole difference is listed as a correction. However wrong the old figure was, it makes no difference to growth.
+- If a standing tree's old volume is corrected, its growth is measured from the corrected one, and the whole difference is listed as a correction. However wrong a corrected figure was, it makes no difference to that tree's growth.
 
 For the only two functions through which a query can look inside a survey (src/access.stet): an owner can open the published surveys of their own plots, and no others.
 
 ## What's checked or only tested
 Each save is checked, though it isn't proved, for these: a plot has one survey under way, a plot with surveys isn't removed, and a published survey's date and corrections fit the earlier ones.
 
-The rest is only tested. That includes that each query passes the right surveys to those functions, which losses count as death and which as harvest, the flags, imports, who sees a plot's name, stale screens, races, crashes, and all that the page draws. That an owner can't tell when a survey is under way is tested by comparing their replies with one and without.
+The rest is only tested. That includes that each query passes the right surveys to those functions, that each cause of a survey or a period is the sum of its trees', which losses count as death and which as harvest, the flags, imports, who sees a plot's name, stale screens, races, crashes, and all that the page draws. That an owner can't tell when a survey is under way is tested by comparing their replies with one and without.
 
 ## The code
 share/ has what the server and the page both know about trees. src/ is the server, and src/scenes/ has the tests that use the page. site/src/ is the page, with a file for each screen.
