@@ -1,16 +1,15 @@
 # Notes
 
 ## Open questions
-- **Should a shrinking tree stop a survey from being published?** The brief only says to flag it, and a tree can really lose its top. So it doesn't: the chief forester is warned, and the loss lowers growth unless the crew corrects the old figure.
-- **What does a plot's first survey count as?** The brief has five causes and none is "new land", so its trees count as new trees, and the owner is told so.
-- **Who sees a plot's past when it changes hands?** The new owner sees all of its published surveys, and the former owner sees none.
-- **Can a forester own a plot?** A plot can only be given to an owner's account. If that account is later made crew or chief, it sees what any forester does.
+None.
 
 ## Rules that must always hold
 Who may see and do what:
 - An **owner** sees only the published surveys of their own plots, and changes nothing. They can't tell that a survey is under way.
 - The **survey crew** sees every plot and survey. They start surveys, record trees, correct the previous survey, and hand their work in.
 - A **chief forester** can do all that the crew can. Only they add and change plots, send a survey back, discard it, publish it, and give out roles.
+- A sold plot takes its history with it. The new owner sees all of its published surveys, and the former owner sees none.
+- A plot can only be given to an owner's account. An owner who is later made crew or chief sees what any forester does.
 - A visitor who hasn't signed in sees nothing.
 
 The book:
@@ -25,6 +24,8 @@ The book:
 ## Other rules
 - A volume is in cubic meters, from 0.001 to 2,000, with up to three decimals. A plot has up to 2,000 trees in a survey.
 - A tag has up to 12 letters, digits and dashes. Its case doesn't matter, and nor do the leading zeros of one that's all digits.
+- A shrinking tree doesn't stop a survey from being published. The chief forester is warned, and the loss lowers growth unless the crew corrects the old figure.
+- The trees of a plot's first survey count as new trees, and the owner is told so.
 - A dead or harvested tree is lost at its previous volume, after any correction.
 - A tree that should never have been counted is struck off, which is a correction and not a death.
 - A tag that was dead, harvested or struck off is never given to a new tree. It can only come back as a correction.
