@@ -1,9 +1,13 @@
 import server/scenarios
 import ../share/bridge { Changes }
-import ./forest { open_second_survey, publish_survey, record, start_survey, surveyed_forest }
+import ../share/trees { Finding, Volume }
+import ./forest {
+  Forest, new_forest, open_second_survey, publish_survey, record, start_survey, surveyed_forest,
+}
 import ./main { play }
 import ./people { invited }
 import ./plots { add_plot }
+import ./reports
 
 with scenarios
 
@@ -21,7 +25,7 @@ test "a statement adds up an owner's plots, and nobody else's, over any period" 
     changes = Changes { corrections: 3.5, growth: 0.85, new_trees: 0.125, death: -2, harvest: -5 }
     cases: List<(Int?, CubicMeters, Changes)> = [
       (none, 30, Changes { ..changes, new_trees: 10.125 }),
-      (2020, 0, Changes { ..changes, new_trees: 40.125 }),
+      (2020, 0, Changes { ..changes, corrections: 2, new_trees: 41.625 }),
       (2023, 30, Changes { ..changes, new_trees: 10.125 }),
       (2025, 40, changes),
       (9999, 37.475, Changes {}),
@@ -40,5 +44,102 @@ test "an owner can't ask for another's statement" {
     (site, (bo, _)) = (surveyed_forest(), invited("bo"))
     expect bo.send(Server.statements.of(site.ann_id, none)) fails e and e.kind is :not_found
     expect bo.send(Server.statements.of(none, none)).plots.is_empty()
+  })
+}
+
+// ## Mistakes in a run of surveys
+
+data Entry { tag: Text = "1", found: Finding, corrected_to: Volume? = none }
+
+fn enter_survey(site: Forest, year: Int, entries: [Entry]) -> Text {
+  id = start_survey(site.crew, site.ridge, "{year}-06-01")
+  for entry in entries {
+    record(site.crew, id, entry.tag, entry.found, entry.corrected_to)
+  }
+
+  id
+}
+
+fn published(in_2010: [Entry], in_2015: [Entry], in_2020: [Entry]) -> Forest {
+  site = new_forest()
+  publish_survey(site.chief, enter_survey(site, 2010, in_2010))
+  publish_survey(site.chief, enter_survey(site, 2015, in_2015))
+  publish_survey(site.chief, enter_survey(site, 2020, in_2020))
+  site
+}
+
+fn standing(volume: Volume, corrected_to: Volume? = none, tag: Str = "1") -> Entry {
+  Entry { tag, found: :standing(volume), corrected_to }
+}
+
+// The old total, the changes and the new total that Ann is shown.
+fn since(site: Forest, year: Int?) -> (CubicMeters, Changes, CubicMeters) {
+  statement = site.ann.send(Server.statements.of(none, year))
+  expect statement.plots.map(plot => plot.bridge) == [statement.bridge]
+  (statement.bridge.old_total, statement.bridge.changes, statement.bridge.new_total)
+}
+
+test "a slipped decimal point stops counting as growth once its correction is published" {
+  play(() => {
+    site = new_forest()
+    publish_survey(site.chief, enter_survey(site, 2010, [standing(1)]))
+    publish_survey(site.chief, enter_survey(site, 2015, [standing(12)]))
+    id = enter_survey(site, 2020, [standing(1.4, corrected_to: 1.2)])
+    expect since(site, 2015) == (1, Changes { growth: 11 }, 12)
+
+    publish_survey(site.chief, id)
+    expect since(site, 2015) == (1, Changes { growth: 0.4 }, 1.4)
+    expect since(site, 2010) == (0, Changes { new_trees: 1, growth: 0.4 }, 1.4)
+    expect since(site, 2020) == (12, Changes { corrections: -10.8, growth: 0.2 }, 1.4)
+    expect since(site, none) == since(site, 2020)
+    expect site.ann.send(Server.reports.survey(site.ridge, 2)).bridge.changes
+      == Changes { growth: 11 }
+  })
+}
+
+test "a harvest that was put right isn't a harvest" {
+  play(() => {
+    site =
+      published([standing(5)], [Entry { found: :harvested }], [standing(5.6, corrected_to: 5.3)])
+    expect since(site, 2015) == (5, Changes { growth: 0.6 }, 5.6)
+  })
+}
+
+test "a tree that ends struck off never grew, and was never new" {
+  play(() => {
+    site = published([standing(5)], [standing(6)], [Entry { found: :struck_off("Outside") }])
+    expect since(site, 2015) == (5, Changes { corrections: -5 }, 0)
+    expect since(site, 2010) == (0, Changes {}, 0)
+  })
+}
+
+test "a tree grows to its corrected volume, and dies at that" {
+  play(() => {
+    site = published([standing(2)], [standing(22)], [Entry { found: :dead, corrected_to: 2.2 }])
+    expect since(site, 2015) == (2, Changes { growth: 0.2, death: -2.2 }, 0)
+  })
+}
+
+test "a new tree counts at its corrected volume, and an overlooked one stays a correction" {
+  play(() => {
+    site = published(
+      [standing(1)],
+      [standing(1), standing(3, tag: "2")],
+      [
+        standing(1),
+        standing(0.5, corrected_to: 0.3, tag: "2"),
+        standing(6.5, corrected_to: 6, tag: "3"),
+      ],
+    )
+    expect since(site, 2015) == (1, Changes { corrections: 6, growth: 0.7, new_trees: 0.3 }, 8)
+  })
+}
+
+test "of two corrections in a row, only one to the old total is listed" {
+  play(() => {
+    site =
+      published([standing(1)], [standing(3.1, corrected_to: 3)], [standing(3.4, corrected_to: 3.2)])
+    expect since(site, 2015) == (1, Changes { corrections: 2, growth: 0.4 }, 3.4)
+    expect since(site, 2010) == (0, Changes { new_trees: 3, growth: 0.4 }, 3.4)
   })
 }

@@ -34,8 +34,10 @@ test "an owner's chart leads from the old total to the new, once that's publishe
     expect harvest.contains("--low: 28.95") and harvest.contains("--size: 41.66")
 
     tab.type("Period", "2020")
-    expect tab.texts(css(".amount"))
-      == ["0.000", "+3.500", "+0.850", "+30.125", "−2.000", "−5.000", "27.475"]
+    from_2020: List<Text> = ["0.000", "+2.000", "+0.850", "+31.625", "−2.000", "−5.000", "27.475"]
+    expect tab.texts(css(".amount")) == from_2020
+    expect tab.texts(css(".stats dd")) == ["0.000 m³", "+2.000 m³", "+25.475 m³", "27.475 m³"]
+    expect tab.texts(css("tbody td"))[1..] == from_2020
     tab.type("Period", "")
     expect tab.texts(css(".amount")) == figures
   })
