@@ -78,3 +78,20 @@ pub fn bridge_after(history: [Readings], skipped: Size) -> Bridge {
 spec fn total_after(history: [Readings], count: Int) -> CubicMeters {
   if history.get(count - 1) is some(readings) { matching.total(readings) } else { 0 }
 }
+
+// Two books tell the same story, except for findings that the next survey corrected.
+spec fn differ_only_in_mistakes(one: [Readings], other: [Readings]) -> Bool {
+  one.size == other.size and every i in 0..one.size {
+    one[i].keys() == other[i].keys() and every tag, reading in one[i] {
+      other[i].get(tag) is some(twin)
+        and twin.correction == reading.correction
+        and (twin.finding == reading.finding or one.get(i + 1)?.get(tag)?.correction is not none)
+    }
+  }
+}
+
+// However wrong the corrected figures were, the owner sees the same growth, over any period.
+pub proof fn mistakes_never_move_growth(one: [Readings], other: [Readings], skipped: Size) {
+  require skipped <= one.size and differ_only_in_mistakes(one, other)
+  claim bridge_after(one, skipped).changes.growth == bridge_after(other, skipped).changes.growth
+}

@@ -1,6 +1,6 @@
 import server/scenarios
 import ../share/bridge { Changes }
-import ../share/trees { Finding, Volume }
+import ../share/trees { Correction, Finding, Reading, Tag, Volume }
 import ./forest {
   Forest, new_forest, open_second_survey, publish_survey, record, start_survey, surveyed_forest,
 }
@@ -8,6 +8,7 @@ import ./main { play }
 import ./people { invited }
 import ./plots { add_plot }
 import ./reports
+import ./objections
 
 with scenarios
 
@@ -142,4 +143,86 @@ test "of two corrections in a row, only one to the old total is listed" {
     expect since(site, 2015) == (1, Changes { corrections: 2, growth: 0.4 }, 3.4)
     expect since(site, 2010) == (0, Changes { new_trees: 3, growth: 0.4 }, 3.4)
   })
+}
+
+// ## Any run of surveys, against a book in which the mistakes were never made
+
+// Every way in which `count` published surveys can tell of tree 1. No two volumes are the same.
+fn every_life(count: Int) -> List<List<Readings>> {
+  if count == 0 { return [[]] }
+  measured = Volume.of(CubicMeters.units(4.pow(count))) else never
+  corrected = Volume.of(measured * 2) else never
+  fixes: List<Correction?> = [none, Correction { volume: corrected, reason: "Misread" }]
+  var lives = List<List<Readings>>()
+  for past in every_life(count - 1) {
+    if matching.accounts_for(past.last() else Map(), Map()) { lives.push(past + [Map()]) }
+    for finding in [Finding.standing(measured), :dead, :harvested, :struck_off("Outside")] {
+      for correction in fixes {
+        reading = Reading { finding, correction }
+        if objections.find(past, "1", reading) is none {
+          lives.push(past + [Map.of_pairs([("1", reading)])])
+        }
+      }
+    }
+  }
+
+  lives
+}
+
+// Rewrites the period's surveys of tree 1 as they should have been published.
+fn put_right(take life: List<Readings>, skipped: Size) -> List<Readings> {
+  last = life[skipped..].filter_map(survey => copy survey.get("1")).pop() else return life
+  if last.finding is :struck_off(_) {
+    for i in skipped..life.size { life[i].clear() }
+    life[skipped]["1"] = last
+  }
+
+  for i in reverse skipped..life.size {
+    fix = copy life[i].get("1")?.correction else continue
+    if not life[skipped..i].any(survey => survey.has("1")) { continue }
+    life[i]["1"].correction = none
+
+    // If the survey before left the tree out, the correction is handed further back.
+    finding = Finding.standing(fix.volume)
+    life[i - 1].get_or_insert("1", Reading { finding, correction: fix }).finding = finding
+  }
+
+  life
+}
+
+fn sum_of_reports(history: [Readings], skipped: Size) -> Bridge {
+  var before: Readings = history.get(skipped - 1) else Map(), changes = Changes {}
+  old_total = matching.total(before)
+  for survey in history[skipped..] {
+    changes.add(matching.restate(before, survey).changes)
+    before = survey
+  }
+
+  Bridge { old_total, changes, new_total: matching.total(before) }
+}
+
+test "whatever happened to a tree, a period reads as if its mistakes had never been made" {
+  count = each(0..=5)
+  for life in every_life(count) {
+    for skipped in 0..=count {
+      expect bridge_after(life, skipped) == sum_of_reports(put_right(life, skipped), skipped)
+    }
+
+    if count > 0 {
+      expect bridge_after(life, count - 1) == sum_of_reports(life, count - 1)
+    }
+  }
+}
+
+test "a plot's period is the sum of its trees'" {
+  lives = every_life(4)
+  var plot = List.filled(4, Readings())
+  for number, life in lives {
+    tag = Tag.of("{number}") else never
+    for i, survey in life { plot[i][tag] = survey.get("1") else continue }
+  }
+
+  skipped = each(0..=4)
+  expect bridge_after(plot, skipped)
+    == bridge.combined(lives.map(life => bridge_after(life, skipped)))
 }
