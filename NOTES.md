@@ -1,7 +1,7 @@
 # Notes
 
 ## Open questions
-None.
+- **Where does a tree start if it's struck off, and then brought back, within one period?** Bringing it back shows that the striking off was the mistake, and nobody gave its earlier figure a new volume. So that figure is taken as right, and its growth runs from there.
 
 ## Rules that must always hold
 Who may see and do what:
@@ -13,9 +13,9 @@ Who may see and do what:
 - A visitor who hasn't signed in sees nothing.
 
 The book:
-- The old total plus the listed changes equals the new total, exactly.
-- The old total is the one that the previous survey published.
-- A corrected mistake never counts as growth, and a tree that was overlooked never counts as a new one.
+- Over any period, the old total plus the listed changes equals the new total exactly, and both totals are as published.
+- Over any period, a corrected mistake never counts as growth: however wrong the figure was, the owner sees the same growth.
+- A tree that was overlooked never counts as a new one.
 - A survey can't be published while a tree that stood in the previous one is unaccounted for.
 - A published survey is never changed or removed. Its mistakes are corrected in the next one, with a reason.
 - A plot has one survey under way at a time, and its surveys are in the order of their dates.
@@ -28,6 +28,12 @@ The book:
 - The trees of a plot's first survey count as new trees, and the owner is told so.
 - A dead or harvested tree is lost at its previous volume, after any correction.
 - A tree that should never have been counted is struck off, which is a correction and not a death.
+- Over a period, each tree counts from its start to its last entry, going by the published surveys:
+  - One that's in the old total starts at that volume as corrected, and the difference is a correction.
+  - A new one starts at its first volume as corrected, which is its share of New trees.
+  - One that's first entered as overlooked or brought back starts at the earlier volume in that entry, which is a correction.
+  - Its growth runs to its last volume as corrected. If it ends dead or harvested, it's lost at that volume.
+  - If it ends struck off, its share of the old total comes off as a correction, and it adds nothing to any other cause.
 - A tag that was dead, harvested or struck off is never given to a new tree. It can only come back as a correction.
 - Only the previous survey can be corrected. Its report stays as it was published, and points to the next one.
 - A survey's date is from 1900 to today, wherever on earth that's latest. It may be the same as the previous survey's.

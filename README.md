@@ -6,6 +6,9 @@ A forest survey book that explains each change in an owner's timber volume as gr
 - A **chief forester** keeps the plots and the accounts, and publishes a survey or sends it back.
 - An **owner** sees a chart from the old total to the new, for all of their plots or for one, and can follow it down to a single tree.
 
+## Limits
+- The book can't know whether a mistake goes further back than the survey that was corrected. A figure that nobody corrected is taken as right.
+
 ## Starting it
     ADMIN_EMAIL=you@example.com ADMIN_PASSWORD=… stet run --watch
 
@@ -24,13 +27,14 @@ For the functions that work out the figures (share/lines.stet, src/matching.stet
 - The new total is the sum of the survey's standing trees. When no tree is missing, the old total is the previous survey's.
 - A tree is only ever compared with the one that had its tag.
 - If a standing tree's old volume is corrected, its growth is measured from the corrected one, and the whole difference is listed as a correction. However wrong a corrected figure was, it makes no difference to that tree's growth.
+- Over any run of surveys, a plot shows the same growth however wrong an entry was, once the next survey has corrected its volume. That includes a tree that was wrongly entered as dead, harvested or struck off.
 
 For the only two functions through which a query can look inside a survey (src/access.stet): an owner can open the published surveys of their own plots, and no others.
 
 ## What's checked or only tested
 Each save is checked, though it isn't proved, for these: a plot has one survey under way, a plot with surveys isn't removed, and a published survey's date and corrections fit the earlier ones.
 
-The rest is only tested. That includes that each query passes the right surveys to those functions, that each cause of a survey or a period is the sum of its trees', which losses count as death and which as harvest, the flags, imports, who sees a plot's name, stale screens, races, crashes, and all that the page draws. That an owner can't tell when a survey is under way is tested by comparing their replies with one and without.
+The rest is only tested. That includes that each query passes the right surveys to those functions, that each cause of a survey or a period is the sum of its trees', where a tree starts and ends in a period, that one which ends struck off adds no growth to it, which losses count as death and which as harvest, the flags, imports, who sees a plot's name, stale screens, races, crashes, and all that the page draws. That an owner can't tell when a survey is under way is tested by comparing their replies with one and without.
 
 ## The code
 share/ has what the server and the page both know about trees. src/ is the server, and src/scenes/ has the tests that use the page. site/src/ is the page, with a file for each screen.

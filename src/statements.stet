@@ -1,8 +1,8 @@
 // An owner's statement explains the change in all of their plots together.
 import time
 import server/backend { User }
-import ../share/bridge { Bridge }
-import ../share/trees { CubicMeters, Readings }
+import ../share/bridge { Bridge, Changes }
+import ../share/trees { CubicMeters, Readings, Tag }
 import ./access
 import ./matching
 import ./state { State }
@@ -45,7 +45,7 @@ export query of(user: User, db: State, owner_id: Text?, from_year: Int?) -> Stat
   Statement { owner: estate.owner, years: years.keys().sorted().reversed(), plots, bridge: whole }
 }
 
-// Leads from the last of the surveys that are skipped to the plot's latest.
+// Leads from the last of the surveys that are skipped to the plot's latest, tree by tree.
 pub fn bridge_after(history: [Readings], skipped: Size) -> Bridge {
   require skipped <= history.size
   spec is_unbroken = every i in 1..history.size {
@@ -55,28 +55,93 @@ pub fn bridge_after(history: [Readings], skipped: Size) -> Bridge {
   claim if is_unbroken { result.adds_up() }
   claim result.old_total == total_after(history, skipped)
   claim result.new_total == total_after(history, history.size)
+  claim result.changes.growth == tags_in(history[max(0, skipped - 1)..])
+    .sum(tag => tree_after(history, skipped, tag).changes.growth)
 
-  opening = if skipped == 0 { 0 } else { matching.total(history[skipped - 1]) }
-  var whole = Bridge { old_total: opening, new_total: opening }
-  for i in skipped..history.size {
-    invariant whole.old_total == opening and whole.new_total == total_after(history, i)
-    invariant if is_unbroken { whole.adds_up() }
+  tags = tags_in(history[max(0, skipped - 1)..])
+  proof shares_make_total(history, skipped - 1, tags)
+  proof shares_make_total(history, history.size - 1, tags)
+  bridge.combined(tags.map(tag => tree_after(history, skipped, tag)))
+}
 
-    step = if i == 0 {
-      matching.restate(Map(), history[0])
-    } else {
-      matching.restate(history[i - 1], history[i])
-    }
-
-    whole.changes.add(step.changes)
-    whole.new_total = step.new_total
+fn tags_in(surveys: [Readings]) -> List<Tag> {
+  claim result.all_distinct(tag => tag)
+  claim every survey in surveys {
+    every tag, _ in survey { result.has(tag) }
   }
 
-  whole
+  Set.of(surveys.flat_map(survey => survey.keys())).into_list()
 }
+
+fn tree_after(history: [Readings], skipped: Size, tag: Tag) -> Bridge {
+  Bridge {
+    old_total: as_published(history, skipped - 1, tag),
+    changes: changes_after(history, skipped, tag),
+    new_total: as_published(history, history.size - 1, tag),
+  }
+}
+
+// Only where a tree starts and ends matters, so a mistake that's both made and corrected on the way
+// counts for nothing.
+fn changes_after(history: [Readings], skipped: Size, tag: Tag) -> Changes {
+  period = history[skipped..]
+  first = skipped + (period.find_where(survey => survey.has(tag)) else return Changes {})
+  last = skipped + (period.find_last_where(survey => survey.has(tag)) else never)
+
+  // A tree that had no volume before its first entry, even as corrected, is a new one.
+  reported = as_published(history, skipped - 1, tag)
+  restated = as_corrected(history, first - 1, tag)
+  start = if restated > 0 { restated } else { as_corrected(history, first, tag) }
+  opening = Changes { corrections: restated - reported, new_trees: start - restated }
+
+  lost = as_corrected(history, last - 1, tag)
+  match history[last][tag].finding {
+    :standing(now) => Changes { ..opening, growth: now - start }
+    :dead => Changes { ..opening, growth: lost - start, death: -lost }
+    :harvested => Changes { ..opening, growth: lost - start, harvest: -lost }
+    :struck_off(_) => Changes { corrections: -reported }
+  }
+}
+
+// A tree's share of the total of `history[i]`. Before the first survey, that's nothing.
+fn as_published(history: [Readings], i: Int, tag: Tag) -> CubicMeters {
+  history.get(i)?.get(tag)?.volume() else 0
+}
+
+// What that share should have been, going by the next survey.
+fn as_corrected(history: [Readings], i: Int, tag: Tag) -> CubicMeters {
+  history.get(i + 1)?.get(tag)?.correction?.volume else as_published(history, i, tag)
+}
+
+// ## Proofs
 
 spec fn total_after(history: [Readings], count: Int) -> CubicMeters {
   if history.get(count - 1) is some(readings) { matching.total(readings) } else { 0 }
+}
+
+// Going tag by tag counts each of a survey's trees once.
+proof fn shares_make_total(history: [Readings], i: Int, tags: [Tag]) {
+  require i < history.size and tags.all_distinct(tag => tag)
+  require if i >= 0 {
+    every tag, _ in history[i] { tags.has(tag) }
+  }
+
+  claim tags.sum(tag => as_published(history, i, tag)) == total_after(history, i + 1)
+
+  if i >= 0 { tags_make_total(history[i], tags) }
+}
+
+proof fn tags_make_total(survey: Readings, tags: [Tag]) {
+  require tags.all_distinct(tag => tag) and every tag, _ in survey { tags.has(tag) }
+  claim tags.sum(tag => survey.get(tag)?.volume() else 0) == matching.total(survey)
+
+  if tags.size > 0 { tags_make_total(without(survey, tags[0]), tags[1..]) }
+}
+
+spec fn without(survey: Readings, tag: Tag) -> Readings {
+  var rest = copy survey
+  rest.swap_remove(tag)
+  rest
 }
 
 // Two books tell the same story, except for findings that the next survey corrected.
@@ -93,5 +158,31 @@ spec fn differ_only_in_mistakes(one: [Readings], other: [Readings]) -> Bool {
 // However wrong the corrected figures were, the owner sees the same growth, over any period.
 pub proof fn mistakes_never_move_growth(one: [Readings], other: [Readings], skipped: Size) {
   require skipped <= one.size and differ_only_in_mistakes(one, other)
+  require bridge_after(one, skipped) returns _ and bridge_after(other, skipped) returns _
   claim bridge_after(one, skipped).changes.growth == bridge_after(other, skipped).changes.growth
+
+  from = max(0, skipped - 1)
+  flat_map_same(one[from..], survey => survey.keys(), other[from..], survey => survey.keys())
+  tags = tags_in(one[from..])
+  prove identical(tags, tags_in(other[from..]))
+  prove every tag in tags {
+    tree_after(one, skipped, tag).changes.growth == tree_after(other, skipped, tag).changes.growth
+  } by {
+    tree_grows_alike(one, other, skipped, tag)
+  }
+
+  prove tags.sum(tag => tree_after(one, skipped, tag).changes.growth)
+    == tags.sum(tag => tree_after(other, skipped, tag).changes.growth)
+}
+
+proof fn tree_grows_alike(one: [Readings], other: [Readings], skipped: Size, tag: Tag) {
+  require skipped <= one.size and differ_only_in_mistakes(one, other)
+  claim changes_after(one, skipped, tag).growth == changes_after(other, skipped, tag).growth
+
+  prove every i in 0..one.size { one[i].has(tag) == other[i].has(tag) }
+  prove every i in -1..one.size { as_corrected(one, i, tag) == as_corrected(other, i, tag) }
+  prove one[skipped..].find_where(survey => survey.has(tag))
+    == other[skipped..].find_where(survey => survey.has(tag))
+  prove one[skipped..].find_last_where(survey => survey.has(tag))
+    == other[skipped..].find_last_where(survey => survey.has(tag))
 }

@@ -28,8 +28,8 @@ pub fn lay_out(whole: Bridge) -> Waterfall {
 }
 
 // A few years' change is small beside a forest's volume, and wouldn't show on a scale from zero. So
-// the scale starts a little below the lowest level. That can be below zero, if a period includes
-// both a plot's first survey and the corrections to it.
+// the scale starts a little below the lowest level. That can be below zero, if trees that are new
+// in the period have shrunk, since growth is drawn before new trees.
 fn scale_for(lowest: Int, highest: Int) -> Scale {
   margin = if lowest == highest { lowest } else { (highest - lowest).ceil_div(3) }
   start = if lowest < 0 { lowest } else { max(0, lowest - margin) }

@@ -15,7 +15,7 @@ test "a forest that hasn't changed is drawn from zero" {
   expect chart.floor == 0 and chart.bars[0].end == 100.0
 }
 
-test "the scale goes below zero if a period starts from nothing and its corrections are negative" {
+test "the scale goes below zero if a period starts from nothing and its first change is a loss" {
   chart = lay_out(Bridge { changes: Changes { corrections: -10, new_trees: 50 }, new_total: 40 })
   expect chart.floor == -10
   expect chart.bars.map(bar => (bar.start, bar.end)) == [
