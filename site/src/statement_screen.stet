@@ -46,6 +46,11 @@ pub view StatementView(title: Str, statement: Statement, edit from: Int?) {
       }
       new_note="At each plot's latest survey."
     />
+    if @from is not none {
+      <p class="muted">
+        "Mistakes that were both made and corrected within this period are left out."
+      </p>
+    }
   }
   if not @newcomers.is_empty() {
     <p class="alert">

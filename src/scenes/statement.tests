@@ -43,6 +43,19 @@ test "an owner's chart leads from the old total to the new, once that's publishe
   })
 }
 
+test "a run of surveys says which mistakes it leaves out, to an owner and to a forester" {
+  play(() => {
+    site = surveyed_forest()
+    publish_survey(site.chief, open_second_survey(site))
+    sentence = "Mistakes that were both made and corrected within this period are left out."
+    for tab in [site.ann.open_tab("/"), site.crew.open_tab("/owners/{site.ann_id}")] {
+      expect not tab.is_visible(sentence)
+      tab.type("Period", "2020")
+      expect tab.is_visible(sentence)
+    }
+  })
+}
+
 test "an owner whose plot hasn't been surveyed is told so" {
   play(() => {
     tab = new_forest().ann.open_tab("/")
