@@ -105,6 +105,26 @@ test "an import matches tags, and records nothing if it contradicts an entry" {
   })
 }
 
+test "an import refuses diameters, and takes volumes with a heading or without" {
+  play(() => {
+    site = new_forest()
+    id = start_survey(site.crew, site.ridge, "2025-06-01")
+    untouched = site.crew.send(Server.fieldwork.sheet(id))
+    refusal = "The second column has to be the volume, with a heading such as “Volume”."
+    tab = site.crew.open_tab("/surveys/{id}")
+    tab.click("Import")
+    tab.type("Rows", "Tag,DBH,Species,Volume\n1,35,Oak,1.2")
+    expect tab.texts(css("dialog p[role=status]")) == [refusal]
+    tab.click("Record them")
+    expect tab.has_text(css("dialog .form-error"), refusal)
+    expect site.crew.send(Server.fieldwork.sheet(id)) == untouched
+
+    tab.type("Rows", each("Tag,Net VOL (m³),Species\n1,1.2,Oak", "1,1.2,Oak"))
+    tab.click("Record them")
+    expect table_rows(tab) == ["1|Oak|New|–|–|+1.200|1.200||"]
+  })
+}
+
 test "a large plot's progress is drawn, and the missing trees that don't fit are counted" {
   play(() => {
     site = new_forest()
