@@ -27,3 +27,42 @@ test "any volumes are read back" (volumes: List<Volume>) {
   for i, volume in volumes { text.add("{i}{separator}{volume}\n".replace(".", mark)) }
   expect read(text).values() == volumes.map(volume => Reading { finding: :standing(volume) })
 }
+
+table Column  | heading: Str   | is_volume: Bool {
+  volume      | "Volume"       | true
+  net_volume  | "Net VOL (m³)" | true
+  stem_volume | "stemvol"      | true
+  diameter    | "DBH"          | false
+  height      | "Height (m)"   | false
+  value       | "Value"        | false
+  unnamed     | ""             | false
+}
+
+test "whatever a file's columns, only one that's headed as a volume is read as one" (
+  cells: List<(Column, Volume)>,
+) {
+  separator = each(",", ";", "\t")
+  var headings = Text(each("Tag", " TAG", "\u{feff}tag", "\nTag")), row = "1"
+  for i, cell in cells {
+    headings.add("{separator}{cell.0.heading}")
+    row.add("{separator}{cell.1}")
+    if i == 0 {
+      headings.add("{separator}Species")
+      row.add("{separator}Oak")
+    }
+  }
+
+  if cells.first() is some((second, volume)) and second.is_volume {
+    expect read("{headings}\n{row}").values()
+      == [Reading { finding: :standing(volume), species: "Oak" }]
+  } else {
+    expect read("{headings}\n{row}") fails e
+      and e.message == "The second column has to be the volume, with a heading such as “Volume”."
+  }
+}
+
+test "headings that aren't recognized as such let no diameters in" {
+  expect read(each("Tree,DBH\n1,35", "Tag no.,DBH\n1,35", ",,\nTag,DBH\n1,35")) fails Unreadable {
+    ..,
+  }
+}
