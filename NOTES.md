@@ -2,6 +2,7 @@
 
 ## Open questions
 - **Where does a tree start if it's struck off, and then brought back, within one period?** Bringing it back shows that the striking off was the mistake, and nobody gave its earlier figure a new volume. So that figure is taken as right, and its growth runs from there.
+- **What counts as a heading row in an import?** A first row whose first cell is “Tag”, in any case. Other headings, such as “Tree,DBH”, are read as a tree, so that file is refused for its first row and not with the message about the second column.
 
 ## Rules that must always hold
 Who may see and do what:

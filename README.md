@@ -8,6 +8,7 @@ A forest survey book that explains each change in an owner's timber volume as gr
 
 ## Limits
 - The book can't know whether a mistake goes further back than the survey that was corrected. A figure that nobody corrected is taken as right.
+- An import reads each volume from the second column. If the file starts with a heading row, whose first heading is “Tag”, the second has to contain “vol”, in any case, or nothing is recorded. A file with no heading row can't be checked, so a diameter in its second column is taken for a volume.
 
 ## Starting it
     ADMIN_EMAIL=you@example.com ADMIN_PASSWORD=… stet run --watch

@@ -14,7 +14,11 @@ pub fn read(text: Str) -> Readings {
   var found: Readings = Map()
   for i, cells in rows {
     if cells.all(cell => cell.is_blank()) { continue }
-    if i == 0 and cell_at(cells, 0).equals_no_case_ascii("tag") { continue }
+    if i == 0 and cell_at(cells, 0).equals_no_case_ascii("tag") {
+      check_headings(cells)
+      continue
+    }
+
     tag = trees.read_tag(cell_at(cells, 0))
       else fail Unreadable { message: "“{cell_at(cells, 0).first_bytes(40)}” isn't a tag." }
     if found.has(tag) { fail Unreadable { message: "Tree {tag} is listed twice." } }
@@ -26,6 +30,14 @@ pub fn read(text: Str) -> Readings {
 }
 
 fn cell_at(cells: [Text], column: Int) -> Str { cells.get(column)?.trim() else "" }
+
+// A diameter or a height looks just like a volume, so only its heading can tell them apart.
+fn check_headings(cells: [Text]) {
+  if cell_at(cells, 1).lower_ascii().contains("vol") { return }
+  fail Unreadable {
+    message: "The second column has to be the volume, with a heading such as “Volume”.",
+  }
+}
 
 fn reading_of(tag: Tag, cells: [Text]) -> Reading {
   finding = finding_of(cell_at(cells, 1)) else fail Unreadable {
