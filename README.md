@@ -28,7 +28,7 @@ For the functions that work out the figures (share/lines.stet, src/matching.stet
 - The new total is the sum of the survey's standing trees. When no tree is missing, the old total is the previous survey's.
 - A tree is only ever compared with the one that had its tag.
 - If a standing tree's old volume is corrected, its growth is measured from the corrected one, and the whole difference is listed as a correction. However wrong a corrected figure was, it makes no difference to that tree's growth.
-- Over any run of surveys, a plot shows the same growth however wrong an entry was, once the next survey has corrected its volume. That includes a tree that was wrongly entered as dead, harvested or struck off.
+- Over any run of surveys, a plot shows the same growth however wrong a tree's published volume was, once the next survey has corrected it. That includes a tree that was wrongly entered as dead, harvested or struck off.
 
 For the only two functions through which a query can look inside a survey (src/access.stet): an owner can open the published surveys of their own plots, and no others.
 
