@@ -49,13 +49,21 @@ pub spec fn Bridge.adds_up(self) -> Bool {
   @old_total + corrections + growth + new_trees + death + harvest == @new_total
 }
 
+// Both totals, and each of the five causes, are the sums of the parts'.
+pub spec fn Bridge.is_sum_of(self, parts: [Bridge]) -> Bool {
+  Changes { corrections, growth, new_trees, death, harvest } = @changes
+  @old_total == parts.sum(part => part.old_total)
+    and corrections == parts.sum(part => part.changes.corrections)
+    and growth == parts.sum(part => part.changes.growth)
+    and new_trees == parts.sum(part => part.changes.new_trees)
+    and death == parts.sum(part => part.changes.death)
+    and harvest == parts.sum(part => part.changes.harvest)
+    and @new_total == parts.sum(part => part.new_total)
+}
+
 // Adds up the bridges of several trees, or of several plots.
 pub fn combined(parts: [Bridge]) -> Bridge {
-  claim result.old_total == parts.sum(part => part.old_total)
-  claim result.new_total == parts.sum(part => part.new_total)
-  claim result.changes.growth == parts.sum(part => part.changes.growth)
-  claim result.changes.corrections == parts.sum(part => part.changes.corrections)
-  claim result.changes.new_trees == parts.sum(part => part.changes.new_trees)
+  claim result.is_sum_of(parts)
   claim if (every part in parts { part.adds_up() }) { result.adds_up() }
 
   var whole = Bridge {}

@@ -28,9 +28,31 @@ pub fn tally(lines: [Line]) -> Tally {
   }
 }
 
+spec fn true_volume(reported: Volume?, correction: Correction?) -> CubicMeters {
+  correction?.volume else reported else 0
+}
+
 // Says why the tree's volume has changed. A missing tree counts for nothing, on either side.
 pub fn Line.explain(self) -> Bridge {
+  spec finding = @reading?.finding
+  spec really_had = true_volume(@reported, @reading?.correction)
   claim result.adds_up()
+  claim if finding is none { result == Bridge {} } else { result.old_total == (@reported else 0) }
+
+  // Only a dead tree is a death, and only a felled one a harvest. Each is lost at its true volume.
+  claim result.changes.death == if finding is some(:dead) { -really_had } else { 0 }
+  claim result.changes.harvest == if finding is some(:harvested) { -really_had } else { 0 }
+
+  // A standing tree is new if it had no volume before, even as corrected. Otherwise it has grown.
+  claim (result.changes.new_trees, result.changes.growth) == match finding {
+    some(:standing(now)) => if really_had == 0 { (now, 0) } else { (0, now - really_had) }
+    else => (0, 0)
+  }
+
+  // A tree that's struck off is a correction, and nothing else.
+  claim if finding is some(:struck_off(_)) {
+    result.changes == Changes { corrections: -result.old_total }
+  }
 
   reading = @reading else return Bridge {}
   old_total: CubicMeters = @reported else 0

@@ -19,6 +19,14 @@ pub fn accounts_for(previous: Readings, current: Readings) -> Bool {
 spec fn old_total(matched: [Line]) -> CubicMeters { matched.sum(line => line.explain().old_total) }
 spec fn new_total(matched: [Line]) -> CubicMeters { matched.sum(line => line.explain().new_total) }
 
+pub spec fn stood_in(survey: Readings, tag: Tag) -> Bool {
+  survey.get(tag)?.finding is some(:standing(_))
+}
+
+spec fn has_line(matched: [Line], tag: Tag) -> Bool {
+  any line in matched { line.tag == tag }
+}
+
 // A line has what the two surveys say of its own tag, and not of another tree's.
 spec fn is_paired(line: Line, previous: Readings, current: Readings) -> Bool {
   line.reading == current.get(line.tag) and match previous.get(line.tag)?.finding {
@@ -30,6 +38,13 @@ spec fn is_paired(line: Line, previous: Readings, current: Readings) -> Bool {
 // There's a line for each tree that stood in the previous survey, and each that's in this one.
 pub fn match_tags(previous: Readings, current: Readings) -> List<Line> {
   claim every line in result { is_paired(line, previous, current) }
+  claim result.all_distinct(line => line.tag)
+  claim every line in result { stood_in(previous, line.tag) or current.has(line.tag) }
+  claim every tag, _ in previous {
+    if stood_in(previous, tag) { has_line(result, tag) }
+  }
+
+  claim every tag, _ in current { has_line(result, tag) }
   claim new_total(result) == total(current)
   claim if accounts_for(previous, current) { old_total(result) == total(previous) }
 
@@ -42,6 +57,13 @@ pub fn match_tags(previous: Readings, current: Readings) -> List<Line> {
         and (_rest.has(other) or previous.get(other)?.is_standing() != true)
     }
 
+    invariant matched.all_distinct(line => line.tag)
+    invariant every line in matched { stood_in(previous, line.tag) and not _rest.has(line.tag) }
+    invariant every done, _ in previous {
+      if stood_in(previous, done) and not _rest.has(done) { has_line(matched, done) }
+    }
+
+    invariant every other, _ in current { unmatched.has(other) or stood_in(previous, other) }
     invariant every other, _ in _rest { unmatched.has(other) == current.has(other) }
     invariant if accounts_for(previous, current) {
       old_total(matched) + _rest.entry_list().sum(left => left.value.volume()) == total(previous)
@@ -53,6 +75,16 @@ pub fn match_tags(previous: Readings, current: Readings) -> List<Line> {
   }
 
   for tag, reading in unmatched {
+    invariant matched.all_distinct(line => line.tag)
+    invariant every line in matched {
+      (stood_in(previous, line.tag) or current.has(line.tag)) and not _rest.has(line.tag)
+    }
+
+    invariant every done, _ in previous {
+      if stood_in(previous, done) { has_line(matched, done) }
+    }
+
+    invariant every done, _ in unmatched { _rest.has(done) or has_line(matched, done) }
     invariant every line in matched { is_paired(line, previous, current) }
     invariant new_total(matched) + _rest.entry_list().sum(left => left.value.volume())
       == total(current)
@@ -66,6 +98,7 @@ pub fn match_tags(previous: Readings, current: Readings) -> List<Line> {
 
 pub fn restate(previous: Readings, current: Readings) -> Bridge {
   claim result.adds_up()
+  claim result.is_sum_of(match_tags(previous, current).map(line => line.explain()))
   claim result.new_total == total(current)
   claim if accounts_for(previous, current) { result.old_total == total(previous) }
 

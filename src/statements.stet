@@ -57,6 +57,9 @@ pub fn bridge_after(history: [Readings], skipped: Size) -> Bridge {
   claim result.new_total == total_after(history, history.size)
   claim result.changes.growth == tags_in(history[max(0, skipped - 1)..])
     .sum(tag => tree_after(history, skipped, tag).changes.growth)
+  claim result.is_sum_of(
+    tags_in(history[max(0, skipped - 1)..]).map(tag => tree_after(history, skipped, tag))
+  )
 
   tags = tags_in(history[max(0, skipped - 1)..])
   proof shares_make_total(history, skipped - 1, tags)
