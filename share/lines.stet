@@ -14,12 +14,19 @@ pub fn Line.restated(self) -> Volume? {
 pub fn Line.is_missing(self) -> Bool { @reading is none }
 
 pub fn Line.is_shrinking(self) -> Bool {
+  // No tree lowers an owner's growth without being flagged, and no other tree is.
+  claim result == (@explain().changes.growth < 0)
+
   @reading?.finding is some(:standing(now)) and @restated() is some(before) and now < before
 }
 
 pub data Tally { recorded: Int, missing: Int, shrinking: Int }
 
 pub fn tally(lines: [Line]) -> Tally {
+  claim result.recorded == lines.count(line => line.reading is not none)
+  claim result.missing == lines.count(line => line.reading is none)
+  claim result.shrinking == lines.count(line => line.explain().changes.growth < 0)
+
   missing = lines.count(line => line.is_missing())
   Tally {
     recorded: lines.size - missing,

@@ -104,3 +104,30 @@ pub fn restate(previous: Readings, current: Readings) -> Bridge {
 
   bridge.combined(match_tags(previous, current).map(line => line.explain()))
 }
+
+// The flags, and the counts of them, in terms of what the two surveys say.
+pub proof fn flags_are_right(previous: Readings, current: Readings) {
+  require match_tags(previous, current) returns _
+
+  spec matched = match_tags(previous, current)
+
+  claim every line in matched {
+    line.is_missing() == (stood_in(previous, line.tag) and not current.has(line.tag))
+  }
+
+  claim every line in matched {
+    line.is_shrinking() == has_shrunk(previous, current, line.tag)
+  }
+
+  // The page counts no missing trees just when the server will take the survey as complete.
+  claim (lines.tally(matched).missing == 0) == accounts_for(previous, current)
+}
+
+// It's standing, with less than it had before: as corrected, or else as published.
+spec fn has_shrunk(previous: Readings, current: Readings, tag: Tag) -> Bool {
+  match (previous.get(tag)?.finding, current.get(tag)?.correction, current.get(tag)?.finding) {
+    (_, some(fix), some(:standing(now))) => now < fix.volume
+    (some(:standing(before)), none, some(:standing(now))) => now < before
+    else => false
+  }
+}
