@@ -1,6 +1,8 @@
 import tasks
 import server/scenarios { kill }
-import ./forest { day, new_forest, publish_survey, start_survey }
+import ./forest {
+  day, new_forest, open_second_survey, publish_survey, start_survey, surveyed_forest,
+}
 import ./main { play }
 import ./people { invited }
 
@@ -30,6 +32,24 @@ test "a reading that makes no sense is refused, with the reason" {
       and e.message == "Tree 9 wasn't standing in the previous survey. Check the tag."
     expect forest.record(site.crew, id, "a b", :standing(1)) fails e
       and e.message.starts_with("Enter a tag")
+  })
+}
+
+test "a tag that was written off is refused, typed or imported, until it's a correction" {
+  play(() => {
+    site = surveyed_forest()
+    publish_survey(site.chief, open_second_survey(site))
+    id = start_survey(site.crew, site.ridge, "2026-06-01")
+    for tag in ["3", "4", "10"] {  // dead, harvested and struck off
+      why = "Tree {tag} was written off in an earlier survey. If that was a mistake, correct it."
+      expect forest.record(site.crew, id, tag, :standing(1)) fails e and e.message == why
+      expect site.crew.send(Server.fieldwork.record_many(id, "20,1\n00{tag},1")) fails e
+        and e.message == why
+      forest.record(site.crew, id, tag, :standing(1), corrected_to: 0.9)
+    }
+
+    expect site.crew.send(Server.fieldwork.sheet(id)).bridge.changes
+      == bridge.Changes { corrections: 2.7, growth: 0.3 }
   })
 }
 

@@ -1,5 +1,6 @@
 // A reading has to make sense beside what the plot's earlier surveys said about its tag.
 import ../share/trees { Reading, Readings, Tag }
+import ./matching
 
 pub type Objection =
   | unknown_tree
@@ -18,6 +19,25 @@ pub table Objection.message(self) -> Str {
 
 // `history` has the readings of the plot's published surveys, oldest first.
 pub fn find(history: [Readings], tag: Tag, reading: Reading) -> Objection? {
+  spec was_standing = history.last()?.get(tag)?.finding is some(:standing(_))
+  spec was_used = any earlier in history { earlier.has(tag) }
+
+  // A tag that was written off, however long ago, only comes back as a correction.
+  claim (result == :retired_tag) == (was_used and not was_standing and reading.correction is none)
+
+  // Anything may have become of a standing tree, and an unused tag may be given to a new one.
+  claim if reading.correction is none {
+    (result is none) == (was_standing or (not was_used and reading.finding is :standing(_)))
+  }
+
+  // A correction has to change what the previous survey said, of a tree that still counts.
+  claim if reading.correction is some(fix) {
+    (result is none)
+      == (history.last() is some(previous)
+        and previous.get(tag)?.finding != :standing(fix.volume)
+        and reading.finding is not :struck_off(_))
+  }
+
   reported = history.last()?.get(tag)?.volume() else 0
   if reading.correction is some(correction) {
     if history.is_empty() { return :nothing_to_correct }
@@ -28,4 +48,13 @@ pub fn find(history: [Readings], tag: Tag, reading: Reading) -> Objection? {
   if reported > 0 { return none }
   if history.any(earlier => earlier.has(tag)) { return :retired_tag }
   if reading.is_standing() { none } else { :unknown_tree }
+}
+
+// No tag is counted among a survey's new trees if any earlier survey had it.
+pub proof fn no_tag_is_new_twice(history: [Readings], current: Readings) {
+  require history.size > 0 and matching.match_tags(history[history.size - 1], current) returns _
+  require every tag, reading in current { find(history, tag, reading) is none }
+  claim every line in matching.match_tags(history[history.size - 1], current) {
+    line.explain().changes.new_trees == 0 or every earlier in history { not earlier.has(line.tag) }
+  }
 }
