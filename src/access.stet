@@ -11,14 +11,33 @@ pub fn is_forester(user: User) -> Bool { user.role >= Role.crew.rank() }
 
 fn may_see(user: User, saved: Plot) -> Bool { is_forester(user) or saved.owner_id == user.id }
 
+// What the claims here mean by it. It's kept apart from `may_see`, so that a slip there is caught.
+pub spec fn may_know_of(user: User, owner_id: Str) -> Bool {
+  user.id == owner_id or user.role > Role.owner.rank()
+}
+
+pub spec fn is_visible(db: State, user: User, plot_id: Str) -> Bool {
+  db.plots.row(plot_id) is some(land) and may_know_of(user, land.owner_id)
+}
+
 // An owner can't tell someone else's plot from one that doesn't exist.
 pub fn plot(db: State, user: User, id: Str) -> Plot {
+  claim succeeds == is_visible(db, user, id)
+  claim if succeeds { db.plots.row(id) == result }
+
   if db.plots.get(id) is some(saved) and may_see(user, saved) { return saved }
   fail calls.not_found("That plot can't be found.")
 }
 
 // The plots that this user may see, with their ids.
 pub fn plots(db: State, user: User) -> List<(Text, Plot)> {
+  claim every (id, land) in result { db.plots.row(id) == land and is_visible(db, user, id) }
+  claim every id: Text {
+    if is_visible(db, user, id) {
+      any row in result { row.0 == id }
+    }
+  }
+
   db.plots.all().to_list().filter(((_, saved)) => may_see(user, saved))
 }
 
@@ -26,6 +45,22 @@ pub data Estate { owner: Text, plots: List<(Text, Plot)> }
 
 // An owner's name and all of their plots.
 pub fn estate(db: State, user: User, owner_id: Str) -> Estate {
+  claim succeeds == (db.names.row(owner_id) is not none and may_know_of(user, owner_id))
+
+  // It has each of that owner's plots once, and nobody else's.
+  claim if succeeds { result.plots.all_distinct(row => row.0) }
+  claim if succeeds {
+    every (id, land) in result.plots { db.plots.row(id) == land and land.owner_id == owner_id }
+  }
+
+  claim if succeeds {
+    every id: Text {
+      if db.plots.row(id)?.owner_id == owner_id {
+        any row in result.plots { row.0 == id }
+      }
+    }
+  }
+
   if db.names.get(owner_id) is some(owner) and (is_forester(user) or owner_id == user.id) {
     return Estate { owner, plots: db.plots.all_with_key(it => it.owner, owner_id).to_list() }
   }
@@ -86,14 +121,17 @@ pub fn read_open(user: User, row: Private<OpenSurvey>) -> read OpenSurvey? {
 pub data Fieldwork { id: Text, plot_id: Text, survey: OpenSurvey }
 
 pub fn fieldwork(db: State, user: User, id: Str) -> Fieldwork {
+  claim succeeds == (user.role > Role.owner.rank() and db.open_surveys.row(id) is not none)
+
   check_forester(user)
   row = db.open_surveys.get(id)
     else fail calls.not_found("That survey is no longer under way. It was published or discarded.")
   Fieldwork { id, plot_id: row.owner, survey: read_open(user, row) else never }
 }
 
-// For an owner this is always none.
 pub fn fieldwork_on(db: State, user: User, plot_id: Str) -> Fieldwork? {
+  claim if user.role <= Role.owner.rank() { result is none }
+
   (id, row) = try db.open_surveys.find(it => it.plot, plot_id)
   Fieldwork { id, plot_id, survey: try read_open(user, row) }
 }
