@@ -7,6 +7,7 @@ import ../share/bridge { Bridge, Changes }
 import ../share/trees { CubicMeters, Readings, Tag }
 import ./access
 import ./matching
+import ./objections
 import ./state { State }
 
 // The old total is from the survey of `old_date`, and the new one from that of `new_date`.
@@ -50,11 +51,7 @@ export query of(user: User, db: State, owner_id: Text?, from_year: Int?) -> Stat
 // Leads from the last of the surveys that are skipped to the plot's latest, tree by tree.
 pub fn bridge_after(history: [Readings], skipped: Size) -> Bridge {
   require skipped <= history.size
-  spec is_unbroken = every i in 1..history.size {
-    matching.accounts_for(history[i - 1], history[i])
-  }
-
-  claim if is_unbroken { result.adds_up() }
+  claim if is_unbroken(history) { result.adds_up() }
   claim result.old_total == total_after(history, skipped)
   claim result.new_total == total_after(history, history.size)
   claim result.changes.growth == tags_in(history[max(0, skipped - 1)..])
@@ -120,4 +117,9 @@ fn as_corrected(history: [Readings], i: Int, tag: Tag) -> CubicMeters {
 
 spec fn total_after(history: [Readings], count: Int) -> CubicMeters {
   if history.get(count - 1) is some(readings) { matching.total(readings) } else { 0 }
+}
+
+// Each survey accounts for every tree that stood in the one before it.
+spec fn is_unbroken(history: [Readings]) -> Bool {
+  every i in 1..history.size { matching.accounts_for(history[i - 1], history[i]) }
 }

@@ -1,6 +1,88 @@
 // What's proved about a period, beyond the claims on `bridge_after`.
 part of statements
 
+// ## One tree
+// These follow the rules in NOTES.md, and call none of the code's helpers.
+
+// `first` and `last` are the first and last of the period's surveys that have this tag.
+spec fn spans(history: [Readings], skipped: Size, tag: Tag, first: Size, last: Size) -> Bool {
+  skipped <= first <= last < history.size
+    and history[first].has(tag)
+    and history[last].has(tag)
+    and every i in skipped..history.size {
+      if history[i].has(tag) { first <= i <= last }
+    }
+}
+
+// What `history[i]` said that the tree had.
+spec fn said_to_have(history: [Readings], i: Int, tag: Tag) -> CubicMeters {
+  if 0 <= i < history.size and history[i].get(tag)?.finding is some(:standing(volume)) {
+    return volume
+  }
+
+  0
+}
+
+spec fn really_had(history: [Readings], i: Int, tag: Tag) -> CubicMeters {
+  if 0 <= i + 1 < history.size and history[i + 1].get(tag)?.correction is some(fix) {
+    return fix.volume
+  }
+
+  said_to_have(history, i, tag)
+}
+
+// Each of the five changes, for a tree that the period's surveys mention.
+pub proof fn tree_runs_from_start_to_end(
+  history: [Readings],
+  skipped: Size,
+  tag: Tag,
+  first: Size,
+  last: Size,
+) {
+  require is_unbroken(history) and spans(history, skipped, tag, first, last)
+
+  spec changes = tree_after(history, skipped, tag).changes
+  spec reported = said_to_have(history, skipped - 1, tag)
+  spec is_new = reported == 0 and history[first][tag].correction is none
+  spec start = really_had(history, if is_new { first } else { first - 1 }, tag)
+  spec fate = history[last][tag].finding
+  spec end = really_had(history, if fate is :standing(_) { last } else { last - 1 }, tag)
+
+  claim changes.death == if fate is :dead { -end } else { 0 }
+  claim changes.harvest == if fate is :harvested { -end } else { 0 }
+  claim changes.growth == if fate is :struck_off(_) { 0 } else { end - start }
+  claim changes.new_trees == if fate is :struck_off(_) or not is_new { 0 } else { start }
+  claim changes.corrections
+    == if fate is :struck_off(_) or is_new { -reported } else { start - reported }
+}
+
+pub proof fn unmentioned_tree_changes_nothing(history: [Readings], skipped: Size, tag: Tag) {
+  require skipped <= history.size and every survey in history[skipped..] { not survey.has(tag) }
+  claim tree_after(history, skipped, tag).changes == Changes {}
+}
+
+// Whatever becomes of it later, a tree whose first entry in a period is a correction isn't new.
+pub proof fn overlooked_tree_is_never_new(
+  history: [Readings],
+  skipped: Size,
+  tag: Tag,
+  first: Size,
+) {
+  require skipped <= first < history.size and history[first].get(tag)?.correction is not none
+  require every i in skipped..first { not history[i].has(tag) }
+  claim tree_after(history, skipped, tag).changes.new_trees == 0
+}
+
+// Nor is one whose tag was used before the period, if there was no objection to its readings.
+pub proof fn earlier_tag_is_never_new(history: [Readings], skipped: Size, tag: Tag, earlier: Size) {
+  require earlier < skipped <= history.size and history[earlier].has(tag)
+  require every i in skipped..history.size {
+    if history[i].get(tag) is some(reading) { objections.find(history[..i], tag, reading) is none }
+  }
+
+  claim tree_after(history, skipped, tag).changes.new_trees == 0
+}
+
 // ## Totals
 
 // Going tag by tag counts each of a survey's trees once.
