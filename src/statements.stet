@@ -4,6 +4,7 @@ part proofs/periods
 import time
 import server/backend { User }
 import ../share/bridge { Bridge, Changes }
+import ../share/lines { Line }
 import ../share/trees { CubicMeters, Readings, Tag }
 import ./access
 import ./matching

@@ -83,6 +83,70 @@ pub proof fn earlier_tag_is_never_new(history: [Readings], skipped: Size, tag: T
   claim tree_after(history, skipped, tag).changes.new_trees == 0
 }
 
+// ## A period of one survey
+
+// The statement and the report are worked out separately, and agree on all seven figures.
+pub proof fn one_survey_is_its_report(history: [Readings], previous: Readings) {
+  require history.size > 0 and is_unbroken(history)
+  require if history.size == 1 {
+    previous.size == 0
+  } else {
+    identical(previous, history[history.size - 2])
+  }
+
+  require bridge_after(history, history.size - 1) returns _
+  require matching.restate(previous, history[history.size - 1]) returns _
+  claim bridge_after(history, history.size - 1)
+    == matching.restate(previous, history[history.size - 1])
+
+  last = history.size - 1
+  (tags, matched) =
+    (tags_in(history[max(0, last - 1)..]), matching.match_tags(previous, history[last]))
+  prove matching.accounts_for(previous, history[last])
+  prove every line in matched {
+    tags.has(line.tag) and tree_after(history, last, line.tag).changes == line.explain().changes
+  }
+
+  prove every tag in tags {
+    tree_after(history, last, tag).changes == Changes {} or any line in matched { line.tag == tag }
+  }
+
+  tags_sum_to_lines(history, last, tags, matched)
+}
+
+// Tags that have no line change nothing, and the order of the rest doesn't matter.
+proof fn tags_sum_to_lines(history: [Readings], skipped: Size, tags: [Tag], matched: [Line]) {
+  require skipped <= history.size
+  require tags.all_distinct(tag => tag) and matched.all_distinct(line => line.tag)
+  require every line in matched {
+    tags.has(line.tag) and tree_after(history, skipped, line.tag).changes == line.explain().changes
+  }
+
+  require every tag in tags {
+    tree_after(history, skipped, tag).changes == Changes {}
+      or any line in matched { line.tag == tag }
+  }
+
+  claim have_same_changes(
+    tags.map(tag => tree_after(history, skipped, tag)),
+    matched.map(line => line.explain()),
+  )
+
+  if tags.size == 0 { return }
+  match matched.find_where(line => line.tag == tags[0]) {
+    some(at) => tags_sum_to_lines(history, skipped, tags[1..], matched.without(at))
+    none => tags_sum_to_lines(history, skipped, tags[1..], matched)
+  }
+}
+
+spec fn have_same_changes(one: [Bridge], other: [Bridge]) -> Bool {
+  one.sum(part => part.changes.corrections) == other.sum(part => part.changes.corrections)
+    and one.sum(part => part.changes.growth) == other.sum(part => part.changes.growth)
+    and one.sum(part => part.changes.new_trees) == other.sum(part => part.changes.new_trees)
+    and one.sum(part => part.changes.death) == other.sum(part => part.changes.death)
+    and one.sum(part => part.changes.harvest) == other.sum(part => part.changes.harvest)
+}
+
 // ## Totals
 
 // Going tag by tag counts each of a survey's trees once.
