@@ -40,7 +40,9 @@ export mutation publish(
   Fieldwork { id, plot_id, survey } = as_seen(db, user, seen)
   number = db.published.count_under(plot_id) + 1
   if number > 1 {
-    check_complete(access.published(db, user, plot_id, number - 1).readings, survey.readings)
+    previous = access.published(db, user, plot_id, number - 1)
+    check_complete(previous.readings, survey.readings)
+    if survey.date < previous.date { panic("fieldwork.check_date refuses such a date") }
   }
 
   final = Survey {

@@ -131,6 +131,19 @@ pub State is saved_state.Stored {
       plots.all_changes(before.plots, (id, _, _) => { plots.has(id) or not after.has_surveys(id) })
     tx.guard_rule("a plot that has surveys isn't removed", keeps_plots)
   }
+
+  // The proofs about reports and statements rest on `is_valid`. Every change is proved to keep it,
+  // and rows that another release saved are tested at the start, when `before` is empty.
+  fn invariants(before: State, after: State, edit checks: saved_state.Checks) {
+    is_sound = before.published.size() > 0 or after.all_follow_on()
+    checks.guard_rule("each published survey follows on from its plot's previous one", is_sound)
+
+    // The last line follows from these two, and isn't proved of a start without them.
+    proved require if checks.have_passed() { after.keeps_surveys_of(before) }
+    proved require if checks.have_passed() { after.new_surveys_follow_on(before) }
+    proof stays_valid(before, after)
+    proved require if before.is_valid() and checks.have_passed() { after.is_valid() }
+  }
 }
 
 pub fn State.has_surveys(self, plot_id: Str) -> Bool {
@@ -154,4 +167,61 @@ fn State.fits_history(self, row: Private<Survey>) -> Bool {
 // The rules may look inside any survey, since they show it to nobody.
 fn unsealed(row: Private<Survey>) -> read Survey {
   row.read(private_rows.read_as(row.owner)) else never
+}
+
+// ## A valid book
+
+// Each plot's published surveys are numbered from 1 with no gap, are in the order of their dates,
+// and have no tree missing.
+pub spec fn State.is_valid(self) -> Bool {
+  every key: (Text, Int) {
+    if @published.row(key) is not none { follows_on(@published, key) }
+  }
+}
+
+spec fn State.keeps_surveys_of(self, before: State) -> Bool {
+  every key: (Text, Int) {
+    if before.published.row(key) is not none {
+      identical(@published.row(key), before.published.row(key))
+    }
+  }
+}
+
+spec fn State.new_surveys_follow_on(self, before: State) -> Bool {
+  every key: (Text, Int) {
+    if before.published.row(key) is none and @published.row(key) is not none {
+      follows_on(@published, key)
+    }
+  }
+}
+
+proof fn stays_valid(before: State, after: State) {
+  claim if before.is_valid()
+      and after.keeps_surveys_of(before)
+      and after.new_surveys_follow_on(before) {
+    after.is_valid()
+  }
+}
+
+pub proof fn new_state_is_valid() { claim State {}.is_valid() }
+
+fn State.all_follow_on(self) -> Bool {
+  claim if result {
+    every key: (Text, Int) {
+      if @published.row(key) is not none { follows_on(@published, key) }
+    }
+  }
+
+  claim if @is_valid() { result }
+
+  @published.all().keys().all(key => follows_on(@published, key))
+}
+
+fn follows_on(published: store.Table<(Text, Int), Private<Survey>>, key: (Text, Int)) -> Bool {
+  (plot_id, number) = key
+  row = published.get(key) else return false
+  if row.owner != plot_id { return false }
+  if number <= 1 { return number == 1 }
+  previous = published.get((plot_id, number - 1)) else return false
+  unsealed(previous).date <= unsealed(row).date and accounts_for_previous(previous, row)
 }

@@ -87,3 +87,22 @@ test "a tree that was written off only comes back as a correction" {
   expect is_allowed(:chief, felled, db => db.published.put(("ridge", 3), survey_of("1", corrected)))
   expect not is_allowed(:chief, felled, db => db.published.put(("ridge", 3), survey_of("1", alive)))
 }
+
+test "a start takes saved surveys only if each follows on from the one before" {
+  var saved = sample_state()
+  saved.published.insert(("ridge", 2), survey_of("1", alive))
+  expect State {}.all_follow_on() and saved.all_follow_on()
+
+  misfits: List<(Text, Int, Private<Survey>)> = [
+    ("ridge", 3, survey_of("2", alive)),
+    ("ridge", 3, survey_of("1", alive, day.plus_days(-1) else never)),
+    ("ridge", 4, survey_of("1", alive)),
+    ("ridge", 0, survey_of("1", alive)),
+    ("hollow", 1, survey_of("1", alive)),
+  ]
+  for (plot_id, number, survey) in misfits {
+    var damaged = copy saved
+    damaged.published.insert((plot_id, number), survey)
+    expect not damaged.all_follow_on()
+  }
+}
