@@ -83,6 +83,11 @@ pub fn read_published(db: State, user: User, row: Private<Survey>) -> read Surve
 }
 
 pub fn published(db: State, user: User, plot_id: Str, number: Int) -> Survey {
+  claim if succeeds { identical(db.survey(plot_id, number), some(result)) }
+  claim if db.is_valid() {
+    succeeds == (is_visible(db, user, plot_id) and db.survey(plot_id, number) is not none)
+  }
+
   if db.published.get((plot_id, number)) is some(row)
       and read_published(db, user, row) is some(survey) {
     return survey
@@ -93,11 +98,17 @@ pub fn published(db: State, user: User, plot_id: Str, number: Int) -> Survey {
 
 // A plot's published surveys, oldest first.
 pub fn history(db: State, user: User, plot_id: Str) -> List<Survey> {
+  claim succeeds == is_visible(db, user, plot_id)
+  claim if succeeds and db.is_valid() { db.has_history(plot_id, result) }
+
   _ = plot(db, user, plot_id)
-  db.published.all().under(plot_id).values().filter_map(row => copy read_published(db, user, row))
+  db.published_rows(plot_id).map(((_, row)) => copy read_published(db, user, row) else never)
 }
 
 pub fn latest(db: State, user: User, plot_id: Str) -> Survey? {
+  claim if db.is_valid() and is_visible(db, user, plot_id) { identical(result, db.latest(plot_id)) }
+  claim if db.is_valid() and not is_visible(db, user, plot_id) { result is none }
+
   row = try db.published.get((plot_id, db.published.count_under(plot_id)))
   copy read_published(db, user, row)
 }

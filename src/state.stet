@@ -150,6 +150,27 @@ pub fn State.has_surveys(self, plot_id: Str) -> Bool {
   @published.count_under(plot_id) > 0 or @open_surveys.count_by(it => it.plot, plot_id) > 0
 }
 
+// A plot's published surveys, still sealed, with their keys.
+pub fn State.published_rows(self, plot_id: Str) -> List<((Text, Int), Private<Survey>)> {
+  claim result.size == @published.count_in(:under(plot_id))
+  claim every (key, row) in result {
+    key.0 == plot_id and identical(@published.row(key), some(row))
+  }
+
+  claim every number: Int {
+    if @published.row((plot_id, number)) is not none {
+      any row in result { row.0.1 == number }
+    }
+  }
+
+  claim every i in 1..result.size { result[i - 1].0.1 < result[i].0.1 }
+  claim if @is_valid() {
+    every i in 0..result.size { result[i].0.1 == i + 1 }
+  }
+
+  @published.all().under(plot_id).to_list()
+}
+
 fn accounts_for_previous(previous: Private<Survey>?, next: Private<Survey>?) -> Bool {
   previous is some(earlier)
     and next is some(later)
@@ -224,4 +245,24 @@ fn follows_on(published: store.Table<(Text, Int), Private<Survey>>, key: (Text, 
   if number <= 1 { return number == 1 }
   previous = published.get((plot_id, number - 1)) else return false
   unsealed(previous).date <= unsealed(row).date and accounts_for_previous(previous, row)
+}
+
+// ## For claims
+// These look inside a row whoever is asking, which is safe since no code can call them.
+
+pub spec fn State.survey(self, plot_id: Str, number: Int) -> Survey? {
+  unsealed(try @published.row((plot_id, number)))
+}
+
+// `surveys` are all that have been published of this plot, oldest first.
+pub spec fn State.has_history(self, plot_id: Str, surveys: [Survey]) -> Bool {
+  surveys.size == @published.count_in(:under(plot_id))
+    and (every i in 0..surveys.size { identical(@survey(plot_id, i + 1), some(surveys[i])) })
+    and every number: Int {
+      if @survey(plot_id, number) is not none { 1 <= number <= surveys.size }
+    }
+}
+
+pub spec fn State.latest(self, plot_id: Str) -> Survey? {
+  @survey(plot_id, @published.count_under(plot_id))
 }
