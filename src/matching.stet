@@ -28,7 +28,7 @@ spec fn has_line(matched: [Line], tag: Tag) -> Bool {
 }
 
 // A line has what the two surveys say of its own tag, and not of another tree's.
-spec fn is_paired(line: Line, previous: Readings, current: Readings) -> Bool {
+pub spec fn is_paired(line: Line, previous: Readings, current: Readings) -> Bool {
   line.reading == current.get(line.tag) and match previous.get(line.tag)?.finding {
     some(:standing(volume)) => line.reported == volume
     else => line.reported is none

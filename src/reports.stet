@@ -24,6 +24,17 @@ pub data Report {
 }
 
 export query survey(user: User, db: State, plot_id: Text, number: Int) -> Report {
+  claim if db.is_valid() {
+    succeeds == (access.is_visible(db, user, plot_id) and db.survey(plot_id, number) is not none)
+  }
+
+  claim if db.is_valid() and succeeds { explains(result.bridge, db, plot_id, number) }
+  claim if db.is_valid() and succeeds {
+    result.lines == lines_of(db, plot_id, number)
+      and db.survey(plot_id, number)?.date == result.date
+      and db.survey(plot_id, number - 1)?.date == result.previous_date
+  }
+
   (plot, current) = (access.plot(db, user, plot_id), access.published(db, user, plot_id, number))
   history = access.history(db, user, plot_id)
   previous: read Survey? = history.get(number - 2)
@@ -47,8 +58,18 @@ pub data Summary { key number: Int, date: time.Date, tree_count: Int, bridge: Br
 
 // Oldest first.
 export query surveys(user: User, db: State, plot_id: Text) -> List<Summary> {
+  claim succeeds == access.is_visible(db, user, plot_id)
+  claim if db.is_valid() and succeeds {
+    result.size == db.published.count_in(:under(plot_id)) and summarize(result, db, plot_id)
+  }
+
   var summaries = List<Summary>(), before: Readings = Map()
   for i, current in access.history(db, user, plot_id) {
+    invariant summaries.size == i
+    invariant if db.is_valid() {
+      identical(before, db.readings(plot_id, i)) and summarize(summaries, db, plot_id)
+    }
+
     summaries.push(Summary {
       number: i + 1,
       date: current.date,
@@ -66,8 +87,18 @@ pub data Sighting { key number: Int, date: time.Date, line: Line }
 
 // What each published survey said of one tree, oldest first.
 export query tree(user: User, db: State, plot_id: Text, tag: Text) -> List<Sighting> {
+  claim if succeeds { access.is_visible(db, user, plot_id) }
+  claim if db.is_valid() and succeeds {
+    every seen in result { is_sighting(seen, db, plot_id, tag) }
+  }
+
   var sightings = List<Sighting>(), before: Readings = Map()
   for i, current in access.history(db, user, plot_id) {
+    invariant if db.is_valid() {
+      identical(before, db.readings(plot_id, i))
+        and every seen in sightings { is_sighting(seen, db, plot_id, tag) }
+    }
+
     if matching.match_tags(before, current.readings).first_where(it => it.tag == tag)
         is some(line) {
       sightings.push(Sighting { number: i + 1, date: current.date, line })
@@ -81,4 +112,40 @@ export query tree(user: User, db: State, plot_id: Text, tag: Text) -> List<Sight
   }
 
   sightings
+}
+
+// ## For claims
+
+// It leads from the total of the survey before this one to this one's, and adds up.
+spec fn explains(whole: Bridge, db: State, plot_id: Str, number: Int) -> Bool {
+  if number < 1 { return false }
+  (previous, current) = (db.readings(plot_id, number - 1), db.readings(plot_id, number))
+  whole == matching.restate(previous, current)
+    and whole.old_total == matching.total(previous)
+    and whole.new_total == matching.total(current)
+    and whole.adds_up()
+}
+
+spec fn lines_of(db: State, plot_id: Str, number: Int) -> List<Line> {
+  if number < 1 { return [] }
+  matching.match_tags(db.readings(plot_id, number - 1), db.readings(plot_id, number))
+}
+
+spec fn summarize(summaries: [Summary], db: State, plot_id: Str) -> Bool {
+  every i, summary in summaries {
+    summary.number == i + 1
+      and db.survey(plot_id, summary.number)?.date == summary.date
+      and explains(summary.bridge, db, plot_id, summary.number)
+  }
+}
+
+spec fn is_sighting(seen: Sighting, db: State, plot_id: Str, tag: Str) -> Bool {
+  seen.line.tag == tag
+    and db.survey(plot_id, seen.number)?.date == seen.date
+    and seen.number >= 1
+    and matching.is_paired(
+      seen.line,
+      db.readings(plot_id, seen.number - 1),
+      db.readings(plot_id, seen.number),
+    )
 }

@@ -266,3 +266,8 @@ pub spec fn State.has_history(self, plot_id: Str, surveys: [Survey]) -> Bool {
 pub spec fn State.latest(self, plot_id: Str) -> Survey? {
   @survey(plot_id, @published.count_under(plot_id))
 }
+
+// Before a plot's first survey there are none.
+pub spec fn State.readings(self, plot_id: Str, number: Int) -> Readings {
+  @survey(plot_id, number)?.readings else Map()
+}
