@@ -9,7 +9,7 @@ import ../share/trees { CubicMeters, Readings, Tag }
 import ./access
 import ./matching
 import ./objections
-import ./state { State }
+import ./state { State, Survey }
 
 // The old total is from the survey of `old_date`, and the new one from that of `new_date`.
 pub data PlotChange {
@@ -26,27 +26,73 @@ pub data Statement { owner: Text, years: List<Int>, plots: List<PlotChange>, bri
 // This covers every survey from `from_year` on, or with no year, the latest survey of each plot.
 // With no owner, it's the user's own.
 export query of(user: User, db: State, owner_id: Text?, from_year: Int?) -> Statement {
+  spec owner = owner_id else user.id
+  claim succeeds == (db.names.row(owner) is not none and access.may_know_of(user, owner))
+
+  // It has each of the owner's plots once, and nobody else's.
+  claim if succeeds { result.plots.all_distinct(plot => plot.id) }
+  claim if succeeds {
+    every plot in result.plots { db.plots.row(plot.id)?.owner_id == owner }
+  }
+
+  claim if succeeds {
+    every id: Text {
+      if db.plots.row(id)?.owner_id == owner {
+        any plot in result.plots { plot.id == id }
+      }
+    }
+  }
+
+  claim if succeeds and db.is_valid() {
+    every plot in result.plots { is_from_book(plot, db, from_year) }
+  }
+
+  claim if succeeds {
+    result.bridge.is_sum_of(result.plots.map(plot => plot.bridge))
+  }
+
+  claim if succeeds and db.is_valid() { result.bridge.adds_up() }
+
   estate = access.estate(db, user, owner_id else user.id)
   var plots = List<PlotChange>(), years = Set<Int>()
-  for (id, plot) in estate.plots {
-    history = access.history(db, user, id)
-    for survey in history { years.add(survey.date.year) }
-    skipped = match from_year {
-      some(year) => history.count(survey => survey.date.year < year)
-      none => max(0, history.size - 1)
+  for done, (id, plot) in estate.plots {
+    invariant plots.size == done and every i in 0..done { plots[i].id == estate.plots[i].0 }
+    invariant if db.is_valid() {
+      every change in plots {
+        is_from_book(change, db, from_year) and change.bridge.adds_up()
+      }
     }
 
-    plots.push(PlotChange {
-      id,
-      name: plot.name,
-      old_date: history.get(skipped - 1)?.date,
-      new_date: history.last()?.date,
-      bridge: bridge_after(history.map(survey => copy survey.readings), skipped),
-    })
+    history = access.history(db, user, id)
+    for survey in history { years.add(survey.date.year) }
+    proof saved_history_is_sound(db, id, history)
+    plots.push(change_in(id, plot.name, history, from_year))
   }
 
   whole = bridge.combined(plots.map(plot => plot.bridge))
   Statement { owner: estate.owner, years: years.keys().sorted().reversed(), plots, bridge: whole }
+}
+
+fn change_in(id: Str, name: Str, history: [Survey], from_year: Int?) -> PlotChange {
+  claim result.id == id
+  claim if is_sound(history) {
+    covers(result, history, from_year) and result.bridge.adds_up()
+  }
+
+  skipped = match from_year {
+    some(year) => history.count(survey => survey.date.year < year)
+    none => max(0, history.size - 1)
+  }
+
+  proof if from_year is some(year) { earlier_years_come_first(history, year) }
+  prove if is_sound(history) { begins_after(history, skipped, from_year) }
+  PlotChange {
+    id,
+    name,
+    old_date: history.get(skipped - 1)?.date,
+    new_date: history.last()?.date,
+    bridge: bridge_after(history.map(survey => copy survey.readings), skipped),
+  }
 }
 
 // Leads from the last of the surveys that are skipped to the plot's latest, tree by tree.
@@ -114,6 +160,45 @@ fn as_published(history: [Readings], i: Int, tag: Tag) -> CubicMeters {
 // What that share should have been, going by the next survey.
 fn as_corrected(history: [Readings], i: Int, tag: Tag) -> CubicMeters {
   history.get(i + 1)?.get(tag)?.correction?.volume else as_published(history, i, tag)
+}
+
+// ## For claims
+
+// It's worked out from all that has been published of its own plot.
+spec fn is_from_book(change: PlotChange, db: State, from_year: Int?) -> Bool {
+  any history: List<Survey> {
+    db.has_history(change.id, history) and covers(change, history, from_year)
+  }
+}
+
+// It leads from the last survey before the period to the latest, at their published totals.
+spec fn covers(change: PlotChange, history: [Survey], from_year: Int?) -> Bool {
+  readings = history.map(survey => copy survey.readings)
+  any skipped in 0..=history.size {
+    begins_after(history, skipped, from_year)
+      and change.old_date == history.get(skipped - 1)?.date
+      and change.new_date == history.last()?.date
+      and change.bridge == bridge_after(readings, skipped)
+      and change.bridge.old_total == total_after(readings, skipped)
+      and change.bridge.new_total == total_after(readings, history.size)
+      and change.bridge.adds_up()
+  }
+}
+
+// The period has every survey from that year on and no other, or with no year, just the latest.
+spec fn begins_after(history: [Survey], skipped: Int, from_year: Int?) -> Bool {
+  every i, survey in history {
+    (i >= skipped)
+      == if from_year is some(year) { survey.date.year >= year } else { i == history.size - 1 }
+  }
+}
+
+spec fn is_sound(history: [Survey]) -> Bool {
+  is_by_date(history) and is_unbroken(history.map(survey => copy survey.readings))
+}
+
+spec fn is_by_date(history: [Survey]) -> Bool {
+  every i in 1..history.size { history[i - 1].date <= history[i].date }
 }
 
 spec fn total_after(history: [Readings], count: Int) -> CubicMeters {

@@ -147,6 +147,20 @@ spec fn have_same_changes(one: [Bridge], other: [Bridge]) -> Bool {
     and one.sum(part => part.changes.harvest) == other.sum(part => part.changes.harvest)
 }
 
+// ## From the saved surveys to a period
+
+proof fn saved_history_is_sound(db: State, plot_id: Str, history: [Survey]) {
+  claim if db.is_valid() and db.has_history(plot_id, history) { is_sound(history) }
+}
+
+proof fn earlier_years_come_first(history: [Survey], year: Int) {
+  claim if is_by_date(history) {
+    begins_after(history, history.count(survey => survey.date.year < year), year)
+  }
+
+  if history.size > 0 { earlier_years_come_first(history[..history.size - 1], year) }
+}
+
 // ## Totals
 
 // Going tag by tag counts each of a survey's trees once.
