@@ -105,6 +105,26 @@ pub State is saved_state.Stored {
     kept_by_foresters = tx.keeps_rule("only foresters can work on a survey", by_foresters)
     proved require kept_by_foresters
 
+    ended_by_chief = open_surveys.all_changes(before.open_surveys, (_, was, now) => {
+      is_chief or was is none or (now is not none and (is_handed_in(now) or not is_handed_in(was)))
+    })
+
+    kept_ended =
+      tx.keeps_rule("only a chief forester discards a survey or sends it back", ended_by_chief)
+    proved require kept_ended
+
+    is_locked = all_edits(before, after, (was, now) => {
+      was.stage is not :handed_in or (now.readings == was.readings and now.date == was.date)
+    })
+
+    kept_locked = tx.keeps_rule("a survey that's handed in keeps its entries and date", is_locked)
+    proved require kept_locked
+
+    // A decision names the revision that its maker saw, so no two versions may share one.
+    is_revised = all_edits(before, after, (was, now) => now.revision > was.revision)
+    kept_revised = tx.keeps_rule("each change to a survey raises its revision", is_revised)
+    proved require kept_revised
+
     by_chief = published.all_changes(before.published, (_, _, _) => is_chief)
     kept_by_chief = tx.keeps_rule("only a chief forester can publish", by_chief)
     proved require kept_by_chief
@@ -171,6 +191,19 @@ pub fn State.published_rows(self, plot_id: Str) -> List<((Text, Int), Private<Su
   @published.all().under(plot_id).to_list()
 }
 
+// Tests each survey that was under way before this change, still is, and was edited by it.
+fn all_edits(before: State, after: State, rule: fn(OpenSurvey, OpenSurvey) -> Bool) -> Bool {
+  after.open_surveys.all_changes(before.open_surveys, (_, old_row, new_row) => {
+    was = old_row else return true
+    now = new_row else return true
+    rule(unsealed(was), unsealed(now))
+  })
+}
+
+fn is_handed_in(row: Private<OpenSurvey>?) -> Bool {
+  row is some(saved) and unsealed(saved).stage is :handed_in
+}
+
 fn accounts_for_previous(previous: Private<Survey>?, next: Private<Survey>?) -> Bool {
   previous is some(earlier)
     and next is some(later)
@@ -186,7 +219,9 @@ fn State.fits_history(self, row: Private<Survey>) -> Bool {
 }
 
 // The rules may look inside any survey, since they show it to nobody.
-fn unsealed(row: Private<Survey>) -> read Survey {
+fn unsealed<T>(row: Private<T>) -> read T {
+  from row
+
   row.read(private_rows.read_as(row.owner)) else never
 }
 

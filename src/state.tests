@@ -56,6 +56,39 @@ test "only foresters can work on a survey" {
   expect not is_allowed(:owner, db => db.open_surveys.put("next", started))
 }
 
+const in_field = OpenSurvey { date: day, revision: 3 }
+const handed_in = OpenSurvey { ..in_field, stage: :handed_in }
+
+fn may_change(role: Role, was: OpenSurvey, now: OpenSurvey?) -> Bool {
+  var before = sample_state()
+  before.open_surveys.insert("next", Private("ridge", was))
+  is_allowed(role, before, db => match now {
+    some(survey) => db.open_surveys.put("next", Private("ridge", survey))
+    none => db.open_surveys.remove("next")
+  })
+}
+
+test "only a chief forester discards a survey or sends it back" {
+  role = each(Role.crew, Role.chief)
+  expect may_change(role, in_field, OpenSurvey { ..handed_in, revision: 4 })
+  expect may_change(role, in_field, none) == (role == :chief)
+  unlocked = OpenSurvey { ..in_field, stage: each(Stage.in_field, :sent_back("Why?")), revision: 4 }
+  expect may_change(role, handed_in, unlocked) == (role == :chief)
+}
+
+test "a survey that's handed in keeps its entries and date" {
+  was = each(in_field, handed_in)
+  readings: Readings = Map.of_pairs([("1", alive)])
+  entered = OpenSurvey { ..was, readings, revision: 4 }
+  redated = OpenSurvey { ..was, date: day.plus_days(1) else never, revision: 4 }
+  expect may_change(:chief, was, each(entered, redated)) == (was == in_field)
+}
+
+test "each change to a survey raises its revision" {
+  revision = each(2, 3, 4)
+  expect may_change(:chief, in_field, OpenSurvey { ..handed_in, revision }) == (revision == 4)
+}
+
 test "only a chief forester can publish" {
   next = survey_of("1", dead)
   expect is_allowed(:chief, db => db.published.put(("ridge", 2), next))
