@@ -133,6 +133,11 @@ pub data Fieldwork { id: Text, plot_id: Text, survey: OpenSurvey }
 
 pub fn fieldwork(db: State, user: User, id: Str) -> Fieldwork {
   claim succeeds == (user.role > Role.owner.rank() and db.open_surveys.row(id) is not none)
+  claim if succeeds {
+    result.id == id
+      and db.open_surveys.row(id)?.owner == result.plot_id
+      and identical(db.under_way(id), some(result.survey))
+  }
 
   check_forester(user)
   row = db.open_surveys.get(id)

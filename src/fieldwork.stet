@@ -11,7 +11,8 @@ import ./access { Fieldwork }
 import ./account
 import ./matching
 import ./objections
-import ./state { OpenSurvey, State }
+import ./roles { Role }
+import ./state { OpenSurvey, State, Survey }
 
 pub type Stage = state.Stage
 
@@ -32,6 +33,17 @@ pub data Sheet {
 }
 
 export query sheet(user: User, db: State, id: Text) -> Sheet {
+  claim if succeeds { user.role > Role.owner.rank() }
+
+  // The figures are of the revision that it names, against the plot's latest published survey.
+  claim if succeeds and db.is_valid() {
+    db.open_surveys.row(id)?.owner == result.plot_id
+      and db.under_way(id) is some(saved)
+      and result.revision == saved.revision
+      and result.lines == matching.match_tags(db.latest_readings(result.plot_id), saved.readings)
+      and result.bridge == matching.restate(db.latest_readings(result.plot_id), saved.readings)
+  }
+
   Fieldwork { plot_id, survey, .. } = access.fieldwork(db, user, id)
   (plot, previous) = (access.plot(db, user, plot_id), access.latest(db, user, plot_id))
   before: Readings = previous?.readings else Map()
@@ -100,6 +112,21 @@ export mutation record(
   tag: Text,
   change: Edit<Reading?>,
 ) -> Reading? {
+  claim if succeeds {
+    trees.read_tag(tag) is some(own) and entry(db, id, own) == result
+  }
+
+  // It only replaces the entry that its caller saw, and leaves every other tree's alone.
+  claim if succeeds {
+    trees.read_tag(tag) is some(own) and change.over(entry(old db, id, own)) == result
+  }
+
+  claim if succeeds {
+    every other: Tag {
+      trees.read_tag(tag) == other or entry(db, id, other) == entry(old db, id, other)
+    }
+  }
+
   var work = in_field(db, user, id)
   key = trees.read_tag(tag)
     else fail calls.invalid("Enter a tag of up to 12 letters, digits and dashes.")
@@ -117,11 +144,17 @@ export mutation record(
 // Records every row of a file, or none of them. It never replaces an entry, so the same file can be
 // imported again once it has more rows.
 export mutation record_many(user: User, edit db: State, id: Text, rows: Text) {
+  claim every tag: Tag {
+    if entry(old db, id, tag) is some(saved) { entry(db, id, tag) == saved }
+  }
+
   var work = in_field(db, user, id)
   in_file = field_file.read(rows) catch problem { fail calls.invalid(problem.message) }
   previous: Readings = access.latest(db, user, work.plot_id)?.readings else Map()
   var found = List<(Tag, Reading)>()
   for tag, reading in in_file {
+    invariant every row in found { not work.survey.readings.has(row.0) }
+
     if work.survey.readings.get(tag) is some(saved) {
       if saved.finding == reading.finding { continue }
       fail calls.invalid("Tree {tag} already has a different entry. Clear that, or remove its row.")
@@ -141,6 +174,21 @@ export mutation record_many(user: User, edit db: State, id: Text, rows: Text) {
 }
 
 fn enter(db: State, user: User, edit work: Fieldwork, found: [(Tag, Reading)]) {
+  // Nothing is entered if the plot's earlier surveys object to it, as they do to a retired tag.
+  claim if succeeds and db.is_valid() {
+    any past: List<Survey> {
+      db.has_history(work.plot_id, past) and every (tag, reading) in found {
+        objections.find(past.map(survey => copy survey.readings), tag, reading) is none
+      }
+    }
+  }
+
+  claim work.id == (old work).id
+  claim every other: Tag {
+    work.survey.readings.get(other) == (old work).survey.readings.get(other)
+      or any row in found { row.0 == other }
+  }
+
   history: List<Readings> = access.history(db, user, work.plot_id).map(past => copy past.readings)
   for (tag, reading) in found {
     if objections.find(history, tag, reading) is some(objection) {
@@ -172,3 +220,5 @@ pub fn save(edit db: State, take work: Fieldwork) {
   work.survey.revision += 1
   db.open_surveys.put(work.id, Private(work.plot_id, work.survey))
 }
+
+spec fn entry(db: State, id: Str, tag: Tag) -> Reading? { copy db.under_way(id)?.readings.get(tag) }

@@ -25,14 +25,42 @@ pub data Overview {
 }
 
 export query list(user: User, db: State) -> List<Overview> {
+  claim succeeds and every shown in result {
+    access.is_visible(db, user, shown.id) and is_true_to_book(shown, db, user)
+  }
+
+  claim succeeds and every id: Text {
+    if access.is_visible(db, user, id) {
+      any shown in result { shown.id == id }
+    }
+  }
+
   access.plots(db, user).map(((id, plot)) => overview(db, user, id, plot))
 }
 
 export query one(user: User, db: State, id: Text) -> Overview {
+  claim succeeds == access.is_visible(db, user, id)
+  claim if succeeds { result.id == id and is_true_to_book(result, db, user) }
+
   overview(db, user, id, access.plot(db, user, id))
 }
 
+// The volume is the latest published total, and an owner is told of no survey that's under way.
+spec fn is_true_to_book(shown: Overview, db: State, user: User) -> Bool {
+  (user.role > Role.owner.rank() or shown.under_way is none)
+    and if db.is_valid() {
+      match db.latest(shown.id) {
+        some(survey) =>
+          shown.surveyed == survey.date and shown.volume == matching.total(survey.readings)
+        none => shown.surveyed is none and shown.volume is none
+      }
+    }
+}
+
 fn overview(db: State, user: User, id: Str, plot: Plot) -> Overview {
+  claim result.id == id
+  claim if access.is_visible(db, user, id) { is_true_to_book(result, db, user) }
+
   latest = access.latest(db, user, id)
   under_way = access.fieldwork_on(db, user, id).map(work => Progress {
     survey_id: work.id,

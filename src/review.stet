@@ -36,6 +36,18 @@ export mutation publish(
   seen: Seen<Version>,
   remarks: Remarks,
 ) -> Int {
+  // What's published is the revision that the chief forester saw, as its plot's next survey.
+  claim if succeeds {
+    (old db).open_surveys.row(seen.value.id) is some(row)
+      and (old db).under_way(seen.value.id) is some(draft)
+      and draft.revision == seen.value.revision
+      and result == (old db).published.count_in(:under(row.owner)) + 1
+      and db.survey(row.owner, result) is some(saved)
+      and saved.readings == draft.readings
+      and saved.date == draft.date
+      and db.under_way(seen.value.id) is none
+  }
+
   user = User.of_staff(chief)
   Fieldwork { id, plot_id, survey } = as_seen(db, user, seen)
   number = db.published.count_under(plot_id) + 1

@@ -306,3 +306,9 @@ pub spec fn State.latest(self, plot_id: Str) -> Survey? {
 pub spec fn State.readings(self, plot_id: Str, number: Int) -> Readings {
   @survey(plot_id, number)?.readings else Map()
 }
+
+pub spec fn State.latest_readings(self, plot_id: Str) -> Readings {
+  @latest(plot_id)?.readings else Map()
+}
+
+pub spec fn State.under_way(self, id: Str) -> OpenSurvey? { unsealed(try @open_surveys.row(id)) }
