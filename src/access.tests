@@ -1,8 +1,10 @@
+import calls { Edit }
 import server/access_test { Customer }
 import server/scenarios { TestClient, anonymous }
 import server/two_worlds
+import ../share/trees { Finding, Reading }
 import ./account { joined, signed_in }
-import ./forest { open_second_survey, record, seen_now, start_survey, surveyed_forest }
+import ./forest { day, open_second_survey, record, seen_now, start_survey, surveyed_forest }
 import ./main { play }
 import ./people { invited }
 import ./plots { add_plot }
@@ -31,6 +33,10 @@ test "only a chief forester can tell what someone's email address is" with scena
       () => admin.post_call(Server.people.invite("Ann", "ann@example.com", :owner)),
       () => admin.post_call(Server.people.invite("Ann", "amy@example.com", :owner)),
     )
+    ann_id = admin.send(Server.people.list())[2].id
+    expect add_plot(bo, "Ridge", ann_id) fails e and e.kind is :forbidden
+    expect add_plot(anonymous(), "Ridge", ann_id) fails e and e.kind is :signed_out
+    change_passwords([bo, anonymous()])
   })
 }
 
@@ -38,9 +44,20 @@ test "an owner can't tell that a survey is under way" with scenarios {
   set_time_limit(5m)
   two_worlds.run(play, worlds => {
     site = surveyed_forest()
-    _ = worlds.secretly(owner: site.crew, outsiders: [site.ann, anonymous()], () => {
-      site.crew.post_call(Server.review.hand_in(seen_now(site.crew, open_second_survey(site))))
+    sheet = worlds.secretly(owner: site.crew, outsiders: [site.ann, anonymous()], () => {
+      started = open_second_survey(site)
+      site.crew.send(Server.review.hand_in(seen_now(site.crew, started)))
+      site.crew.post_call(Server.fieldwork.sheet(started))
     })
+
+    // Even someone who has guessed its id and its date learns nothing.
+    id = sheet.text_at("id")
+    for outsider in [copy site.ann, anonymous()] {
+      _ = outsider.post_call(
+        Server.fieldwork.set_date(id, Edit.of(day("2025-06-01"), day("2025-06-02")))
+      )
+      _ = outsider.post_call(Server.fieldwork.record_many(id, "1,9"))
+    }
   })
 }
 
@@ -52,7 +69,16 @@ test "an owner can't tell that someone else's survey has been published" with sc
     _ = worlds.secretly(owner: site.ann, outsiders: [bo, anonymous()], () => {
       site.chief.post_call(Server.review.publish(seen, "A good year"))
     })
+
+    change_passwords([bo, anonymous()])
   })
+}
+
+// two_worlds can't guess a password, so the scene has to send this call for it.
+fn change_passwords(outsiders: [TestClient]) {
+  for outsider in outsiders {
+    _ = outsider.post_call(Server.account.change_password("a-password", "ann@example.com"))
+  }
 }
 
 // What the crew may use is listed after `except`, so a route that's added later is refused too.
@@ -66,10 +92,11 @@ fn set_up_users(name: Str) -> Customer {
   ((owner, owner_id), signed_out, chief) = (invited(name), joined("old-{name}"), signed_in("admin"))
   expect signed_out.post("/_calls/sign_out", "").status() == 204
   ((crew, _), (leaver, leaver_id)) = (invited("crew-{name}", :crew), invited("left-{name}", :chief))
+  new_session = owner.post_call(Server.account.change_password("a-password", "a-password"))
   plot_id = add_plot(chief, "{name} wood", owner_id)
   take_every_step(chief, crew, plot_id, name)
   Customer {
-    people: [owner],
+    people: [owner.with_login(new_session)],
     staff: [copy chief, copy crew],  // They may see every owner's plots.
     staff_only: [
       "/_calls/people/*", "/_calls/plots/add", "/_calls/plots/update", "/_calls/plots/remove",
@@ -80,18 +107,26 @@ fn set_up_users(name: Str) -> Customer {
   }
 }
 
-// This leaves the plot with a published survey, and another that's under way.
+// This leaves the plot with a published survey, and another that's under way. The crew's part comes
+// first, so that the test can have them try each of the chief forester's steps.
 fn take_every_step(chief: TestClient, crew: TestClient, plot_id: Str, name: Str) {
-  false_start = start_survey(crew, plot_id, "2020-06-01")
+  false_start = start_survey(chief, plot_id, "2020-06-01")
   chief.send(Server.review.discard(seen_now(chief, false_start)))
   first = start_survey(crew, plot_id, "2020-06-01")
-  crew.send(Server.fieldwork.record_many(first, "1,1\n2,1"))
-  record(crew, first, "3", :standing(1))
+
+  // A list of surveys has only figures, so a leak of it is known by a volume that's this owner's.
+  crew.send(Server.fieldwork.record_many(first, "1,1\n2,1{name.size}34.567\n3,1"))
   crew.send(Server.review.hand_in(seen_now(crew, first)))
   chief.send(Server.review.send_back(seen_now(chief, first), "Check for {name}"))
   _ = chief.send(Server.review.publish(seen_now(chief, first), "Remarks for {name}"))
-  second = start_survey(crew, plot_id, "2025-06-01")
-  record(crew, second, "1", :dead, corrected_to: 2)
-  record(crew, second, "2", :harvested)
-  record(crew, second, "3", :struck_off("Not in {name} wood"))
+  second = start_survey(chief, plot_id, "2025-06-01")
+  record(chief, second, "1", :dead, corrected_to: 2)
+  record(chief, second, "2", :harvested)
+
+  // Each kind of finding is both entered and replaced.
+  struck_off = Finding.struck_off("Not in {name} wood")
+  var was: Reading? = none
+  for finding in [copy struck_off, :standing(1), :dead, :harvested, copy struck_off] {
+    was = chief.send(Server.fieldwork.record(second, "3", Edit.of(was, some(Reading { finding }))))
+  }
 }
