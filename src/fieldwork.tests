@@ -79,9 +79,12 @@ test "an owner can't start, read or change a survey, even of their own plot" {
 }
 
 test "of three people who act at once, one starts the survey and one records each tree" {
+  // They set off in each of the six orders, and the simulation varies the rest.
+  (first, step) = (each(0..3), each(1, 2))
   play(() => {
     site = new_forest()
-    crew = [copy site.crew, copy site.chief, invited("di", :crew).0]
+    people = [copy site.crew, copy site.chief, invited("di", :crew).0]
+    crew = List.filled_by(3, i => copy people[(first + i * step) % 3])
     simulate(only: [], () => {
       starting = Server.fieldwork.start(site.ridge, day("2020-06-01"))
       started = tasks.map_index(3, i => some(crew[i].send(starting)) catch _ { none })
@@ -93,7 +96,10 @@ test "of three people who act at once, one starts the survey and one records eac
       })
 
       expect replies.count(reply => reply.status() == 200) == 1
-      expect site.crew.send(Server.fieldwork.sheet(id)).lines.size == 4
+      saved = site.crew.send(Server.fieldwork.sheet(id)).lines
+      winner = replies.find_where(reply => reply.status() == 200) else never
+      expect saved.size == 4
+      expect saved.first_where(line => line.tag == "1")?.reading?.note == "By number {winner}"
     })
   })
 }

@@ -4,6 +4,7 @@ import ./forest {
   day, open_second_survey, publish_survey, record, seen_now, start_survey, surveyed_forest,
 }
 import ./main { play }
+import ./plots
 
 with scenarios
 
@@ -81,19 +82,28 @@ test "a late entry lands neither in the published survey nor in the next one" {
   })
 }
 
+type Racer = publishing | discarding | recording
+
 test "when publishing races with an entry and a discard, just one of them happens" {
+  // They set off in each of the six orders, and the simulation varies the rest.
+  (first, step) = (each(0..3), each(1, 2))
+  racers = List.filled_by(3, i => Racer.all[(first + i * step) % 3])
   play(() => {
     site = surveyed_forest()
     id = open_second_survey(site)
     seen = seen_now(site.chief, id)
-    simulate(only: [], () => {
-      refusals = tasks.map_index(3, i => match i {
-        0 => site.chief.send(Server.review.publish(seen, "")) fails _
-        1 => site.chief.send(Server.review.discard(seen)) fails _
-        else => record(site.crew, id, "20", :standing(1)) fails _
+    refusals = simulate(only: [], () => {
+      tasks.map_index(3, i => match racers[i] {
+        :publishing => site.chief.send(Server.review.publish(seen, "")) fails _
+        :discarding => site.chief.send(Server.review.discard(seen)) fails _
+        :recording => record(site.crew, id, "20", :standing(1)) fails _
       })
-
-      expect refusals.count(was_refused => not was_refused) == 1
     })
+
+    expect refusals.count(was_refused => not was_refused) == 1
+    winner = racers[refusals.find(false) else never]
+    plot = site.crew.send(Server.plots.one(site.ridge))
+    expect plot.volume == if winner is :publishing { 27.475 } else { 30 }
+    expect plot.under_way?.tally.recorded == if winner is :recording { some(9) } else { none }
   })
 }
