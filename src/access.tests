@@ -1,13 +1,14 @@
-import calls { Edit }
+import calls { Edit, Seen }
 import server/access_test { Customer }
+import server/request_search
 import server/scenarios { TestClient, anonymous }
 import server/two_worlds
 import ../share/trees { Finding, Reading }
 import ./account { joined, signed_in }
 import ./forest { day, open_second_survey, record, seen_now, start_survey, surveyed_forest }
 import ./main { play }
-import ./people { invited }
-import ./plots { add_plot }
+import ./people { id_of, invited }
+import ./plots { Details, add_plot }
 import ./review
 import ./fieldwork
 
@@ -18,6 +19,17 @@ test "each route keeps users apart" with scenarios {
   access_test.run(play, set_up_users, [
     :shared("/_calls/account/join"),
     :shared("/_calls/reset/*"),
+  ])
+}
+
+// This covers the rules that are only checked at each save, where a missing refusal would be a 500.
+test "no run of requests breaks a rule or panics" with scenarios {
+  set_time_limit(5m)
+
+  // As a parameter, the seed would have 128 values under --thorough, which takes over nine minutes.
+  // The search can't read a mailed link, so reset.tests covers setting a password.
+  request_search.run(play, each(1, 2, 3, 4), set_up_users, except: [
+    "POST /_calls/reset/set_password",
   ])
 }
 
@@ -93,6 +105,7 @@ fn set_up_users(name: Str) -> Customer {
   expect signed_out.post("/_calls/sign_out", "").status() == 204
   ((crew, _), (leaver, leaver_id)) = (invited("crew-{name}", :crew), invited("left-{name}", :chief))
   new_session = owner.post_call(Server.account.change_password("a-password", "a-password"))
+  make_slips(chief, owner_id, "stray-{name}")
   plot_id = add_plot(chief, "{name} wood", owner_id)
   take_every_step(chief, crew, plot_id, name)
   Customer {
@@ -104,6 +117,26 @@ fn set_up_users(name: Str) -> Customer {
     ],
     refused: [(signed_out, "/_calls/account/me"), (crew, only_for_chiefs)],
     leavers: [(leaver, chief.new_call(Server.people.set_disabled(leaver_id, true)))],
+  }
+}
+
+// A chief forester adds a plot and a person by mistake, and changes each. The plot is removed, and
+// the invitation is left for the tests to withdraw.
+fn make_slips(chief: TestClient, owner_id: Str, name: Str) {
+  id = add_plot(chief, "{name} wood", owner_id)
+  details = chief.send(Server.plots.one(id)).details
+  moved = chief.send(Server.plots.update(id, Edit.of(details, Details {
+    ..details,
+    location: "By {name}",
+  })))
+
+  chief.send(Server.plots.remove(id, Seen.of(moved)))
+
+  chief.send(Server.people.invite(name, "{name}@example.com", :owner))
+  person_id = id_of(chief, name)
+  chief.send(Server.people.set_role(person_id, :crew))
+  for is_disabled in [true, false] {
+    chief.send(Server.people.set_disabled(person_id, is_disabled))
   }
 }
 
