@@ -155,14 +155,12 @@ pub State is saved_state.Stored {
   // The proofs about reports and statements rest on `is_valid`. Every change is proved to keep it,
   // and rows that another release saved are tested at the start, when `before` is empty.
   fn invariants(before: State, after: State, edit checks: saved_state.Checks) {
-    is_sound = before.published.size() > 0 or after.all_follow_on()
+    was_empty = before.published.size() == 0
+    is_sound = not was_empty or after.all_follow_on()
     checks.guard_rule("each published survey follows on from its plot's previous one", is_sound)
-
-    // The last line follows from these two, and isn't proved of a start without them.
-    proved require if checks.have_passed() { after.keeps_surveys_of(before) }
-    proved require if checks.have_passed() { after.new_surveys_follow_on(before) }
+    prove if checks.have_passed() and not was_empty { after.carries_on_from(before) }
     proof stays_valid(before, after)
-    proved require if before.is_valid() and checks.have_passed() { after.is_valid() }
+    proved require if before.is_valid() and is_sound and checks.have_passed() { after.is_valid() }
   }
 }
 
@@ -235,40 +233,25 @@ pub spec fn State.is_valid(self) -> Bool {
   }
 }
 
-spec fn State.keeps_surveys_of(self, before: State) -> Bool {
+pub proof fn new_state_is_valid() { claim State {}.is_valid() }
+
+// It has the surveys that `before` had, and any others follow on.
+spec fn State.carries_on_from(self, before: State) -> Bool {
   every key: (Text, Int) {
     if before.published.row(key) is not none {
       identical(@published.row(key), before.published.row(key))
-    }
-  }
-}
-
-spec fn State.new_surveys_follow_on(self, before: State) -> Bool {
-  every key: (Text, Int) {
-    if before.published.row(key) is none and @published.row(key) is not none {
+    } else if @published.row(key) is not none {
       follows_on(@published, key)
     }
   }
 }
 
 proof fn stays_valid(before: State, after: State) {
-  claim if before.is_valid()
-      and after.keeps_surveys_of(before)
-      and after.new_surveys_follow_on(before) {
-    after.is_valid()
-  }
+  claim if before.is_valid() and after.carries_on_from(before) { after.is_valid() }
 }
 
-pub proof fn new_state_is_valid() { claim State {}.is_valid() }
-
 fn State.all_follow_on(self) -> Bool {
-  claim if result {
-    every key: (Text, Int) {
-      if @published.row(key) is not none { follows_on(@published, key) }
-    }
-  }
-
-  claim if @is_valid() { result }
+  claim result == @is_valid()
 
   @published.all().keys().all(key => follows_on(@published, key))
 }

@@ -110,6 +110,7 @@ pub fn bridge_after(history: [Readings], skipped: Size) -> Bridge {
   tags = tags_in(history[max(0, skipped - 1)..])
   proof shares_make_total(history, skipped - 1, tags)
   proof shares_make_total(history, history.size - 1, tags)
+  proof sums_by_tag(history, skipped, tags)
   bridge.combined(tags.map(tag => tree_after(history, skipped, tag)))
 }
 

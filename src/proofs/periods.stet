@@ -163,6 +163,19 @@ proof fn earlier_years_come_first(history: [Survey], year: Int) {
 
 // ## Totals
 
+// This spares the claims of `bridge_after` a long search.
+proof fn sums_by_tag(history: [Readings], skipped: Size, tags: [Tag]) {
+  require skipped <= history.size
+
+  spec parts = tags.map(tag => tree_after(history, skipped, tag))
+  claim parts.sum(part => part.old_total)
+    == tags.sum(tag => as_published(history, skipped - 1, tag))
+  claim parts.sum(part => part.new_total)
+    == tags.sum(tag => as_published(history, history.size - 1, tag))
+  claim parts.sum(part => part.changes.growth)
+    == tags.sum(tag => tree_after(history, skipped, tag).changes.growth)
+}
+
 // Going tag by tag counts each of a survey's trees once.
 proof fn shares_make_total(history: [Readings], i: Int, tags: [Tag]) {
   require i < history.size and tags.all_distinct(tag => tag)
