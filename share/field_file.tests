@@ -11,6 +11,8 @@ test "rows are read however a spreadsheet writes them" {
   expect found.get("2") == Reading { finding: :dead }
 }
 
+expect read("1,Harvested").get("1") == Reading { finding: :harvested }
+
 test "a row that could be misread stops the whole file" {
   expect read("1,2\n01,3") fails e and e.message == "Tree 1 is listed twice."
   expect read("1,2,5") fails e and e.message.contains("third column of tree 1")

@@ -1,5 +1,5 @@
 import tasks
-import server/scenarios { kill }
+import server/scenarios { TestClient, kill }
 import ./forest {
   day, new_forest, open_second_survey, publish_survey, start_survey, surveyed_forest,
 }
@@ -62,6 +62,42 @@ test "a survey isn't dated in the future, or in a mistyped year" {
     id = start_survey(site.crew, site.ridge, "2027-03-01")
     redating = Server.fieldwork.set_date(id, Edit.of(day("2027-03-01"), day(wrong)))
     expect site.crew.send(redating) fails e and e.message.contains("can't be dated")
+  })
+}
+
+test "a survey's date is from 1900 to today, wherever on earth that's latest" {
+  first_midnight = time.parse("2027-03-01T10:00:00Z") else never  // on Kiritimati
+  expect check_date(day("2027-03-02"), none, first_midnight) succeeds
+  expect check_date(day("2027-03-02"), none, first_midnight - 1ms) fails _
+  expect check_date(day("1900-01-01"), none, first_midnight) succeeds
+  expect check_date(day("1899-12-31"), none, first_midnight) fails _
+}
+
+test "a date can be moved back to the previous survey's, but not past it or over a colleague's" {
+  play(() => {
+    site = surveyed_forest()
+    id = start_survey(site.crew, site.ridge, "2025-06-01")
+    expect redate(site.crew, id, "2025-06-01", "2020-05-31") fails e
+      and e.message.ends_with("can't be earlier.")
+    redate(site.crew, id, "2025-06-01", "2020-06-01")
+    expect redate(site.chief, id, "2025-06-01", "2025-06-02") fails e
+      and e.code == "changed_elsewhere"
+    expect site.chief.send(Server.fieldwork.sheet(id)).date == day("2020-06-01")
+  })
+}
+
+fn redate(forester: TestClient, id: Str, was: Str, now: Str) {
+  _ = forester.send(Server.fieldwork.set_date(id, Edit.of(day(was), day(now))))
+}
+
+test "a correction that corrects nothing is refused, with the reason" {
+  play(() => {
+    site = surveyed_forest()
+    id = start_survey(site.crew, site.ridge, "2025-06-01")
+    expect forest.record(site.crew, id, "1", :standing(5), corrected_to: 4) fails e
+      and e.message == "Tree 1 already had that volume in the previous survey."
+    expect forest.record(site.crew, id, "1", :struck_off("Twice"), corrected_to: 3) fails e
+      and e.message == "Tree 1 can't be both struck off and given a corrected volume."
   })
 }
 

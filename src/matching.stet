@@ -1,10 +1,17 @@
 // Matches the tags in two surveys of a plot, and explains the difference between their totals.
 import ../share/bridge { Bridge }
 import ../share/lines { Line }
-import ../share/trees { CubicMeters, Readings, Tag }
+import ../share/trees { CubicMeters, Finding, Readings, Tag }
 
 pub fn total(readings: Readings) -> CubicMeters {
+  // The claims about totals all rest on this one.
+  claim result == readings.values().sum(reading => standing_volume(reading.finding))
+
   readings.values().sum(reading => reading.volume())
+}
+
+spec fn standing_volume(finding: Finding) -> CubicMeters {
+  if finding is :standing(volume) { volume } else { 0 }
 }
 
 // Every tree that stood in the previous survey has a reading in this one.

@@ -59,6 +59,19 @@ test "a plot's surveys go with it to its new owner" with scenarios {
   })
 }
 
+test "an owner sees every plot while they're crew, and only their own afterward" with scenarios {
+  play(() => {
+    (site, (bo, bo_id)) = (surveyed_forest(), invited("bo"))
+    hollow = add_plot(site.chief, "Hollow", bo_id)
+    site.chief.send(Server.people.set_role(bo_id, :crew))
+    expect bo.send(Server.plots.list()).size == 2
+    expect bo.send(Server.reports.survey(site.ridge, 1)).bridge.new_total == 30
+    site.chief.send(Server.people.set_role(bo_id, :owner))
+    expect bo.send(Server.plots.list()).map(plot => copy plot.id) == [hollow]
+    expect bo.send(Server.reports.survey(site.ridge, 1)) fails e and e.kind is :not_found
+  })
+}
+
 test "a plot is only removed if it has no surveys" with scenarios {
   play(() => {
     site = new_forest()

@@ -1,6 +1,9 @@
 import server/scenarios { anonymous }
 import ../share/bridge { Changes }
-import ./forest { open_second_survey, publish_survey, seen_now, surveyed_forest }
+import ../share/trees { Finding }
+import ./forest {
+  new_forest, open_second_survey, publish_survey, record, seen_now, start_survey, surveyed_forest,
+}
 import ./main { play }
 import ./people { invited }
 import ./review
@@ -21,6 +24,37 @@ test "an owner sees a survey once it's published, and the earlier one stays as i
     expect site.ann.send(second).bridge == Bridge { old_total: 30, changes, new_total: 27.475 }
     expect not as_published.is_corrected_later
     expect site.ann.send(first) == Report { ..as_published, is_corrected_later: true }
+  })
+}
+
+test "a report points to the next survey only if that corrects it" {
+  (finding, is_correction) = each((Finding.struck_off("Outside"), true), (Finding.dead, false))
+  play(() => {
+    site = surveyed_forest()
+    id = start_survey(site.crew, site.ridge, "2025-06-01")
+    for tag in ["1", "2", "3", "4", "5"] { record(site.crew, id, tag, :standing(20)) }
+    record(site.crew, id, "10", finding)
+    publish_survey(site.chief, id)
+    expect site.ann.send(Server.reports.survey(site.ridge, 1)).is_corrected_later == is_correction
+  })
+}
+
+test "a tree's history skips the surveys between its death and its return, even on one day" {
+  play(() => {
+    site = new_forest()
+    for number in 1..=4 {
+      id = start_survey(site.crew, site.ridge, "2020-06-01")
+      match number {
+        1 => record(site.crew, id, "1", :standing(1))
+        2 => record(site.crew, id, "1", :dead)
+        3 => record(site.crew, id, "2", :harvested, corrected_to: 5)
+        else => record(site.crew, id, "1", :standing(3), corrected_to: 2)
+      }
+
+      publish_survey(site.chief, id)
+    }
+
+    expect site.ann.send(Server.reports.tree(site.ridge, "1")).map(it => it.number) == [1, 2, 4]
   })
 }
 

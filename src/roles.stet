@@ -14,6 +14,9 @@ pub table Role.rank(self) -> Int {
   :chief => 5
 }
 
+// The claims about who may do what go by these ranks.
+claim Role.owner.rank() < Role.crew.rank() < Role.chief.rank()
+
 pub fn with_rank(rank: Int) -> Role {
   Role.all.filter(role => role.rank() <= rank).max_by(role => role.rank()) else :owner
 }

@@ -111,7 +111,11 @@ pub fn bridge_after(history: [Readings], skipped: Size) -> Bridge {
   proof shares_make_total(history, skipped - 1, tags)
   proof shares_make_total(history, history.size - 1, tags)
   proof sums_by_tag(history, skipped, tags)
-  bridge.combined(tags.map(tag => tree_after(history, skipped, tag)))
+  whole = bridge.combined(tags.map(tag => tree_after(history, skipped, tag)))
+
+  // Without this step, the claim about the new total takes a long search.
+  prove whole.new_total == tags.sum(tag => as_published(history, history.size - 1, tag))
+  whole
 }
 
 fn tags_in(surveys: [Readings]) -> List<Tag> {
