@@ -18,27 +18,51 @@ Open http://127.0.0.1:8081 and sign in as that first chief forester. Invite an o
 `stet prove` checks the claims, and `stet test --scripts` runs the tests. They need Node 22.15 or later, Chromium and Python 3.
 
 ## What's proved
-For every mutation, including any that's added later (src/state.stet):
+The proofs stop at what the server saves and replies. They trust Stet's store and its sign-in, and say nothing of a call that panics.
+
+**For every mutation,** including any that's added later (src/state.stet):
 - No survey is published unless it accounts for every tree that stood in the previous one.
-- A published survey is never changed or removed.
-- Only a chief forester publishes or changes a plot, and only foresters change a survey that's under way.
+- A published survey is never changed or removed, and a plot's surveys are numbered from 1 with no gap.
+- Only a chief forester changes a plot, or publishes, discards or sends back a survey. Only foresters change one that's under way.
+- A survey that's handed in keeps its entries and its date. Every change to one that's under way raises its revision.
 
-For the functions that work out the figures (share/lines.stet, src/matching.stet and src/statements.stet):
-- The old total plus the five changes equals the new total exactly: for a tree, a survey, several plots together, and a run of surveys with no tree missing.
-- The new total is the sum of the survey's standing trees. When no tree is missing, the old total is the previous survey's.
-- A tree is only ever compared with the one that had its tag.
-- If a standing tree's old volume is corrected, its growth is measured from the corrected one, and the whole difference is listed as a correction. However wrong a corrected figure was, it makes no difference to that tree's growth.
+**For what an owner is sent** (src/reports.stet, src/statements.stet and src/plots.stet):
+- In every report and statement, the old total plus the five changes equals the new total exactly. Both totals are the sums of the standing trees, as published.
+- A report compares the survey that was asked for with the one before it. The list of plots has each one's latest published total.
+- A statement has each of the owner's plots once, and no others. It covers each plot's surveys from the chosen year on, or else just its latest.
+- Each cause of a survey or a period is the sum of its trees', and each cause of an estate is the sum of its plots'.
+- A period of one survey has the same totals and changes as that survey's report.
+
+**For each tree** (share/lines.stet, src/matching.stet, src/objections.stet and src/proofs/periods.stet):
+- It's counted once, and only ever compared with the tree that had its tag.
+- Its five changes, in a survey or over a period, are as NOTES.md gives them. So growth runs between corrected volumes, only a dead tree is a death, only a felled one is a harvest, and one that ends struck off is only a correction.
 - Over any run of surveys, a plot shows the same growth however wrong a tree's published volume was, once the next survey has corrected it. That includes a tree that was wrongly entered as dead, harvested or struck off.
+- A tree that was overlooked never counts as new, in a survey or over a period.
+- The check on the crew's entries refuses a tag that was written off, unless it comes back as a correction. It has no objection to an uncorrected finding for a standing tree, or to an unused tag on a new one.
+- It's flagged as missing just if it stood last time and has no entry, and as shrinking just if it lowers growth.
 
-For the only two functions through which a query can look inside a survey (src/access.stet): an owner can open the published surveys of their own plots, and no others.
+**For who sees what** (src/access.stet and src/privacy.stet):
+- An owner can open their own plots, their own statement and those plots' published surveys, and nobody else's. A forester can open everyone's.
+- Starting, changing or discarding a survey makes no difference to any reply or refusal that an owner gets from a query. That covers the eight queries in src/privacy.stet, which are all that an owner can reach today, and not how long they take.
+
+**For working together** (src/fieldwork.stet and src/review.stet):
+- What's published is the revision that the chief forester's request names, and the sheet's figures are of the revision that it names.
+- An entry only replaces the one that its maker saw, and changes no other tree's. An import replaces none.
 
 ## What's checked or only tested
-Each save is checked, though it isn't proved, for these: a plot has one survey under way, a plot with surveys isn't removed, and a published survey's date and corrections fit the earlier ones.
+Each save is checked, though it isn't proved, for these: a plot has one survey under way, a plot with surveys isn't removed, only a chief forester sets someone else's name, and a published survey's date, tags and corrections fit the earlier ones. The proofs about statements rely on that check of dates.
 
-The rest is only tested. That includes that each query passes the right surveys to those functions, that each cause of a survey or a period is the sum of its trees', where a tree starts and ends in a period, that one which ends struck off adds no growth to it, which losses count as death and which as harvest, the flags, imports, who sees a plot's name, stale screens, races, crashes, and all that the page draws. That an owner can't tell when a survey is under way is tested by comparing their replies with one and without.
+If another release saved the data, a start checks that each plot's surveys have no gap, are in the order of their dates and have no tree missing. The server doesn't start otherwise.
+
+The rest is only tested. That includes:
+- that a valid entry, import or publication is accepted, and that both ways of recording go through the check on entries
+- reading a tag or a file, the limits on dates and trees, and that handing in takes a complete survey
+- that a tree's history leaves out no survey, a survey's count of trees, and a report's pointer to a later correction
+- that an owner's mutations give nothing away, and that an owner can't tell when another's survey is published. Both are tested by comparing replies with the secret and without
+- accounts and roles, races, crashes, and all that the page draws or sends.
 
 ## The code
-share/ has what the server and the page both know about trees. src/ is the server, and src/scenes/ has the tests that use the page. site/src/ is the page, with a file for each screen.
+share/ has what the server and the page both know about trees. src/ is the server, src/proofs/ has the proofs about periods, and src/scenes/ has the tests that use the page. site/src/ is the page, with a file for each screen.
 
 Its tables, dialogs, menus, tabs, toasts, species suggestions and file button are Stet's. Three parts were left:
 - data_table's grid, since crews work on phones, and a correction needs its volume and its reason entered together.
