@@ -43,11 +43,11 @@ The proofs stop at what the server saves and replies. They trust Stet's store an
 
 **For who sees what** (src/access.stet and src/privacy.stet):
 - An owner can open their own plots, their own statement and those plots' published surveys, and nobody else's. A forester can open everyone's.
-- Starting, changing or discarding a survey makes no difference to any reply or refusal that an owner gets from a query. That covers the eight queries in src/privacy.stet, which are all that an owner can reach today, and not how long they take.
+- Adding, changing or removing the saved row of a survey that's under way makes no difference to any reply or refusal that an owner gets from a query. That covers the eight queries in src/privacy.stet, which are all that an owner can reach today, and not how long they take.
 
 **For working together** (src/fieldwork.stet and src/review.stet):
 - What's published is the revision that the chief forester's request names, and the sheet's figures are of the revision that it names.
-- An entry only replaces the one that its maker saw, and changes no other tree's. An import replaces none.
+- An entry only replaces the one that its maker saw, and changes no other tree's in that survey. An import replaces none.
 
 ## What's checked or only tested
 Each save is checked, though it isn't proved, for these: a plot has one survey under way, a plot with surveys isn't removed, only a chief forester sets someone else's name, and a published survey's date, tags and corrections fit the earlier ones. The proofs about statements rely on that check of dates.
@@ -58,7 +58,7 @@ The rest is only tested. That includes:
 - that a valid entry, import or publication is accepted, and that both ways of recording go through the check on entries
 - reading a tag or a file, the limits on dates and trees, and that handing in takes a complete survey
 - that a tree's history leaves out no survey, a survey's count of trees, and a report's pointer to a later correction
-- that an owner's mutations give nothing away, and that an owner can't tell when another's survey is published. Both are tested by comparing replies with the secret and without
+- that fieldwork leaves no trace elsewhere, that an owner's mutations give nothing away, and that an owner can't tell when another's survey is published. These are tested by comparing replies with the secret and without
 - accounts and roles, races, crashes, and all that the page draws or sends.
 
 ## The code
