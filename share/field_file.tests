@@ -68,3 +68,8 @@ test "headings that aren't recognized as such let no diameters in" {
     ..,
   }
 }
+
+test "a dead tree with a volume isn't read as standing" {
+  expect read(each("3,2.1,dead", "Tag,Volume,Species,Status\n3,2.1,Oak,Dead")) fails e
+    and e.message == "Tree 3 has both a volume and “dead”. Keep one, in the second column."
+}
