@@ -73,3 +73,26 @@ test "a dead tree with a volume isn't read as standing" {
   expect read(each("3,2.1,dead", "Tag,Volume,Species,Status\n3,2.1,Oak,Dead")) fails e
     and e.message == "Tree 3 has both a volume and “dead”. Keep one, in the second column."
 }
+
+table Remark | text: Str    | is_loss: Bool {
+  blank      | ""           | false
+  species    | "Oak"        | false
+  live       | "Live"       | false
+  damage     | "dead top"   | false
+  dead       | "DEAD"       | true
+  harvested  | " Harvested" | true
+}
+
+test "a tree with a volume is read as standing just if no column says it's gone" (
+  volume: Volume,
+  remarks: List<Remark>,
+) {
+  separator = each(",", ";", "\t")
+  var row = "1{separator}{volume}"
+  for remark in remarks { row.add("{separator}{remark.text}") }
+  if remarks.any(remark => remark.is_loss) {
+    expect read(row) fails e and e.message.starts_with("Tree 1 has both")
+  } else {
+    expect read(row).get("1")?.finding == :standing(volume)
+  }
+}
