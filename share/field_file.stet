@@ -44,6 +44,16 @@ fn reading_of(tag: Tag, cells: [Text]) -> Reading {
     message: "Tree {tag} needs “dead”, “harvested” or a volume from 0.001 to 2,000, with up to three decimals.",
   }
 
+  // Some crews measure a dead tree too, and have another column for what became of it.
+  for cell in cells[2..] {
+    if finding is :standing(_) and finding_of(cell.trim()) is some(:dead | :harvested) {
+      fate = cell.trim().lower_ascii()
+      fail Unreadable {
+        message: "Tree {tag} has both a volume and “{fate}”. Keep one, in the second column.",
+      }
+    }
+  }
+
   // A decimal comma in a file that's split at commas would put half of a volume in this column.
   if Species.of(cell_at(cells, 2)) is some(species) and species.to_float() is none {
     return Reading { finding, species }
