@@ -96,3 +96,8 @@ test "a tree with a volume is read as standing just if no column says it's gone"
     expect read(row).get("1")?.finding == :standing(volume)
   }
 }
+
+test "a spreadsheet's total isn't read as a tree" {
+  expect read("Tag,Volume\n1,2\n2,3\nTotal,5") fails e
+    and e.message == "“Total” isn't a tree. Remove that row."
+}
