@@ -101,3 +101,14 @@ test "a spreadsheet's total isn't read as a tree" {
   expect read("Tag,Volume\n1,2\n2,3\nTotal,5") fails e
     and e.message == "“Total” isn't a tree. Remove that row."
 }
+
+test "no row that sums up the others is read, wherever it is" (volumes: List<Volume>, place: u8) {
+  var rows = List<Text>()
+  for i, volume in volumes { rows.push("SUM-{i},{volume}") }
+  rows.push("A,1")
+  expect read(rows.join("\n")).size == rows.size
+
+  label = each("Total", "TOTALS", "Subtotal", "Sub-total", "sum", "Mean", "Average", "Count")
+  rows.insert(Int(place) % (rows.size + 1), " {label} ,1")
+  expect read(rows.join("\n")) fails e and e.message == "“{label}” isn't a tree. Remove that row."
+}
