@@ -41,5 +41,6 @@ The book:
 - Handing in takes a complete survey, and locks it until it's sent back. A chief forester may publish one that hasn't been handed in, or that they measured themselves.
 - An import records all of its rows or none. It skips a row whose finding is already recorded, and is refused if one disagrees.
 - An import is refused if a row has a volume, and “dead” or “harvested” in a later column.
+- An import is refused if a row's tag is Total, Totals, Subtotal, Sub-total, Sum, Mean, Average or Count. Such a tag can still be typed.
 - The server won't start on saved data in which a plot's published surveys have a gap, are out of date order, or have a tree missing.
 - An owner's plots have different names. An invitation can't be withdrawn from someone who has a plot.

@@ -19,8 +19,7 @@ pub fn read(text: Str) -> Readings {
       continue
     }
 
-    tag = trees.read_tag(cell_at(cells, 0))
-      else fail Unreadable { message: "“{cell_at(cells, 0).first_bytes(40)}” isn't a tag." }
+    tag = tag_of(cell_at(cells, 0))
     if found.has(tag) { fail Unreadable { message: "Tree {tag} is listed twice." } }
     found[tag] = reading_of(tag, cells)
   }
@@ -37,6 +36,18 @@ fn check_headings(cells: [Text]) {
   fail Unreadable {
     message: "The second column has to be the volume, with a heading such as “Volume”.",
   }
+}
+
+fn tag_of(cell: Str) -> Tag {
+  tag = trees.read_tag(cell)
+    else fail Unreadable { message: "“{cell.first_bytes(40)}” isn't a tag." }
+
+  // A row that sums up the others would pass for a new tree.
+  if tag is "TOTAL" | "TOTALS" | "SUBTOTAL" | "SUB-TOTAL" | "SUM" | "MEAN" | "AVERAGE" | "COUNT" {
+    fail Unreadable { message: "“{cell}” isn't a tree. Remove that row." }
+  }
+
+  tag
 }
 
 fn reading_of(tag: Tag, cells: [Text]) -> Reading {
