@@ -112,3 +112,8 @@ test "no row that sums up the others is read, wherever it is" (volumes: List<Vol
   rows.insert(Int(place) % (rows.size + 1), " {label} ,1")
   expect read(rows.join("\n")) fails e and e.message == "“{label}” isn't a tree. Remove that row."
 }
+
+test "rows with decimal commas are read when only a later one has a species" {
+  expect read(each("1;2,5\n2;3,5;Oak", "1\t2,5\n2\t3,5\tOak")).values()
+    == [Reading { finding: :standing(2.5) }, Reading { finding: :standing(3.5), species: "Oak" }]
+}
