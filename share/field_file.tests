@@ -117,3 +117,21 @@ test "rows with decimal commas are read when only a later one has a species" {
   expect read(each("1;2,5\n2;3,5;Oak", "1\t2,5\n2\t3,5\tOak")).values()
     == [Reading { finding: :standing(2.5) }, Reading { finding: :standing(3.5), species: "Oak" }]
 }
+
+test "any trees are read back, whichever of them have a species" (listed: List<(Volume?, Bool)>) {
+  if listed.is_empty() { return }
+  (separator, mark) = each((",", "."), (";", ","), ("\t", ","), ("|", ","))
+  named: Species = if separator == "," { "Red oak" } else { "Oak, red" }
+  var text = "", expected = List<Reading>()
+  for i, (volume, has_species) in listed {
+    cell = volume.map(known => "{known}".replace(".", mark)) else "dead"
+    text.add("\n{i}{separator}{cell}")
+    if has_species { text.add("{separator}{named}") }
+    expected.push(Reading {
+      finding: volume.map(known => Finding.standing(known)) else :dead,
+      species: if has_species { named } else { "" },
+    })
+  }
+
+  expect read(text).values() == expected
+}
