@@ -6,7 +6,7 @@ import ./trees { CubicMeters, Finding, Reading, Readings, Species, Tag, Volume }
 pub data Unreadable { message: Text }
 
 pub fn read(text: Str) -> Readings {
-  separator = csv.guess_separator(text)
+  separator = separator_of(text)
   rows = csv.rows(csv.repair(text, separator), separator) catch error {
     fail Unreadable { message: "Line {error.line} can't be read. Check its quotation marks." }
   }
@@ -26,6 +26,17 @@ pub fn read(text: Str) -> Readings {
 
   if found.size == 0 { fail Unreadable { message: "There are no trees in that." } }
   found
+}
+
+// A tag has no separator in it, so the file's is the one that ends its first tag. After a comma,
+// the guess lets a file with mixed separators be refused.
+fn separator_of(text: Str) -> csv.Separator {
+  match text.trim().bytes.first_where(c => c is ',' | ';' | '\t' | '|') {
+    some(';') => ';'
+    some('\t') => '\t'
+    some('|') => '|'
+    else => csv.guess_separator(text)
+  }
 }
 
 fn cell_at(cells: [Text], column: Int) -> Str { cells.get(column)?.trim() else "" }

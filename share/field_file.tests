@@ -19,6 +19,7 @@ test "a row that could be misread stops the whole file" {
   expect read(each("1,0", "1,", "1,big", "1,1.2345")) fails e
     and e.message.starts_with("Tree 1 needs")
   expect read("a b,1") fails e and e.message == "“a b” isn't a tag."
+  expect read("1,2,5;Oak") fails e and e.message == "“1,2,5” isn't a tag."
   expect read(each("", "tag,volume")) fails e and e.message == "There are no trees in that."
 }
 
