@@ -58,6 +58,27 @@ test "one tree is struck off, and another that was overlooked is added" {
   })
 }
 
+test "a tree that the crew says was overlooked isn't saved as a new one" {
+  play(() => {
+    site = surveyed_forest()
+    id = start_survey(site.crew, site.ridge, "2025-06-01")
+    tab = site.crew.open_tab("/surveys/{id}")
+    tab.type(css("#quick-tag"), "77")
+    tab.click("Was it overlooked?")
+    tab.type("Volume now (m³)", "6.5")
+    tab.click("Save")
+    expect site.crew.send(Server.fieldwork.sheet(id)).bridge.changes.new_trees == 0
+    expect tab.is_focused("What it really had then (m³)")
+
+    // They can still change their mind.
+    tab.click("The previous survey should have counted it")
+    tab.click("Save")
+    expect table_rows(tab)[6] == "77||New|–|–|+6.500|6.500||"
+    tab.click("Edit tree 77")
+    expect not tab.is_checked("The previous survey should have counted it")
+  })
+}
+
 test "an entry doesn't replace a colleague's until its maker says so" {
   play(() => {
     site = surveyed_forest()
