@@ -2,7 +2,7 @@
 import test_tabs { css }
 import server/scenarios { becomes_true, wait }
 import ../fieldwork
-import ../forest { record, start_survey, surveyed_forest }
+import ../forest { open_second_survey, publish_survey, record, start_survey, surveyed_forest }
 import ../main { play }
 import ./report { table_rows }
 
@@ -76,6 +76,31 @@ test "a tree that the crew says was overlooked isn't saved as a new one" {
     expect table_rows(tab)[6] == "77||New|–|–|+6.500|6.500||"
     tab.click("Edit tree 77")
     expect not tab.is_checked("The previous survey should have counted it")
+  })
+}
+
+test "whatever its past and its fate, a tree that's entered as overlooked is a correction" {
+  (fate, change) =
+    each(("standing", "Growth +0.500"), ("dead", "Death −6.000"), ("harvested", "Harvest −6.000"))
+  play(() => {
+    site = surveyed_forest()
+    publish_survey(site.chief, open_second_survey(site))
+    id = start_survey(site.crew, site.ridge, "2026-06-01")
+    tab = site.crew.open_tab("/surveys/{id}")
+    for tag in ["77", "3", "4", "10"] {  // unused, dead, harvested and struck off
+      tab.type(css("#quick-tag"), tag)
+      tab.click("Was it overlooked?")
+      expect tab.is_checked("The previous survey should have counted it")
+      tab.type("What did you find?", fate)
+      if fate == "standing" { tab.type("Volume now (m³)", "6.5") }
+      tab.type("What it really had then (m³)", "6")
+      tab.type("What went wrong?", "Hidden in the gully")
+      expect tab.texts(css(".causes .dot")) == ["Corrections +6.000", change]
+      tab.click("Save")
+    }
+
+    changes = site.crew.send(Server.fieldwork.sheet(id)).bridge.changes
+    expect changes.corrections == 24 and changes.new_trees == 0
   })
 }
 
