@@ -14,6 +14,9 @@ pub view EntryEditor(sheet: Sheet, line: Line, on.close) {
     new.switch(true)
     new.species.set(line.species)
 
+    // A tree that neither survey has is only opened here because it was overlooked.
+    if line.reported is none { new.correction.switch(true) }
+
     // Choosing a case takes a value, which is then cleared for the crew to fill in.
     new.finding.set(:standing(1))
     editing.enter(edit new.finding.standing, "")

@@ -50,7 +50,6 @@ test "one tree is struck off, and another that was overlooked is added" {
     tab.type(css("#quick-tag"), "77")
     tab.click("Was it overlooked?")
     tab.type("Volume now (m³)", "6.5")
-    tab.click("The previous survey should have counted it")
     tab.type("What it really had then (m³)", "6")
     tab.type("What went wrong?", "Hidden in the gully")
     tab.click("Save")
