@@ -65,6 +65,21 @@ test "Publish is refused once if an entry comes in while the chief forester is d
   })
 }
 
+test "a click beside the dialog doesn't lose the remarks for the owner" {
+  play(() => {
+    site = surveyed_forest()
+    tab = site.chief.open_tab("/surveys/{open_second_survey(site)}")
+    tab.click("Publish")
+    tab.type("Remarks for the owner", "A storm broke tree 5.")
+    tab.point_at(css("dialog"), -5.0, 5.0)
+    tab.pointer_down()
+    tab.pointer_up()
+    expect tab.count(css("dialog")) == 1
+    tab.click("Publish it")
+    expect site.ann.send(Server.reports.survey(site.ridge, 2)).remarks == "A storm broke tree 5."
+  })
+}
+
 test "a survey with a missing tree can't be published, but can be discarded" {
   play(() => {
     site = surveyed_forest()
