@@ -12,6 +12,7 @@ limits src/main.stet
 // The sites that the page may load from or send to. It checks each address against this as it runs (stet doc NEEDS, Pages).
 limits site
   may connect to self
+  nobody may use dialog.Dialog  // A stray click closes it, and loses its typing. Use AlertDialog.
 
 ui site/
 shared share/  // Both the server and the page may import these files, so anyone can read them.
