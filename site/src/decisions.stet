@@ -46,7 +46,7 @@ view Publish(sheet: Sheet) {
     "Publish"
   </button>
   if not @is_asking { return }
-  <dialog.Dialog aria-label="Publishing" on.close={@is_asking = false}>
+  <dialog.AlertDialog aria-label="Publishing" on.close={@is_asking = false}>
     <form
       on.submit={
         number = await Server.review.publish(@decision.seen, form)
@@ -61,7 +61,7 @@ view Publish(sheet: Sheet) {
       <label>"Remarks for the owner" <textarea name="remarks"></textarea></label>
       <Buttons accept="Publish it" on.cancel={@is_asking = false}/>
     </form>
-  </dialog.Dialog>
+  </dialog.AlertDialog>
 }
 
 view SendBack(sheet: Sheet) {
@@ -70,13 +70,13 @@ view SendBack(sheet: Sheet) {
 
   <button on.click={@is_asking = true}>"Send back"</button>
   if not @is_asking { return }
-  <dialog.Dialog aria-label="Sending back" on.close={@is_asking = false}>
+  <dialog.AlertDialog aria-label="Sending back" on.close={@is_asking = false}>
     <form on.submit={await Server.review.send_back(@decision.seen, form)}>
       <h2>"Send this survey back"</h2>
       <label>"What should the crew check?" <textarea name="reason" required></textarea></label>
       <Buttons accept="Send it back" on.cancel={@is_asking = false}/>
     </form>
-  </dialog.Dialog>
+  </dialog.AlertDialog>
 }
 
 view MoreMenu(sheet: Sheet, is_chief: Bool) {
@@ -113,7 +113,7 @@ view MoreMenu(sheet: Sheet, is_chief: Bool) {
 view DateDialog(sheet: Sheet, on.close) {
   var draft = Draft.of(sheet.date)
 
-  <dialog.Dialog aria-label="The survey's date" on.close={on.close()}>
+  <dialog.AlertDialog aria-label="The survey's date" on.close={on.close()}>
     <form
       edits={edit @draft}
       key={sheet.id}
@@ -125,7 +125,7 @@ view DateDialog(sheet: Sheet, on.close) {
       <Field label="Date of the fieldwork" type="date" value={edit @draft} required/>
       <Buttons accept="Save" on.cancel={on.close()}/>
     </form>
-  </dialog.Dialog>
+  </dialog.AlertDialog>
 }
 
 fn version_of(sheet: Sheet) -> Version { Version { id: sheet.id, revision: sheet.revision } }

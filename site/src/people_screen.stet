@@ -67,7 +67,7 @@ view PersonMenu(person: Person) {
 }
 
 view InviteDialog(on.close) {
-  <dialog.Dialog aria-label="Invitation" on.close={on.close()}>
+  <dialog.AlertDialog aria-label="Invitation" on.close={on.close()}>
     <form
       on.submit={
         await Server.people.invite(form)
@@ -87,5 +87,5 @@ view InviteDialog(on.close) {
       <p class="muted">"A chief forester can demote or disable any other, including you."</p>
       <Buttons accept="Invite" on.cancel={on.close()}/>
     </form>
-  </dialog.Dialog>
+  </dialog.AlertDialog>
 }

@@ -10,7 +10,7 @@ import ./layout { Buttons, Field }
 pub view NewPlotDialog(on.close) {
   var draft = Draft<Details>.blank()
 
-  <dialog.Dialog aria-label="New plot" on.close={on.close()}>
+  <dialog.AlertDialog aria-label="New plot" on.close={on.close()}>
     <form
       edits={edit @draft}
       key={1}
@@ -23,14 +23,14 @@ pub view NewPlotDialog(on.close) {
       <PlotFields plot={edit @draft}/>
       <Buttons accept="Add" on.cancel={on.close()}/>
     </form>
-  </dialog.Dialog>
+  </dialog.AlertDialog>
 }
 
 pub view EditPlotDialog(plot: Overview, on.close) {
   var draft = Draft.of(plot.details)
   live decision = calls.deciding_on(plot.details)
 
-  <dialog.Dialog aria-label="Plot details" on.close={on.close()}>
+  <dialog.AlertDialog aria-label="Plot details" on.close={on.close()}>
     <form
       edits={edit @draft}
       key={plot.id}
@@ -58,7 +58,7 @@ pub view EditPlotDialog(plot: Overview, on.close) {
         <button class="primary">"Save"</button>
       </footer>
     </form>
-  </dialog.Dialog>
+  </dialog.AlertDialog>
 }
 
 view PlotFields(edit plot: Draft<Details>) {

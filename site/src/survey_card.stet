@@ -50,7 +50,7 @@ pub view ProgressBar(tally: Tally) {
 pub view StartDialog(plot_id: Str, on.close) {
   var today = locale.local_date(Clock.now())
 
-  <dialog.Dialog aria-label="New survey" on.close={on.close()}>
+  <dialog.AlertDialog aria-label="New survey" on.close={on.close()}>
     // allow(unchecked-edit): Today's date is only a suggestion.
     <form
       on.submit={
@@ -63,5 +63,5 @@ pub view StartDialog(plot_id: Str, on.close) {
       <p class="muted">"The owner sees nothing of it until a chief forester publishes it."</p>
       <Buttons accept="Start" on.cancel={on.close()}/>
     </form>
-  </dialog.Dialog>
+  </dialog.AlertDialog>
 }
