@@ -1,7 +1,10 @@
 // A published survey, as its owner reads it.
+import calls { Edit }
 import csv
 import test_tabs { BrowserTab, css }
 import server/scenarios
+import ../../share/trees { Correction, Reading }
+import ../fieldwork
 import ../forest { open_second_survey, publish_survey, surveyed_forest }
 import ../main { play }
 import ../people { invited }
@@ -51,6 +54,22 @@ test "a report explains every tree, and gives the reason for each correction" {
     expect file[0].contains("Old volume,Corrections,Growth,New trees,Death,Harvest,New volume")
     expect file[2] == "2,Oak,Standing,1.000,2.000,0.200,0.000,0.000,0.000,3.200,Misread the tape,"
     expect file[3] == "3,Oak,Dead,2.000,0.000,0.000,0.000,-2.000,0.000,0.000,,"
+  })
+}
+
+test "the download tells a spreadsheet its encoding, and which cells are words" {
+  play(() => {
+    site = surveyed_forest()
+    id = open_second_survey(site)
+    correction = Correction { volume: 1, reason: "3-4" }
+    reading = Reading { finding: :standing(2), correction, species: "Épicéa", note: "007" }
+    _ = site.crew.send(Server.fieldwork.record(id, "20", Edit.of(none, some(reading))))
+    publish_survey(site.chief, id)
+    tab = site.ann.open_tab("/plots/{site.ridge}/surveys/2")
+    tab.click("Download CSV")
+    file = tab.downloads()[0].body
+    expect file.starts_with("\u{feff}Tag,")
+    expect file.contains("20,Épicéa,") and file.ends_with(",2.000,'3-4,'007\r\n")
   })
 }
 
