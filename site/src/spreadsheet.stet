@@ -5,13 +5,18 @@ import ../../share/lines { Line }
 import ./status
 
 pub fn of(lines: [Line]) -> Text {
-  var sheet = csv.Writer.for_people(',', [:codes, :words, :words])
+  var formats: List<csv.ColumnFormat> = [:codes, :words, :words]
+  formats.grow_by(Cause.all.size + 2, :general)  // the causes, and the old and new volumes
+  formats.extend([:words, :words])
+  var sheet = csv.Writer.for_people(',', formats)
   for heading in ["Tag", "Species", "Status", "Old volume"] { sheet.write_cell(heading) }
   for cause in Cause.all { sheet.write_cell(cause.label) }
   for heading in ["New volume", "Reason for correction", "Note"] { sheet.write_cell(heading) }
   sheet.end_row()
   for line in lines { sheet.write_row(cells_of(line)) }
-  sheet.take_text()
+
+  // Without this mark, Excel doesn't read the file as UTF-8.
+  "\u{feff}{sheet.take_text()}"
 }
 
 fn cells_of(line: Line) -> List<Text> {

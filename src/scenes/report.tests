@@ -67,9 +67,10 @@ test "the download tells a spreadsheet its encoding, and which cells are words" 
     publish_survey(site.chief, id)
     tab = site.ann.open_tab("/plots/{site.ridge}/surveys/2")
     tab.click("Download CSV")
-    file = tab.downloads()[0].body
-    expect file.starts_with("\u{feff}Tag,")
-    expect file.contains("20,Épicéa,") and file.ends_with(",2.000,'3-4,'007\r\n")
+    file = tab.downloads()[0]
+    expect file.body.starts_with("\u{feff}Tag,")
+    expect csv.rows(file.text(), ',')[9].join(",")
+      == "20,Épicéa,Overlooked,0.000,1.000,1.000,0.000,0.000,0.000,2.000,'3-4,'007"
   })
 }
 
