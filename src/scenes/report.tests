@@ -87,6 +87,21 @@ test "an owner follows one tree through the surveys" {
   })
 }
 
+test "a tree's address finds it however its tag is spelled" {
+  play(() => {
+    site = surveyed_forest()
+    id = open_second_survey(site)
+    site.crew.send(Server.fieldwork.record_many(id, "A7,1.5"))
+    publish_survey(site.chief, id)
+    tab = site.ann.open_tab("/plots/{site.ridge}/trees/002")
+    expect tab.texts(css("h1, .life strong")) == ["Tree 2", "1.000 m³", "3.200 m³"]
+    tab.visit("/plots/{site.ridge}/trees/a7")
+    expect tab.texts(css("h1, .life strong")) == ["Tree A7", "1.500 m³"]
+    tab.visit("/plots/{site.ridge}/trees/a_7")
+    expect tab.is_visible("No published survey of this plot has that tag.")
+  })
+}
+
 test "another owner who follows a link to a report is told that it can't be found" {
   play(() => {
     site = surveyed_forest()
