@@ -92,6 +92,7 @@ export query tree(user: User, db: State, plot_id: Text, tag: Text) -> List<Sight
     every seen in result { is_sighting(seen, db, plot_id, tag) }
   }
 
+  wanted = trees.read_tag(tag)
   var sightings = List<Sighting>(), before: Readings = Map()
   for i, current in access.history(db, user, plot_id) {
     invariant if db.is_valid() {
@@ -99,7 +100,7 @@ export query tree(user: User, db: State, plot_id: Text, tag: Text) -> List<Sight
         and every seen in sightings { is_sighting(seen, db, plot_id, tag) }
     }
 
-    if matching.match_tags(before, current.readings).first_where(it => it.tag == tag)
+    if matching.match_tags(before, current.readings).first_where(it => wanted == it.tag)
         is some(line) {
       sightings.push(Sighting { number: i + 1, date: current.date, line })
     }
@@ -140,7 +141,7 @@ spec fn summarize(summaries: [Summary], db: State, plot_id: Str) -> Bool {
 }
 
 spec fn is_sighting(seen: Sighting, db: State, plot_id: Str, tag: Str) -> Bool {
-  seen.line.tag == tag
+  trees.read_tag(tag) == seen.line.tag
     and db.survey(plot_id, seen.number)?.date == seen.date
     and seen.number >= 1
     and matching.is_paired(

@@ -11,9 +11,11 @@ view TreeScreen(id: Text, tag: Text) at "/plots/{id}/trees/{tag}" in Shell {
   live plot = await Server.plots.one(id)
   live sightings = await Server.reports.tree(id, tag)
 
-  <title>"Tree {tag}, {@plot.details.name}"</title>
+  latest = @sightings.last()?.line else return
+
+  <title>"Tree {latest.tag}, {@plot.details.name}"</title>
   <BackLink href="/plots/{id}">{@plot.details.name}</BackLink>
-  <hgroup><h1>"Tree {tag}"</h1><p>{@sightings.last()?.line.species else ""}</p></hgroup>
+  <hgroup><h1>"Tree {latest.tag}"</h1><p>{latest.species}</p></hgroup>
   <ol class="list life">
     for sighting in @sightings { <SightingRow plot_id={id} sighting={sighting}/> }
   </ol>
