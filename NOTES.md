@@ -1,8 +1,13 @@
 # Notes
 
 ## Open questions
-- **Where does a tree start if it's struck off, and then brought back, within one period?** Bringing it back shows that the striking off was the mistake, and nobody gave its earlier figure a new volume. So that figure is taken as right, and its growth runs from there.
-- **What counts as a heading row in an import?** A first row whose first cell is “Tag”, in any case. Other headings, such as “Tree,DBH”, are read as a tree, so that file is refused for its first row and not with the message about the second column.
+- **Where does a tree start if it's struck off, and then brought back, within one period?** Today its earlier figure is taken as right, since nobody gave it a new volume. So one that's published at 50 m³ by a slip for 5, struck off, and then found at 5.6 (5.3 last time) shows growth of −44.4. Starting it at 5.3 would give growth of +0.3 and a correction, but would lose real growth where the first figure was right.
+- **Should an import be stricter about its columns?** Today “Vol (ft³)” is read as cubic meters, and “Volume 2020” as this survey's. A third column of notes, or of “Live”, replaces each tree's species. Requiring the headings Tag, Volume (m³) and Species would stop all of those, but would refuse files that work now.
+- **Should every tag have a digit?** Today a row such as “Plot,12” or “Summe,35” is imported as a new tree. That rule would stop it, but would refuse tags such as A and B.
+- **What counts as a heading row in an import?** A first row whose first cell is “Tag”, in any case. Other headings, such as “Tree,Volume”, are read as a tree, so that file is refused for its first row.
+- **Should a tree that's brought back be told apart from one that was overlooked?** Today its owner reads that it “was left out”, even if it was reported as harvested, and the crew has to type its species again.
+- **May a first survey with no trees be published?** Today it may, as for bare land. If that was a slip, the plot can never be removed, and the next survey's trees all count as new with no word of why.
+- **Do any crews write a decimal comma?** In a German browser, a typed 4,255 or 4.255 is refused as ambiguous, and they're told to write 4,2550. Two decimals work, and so does an import. A volume field of the app's own could read it as an import does.
 
 ## Rules that must always hold
 Who may see and do what:
@@ -35,6 +40,7 @@ The book:
   - One that's first entered as overlooked or brought back starts at the earlier volume in that entry, which is a correction.
   - Its growth runs to its last volume as corrected. If it ends dead or harvested, it's lost at that volume.
   - If it ends struck off, its share of the old total comes off as a correction, and it adds nothing to any other cause.
+- “Was it overlooked?” opens a tree's entry as a correction, which the crew can untick. A volume that they had begun to type isn't carried over.
 - A tag that was dead, harvested or struck off is never given to a new tree. It can only come back as a correction.
 - Only the previous survey can be corrected. Its report stays as it was published, and points to the next one.
 - A survey's date is from 1900 to today, wherever on earth that's latest. It may be the same as the previous survey's.
@@ -42,5 +48,6 @@ The book:
 - An import records all of its rows or none. It skips a row whose finding is already recorded, and is refused if one disagrees.
 - An import is refused if a row has a volume, and “dead” or “harvested” in a later column.
 - An import is refused if a row's tag is Total, Totals, Subtotal, Sub-total, Sum, Mean, Average or Count. Such a tag can still be typed.
-- The server won't start on saved data in which a plot's published surveys have a gap, are out of date order, or have a tree missing.
+- A report credits everyone who made an entry or ran an import, even if none of theirs was kept.
+- A click outside a dialog doesn't close it. Cancel and Escape do, and discard what was typed.
 - An owner's plots have different names. An invitation can't be withdrawn from someone who has a plot.

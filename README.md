@@ -9,6 +9,7 @@ A forest survey book that explains each change in an owner's timber volume as gr
 ## Limits
 - The book can't know whether a mistake goes further back than the survey that was corrected. A figure that nobody corrected is taken as right.
 - An import reads each volume from the second column. If the file starts with a heading row, whose first heading is “Tag”, the second has to contain “vol”, in any case, or nothing is recorded. A file with no heading row can't be checked, so a diameter in its second column is taken for a volume.
+- An import takes every volume to be in cubic meters, and the third column to be the species, whatever their headings say. It only knows a row of totals by a few English words.
 
 ## Starting it
     ADMIN_EMAIL=you@example.com ADMIN_PASSWORD=… stet run --watch
@@ -36,7 +37,7 @@ The proofs stop at what the server saves and replies. They trust Stet's store an
 **For each tree** (share/lines.stet, src/matching.stet, src/objections.stet and src/proofs/periods.stet):
 - It's counted once, and only ever compared with the tree that had its tag.
 - Its five changes, in a survey or over a period, are as NOTES.md gives them. So growth runs between corrected volumes, only a dead tree is a death, only a felled one is a harvest, and one that ends struck off is only a correction.
-- Over any run of surveys, a plot shows the same growth however wrong a tree's published volume was, once the next survey has corrected it. That includes a tree that was wrongly entered as dead, harvested or struck off.
+- Over any run of surveys, a plot shows the same growth however wrong a tree's published volume was, once the next survey has given the right one. That includes a tree that was wrongly entered as dead, harvested or struck off. Striking off gives no volume, so if that tree is brought back, its old figure counts again, right or wrong.
 - A tree that was overlooked never counts as new, in a survey or over a period.
 - The check on the crew's entries refuses a tag that was written off, unless it comes back as a correction. It has no objection to an uncorrected finding for a standing tree, or to an unused tag on a new one.
 - It's flagged as missing just if it stood last time and has no entry, and as shrinking just if it lowers growth.
@@ -52,7 +53,7 @@ The proofs stop at what the server saves and replies. They trust Stet's store an
 ## What's checked or only tested
 Each save is checked, though it isn't proved, for these: a plot has one survey under way, a plot with surveys isn't removed, only a chief forester sets someone else's name, and a published survey's date, tags and corrections fit the earlier ones. The proofs about statements rely on that check of dates.
 
-If another release saved the data, a start checks that each plot's surveys have no gap, are in the order of their dates and have no tree missing. The server doesn't start otherwise.
+The server won't start on an older release's data if a plot's surveys have a gap, are out of date order or have a tree missing. It doesn't look again at data from a release that had this same check.
 
 The rest is only tested. That includes:
 - that a valid entry, import or publication is accepted, and that both ways of recording go through the check on entries
