@@ -145,6 +145,59 @@ test "of two corrections in a row, only one to the old total is listed" {
   })
 }
 
+const struck_off = Entry { found: :struck_off("Outside") }
+
+test "a figure that was struck off doesn't return as growth when its tree is brought back" {
+  cases: List<(Volume, CubicMeters)> = [(50, -44.7), (5, 0.3)]
+  (slip, corrections) = cases[each(0..2)]
+  play(() => {
+    site = published([standing(slip)], [struck_off], [standing(5.6, corrected_to: 5.3)])
+    expect since(site, 2015) == (slip, Changes { corrections, growth: 0.3 }, 5.6)
+    expect since(site, 2010) == (0, Changes { corrections: 5.3, growth: 0.3 }, 5.6)
+    expect since(site, 2020) == since(site, 2010)
+    expect site.ann.send(Server.reports.survey(site.ridge, 2)).bridge.changes
+      == Changes { corrections: -slip }
+  })
+}
+
+fn every_five_years_from_2005(life: [Entry]) -> Forest {
+  site = new_forest()
+  for i, entry in life {
+    publish_survey(site.chief, enter_survey(site, 2005 + 5 * i, [entry]))
+  }
+
+  site
+}
+
+test "a tree that's brought back runs from its return to its last entry" {
+  play(() => {
+    site = every_five_years_from_2005([
+      standing(4),
+      standing(40),
+      struck_off,
+      standing(5.6, corrected_to: 5.3),
+      Entry { found: :harvested, corrected_to: 5.5 },
+    ])
+    expect since(site, 2010) == (4, Changes { corrections: 1.3, growth: 0.2, harvest: -5.5 }, 0)
+  })
+}
+
+test "a tree that's struck off twice starts at its last return, once that's published" {
+  play(() => {
+    site = every_five_years_from_2005([
+      standing(9),
+      struck_off,
+      standing(20, corrected_to: 19),
+      struck_off,
+    ])
+    id = enter_survey(site, 2025, [standing(2.1, corrected_to: 2)])
+    expect since(site, 2010) == (9, Changes { corrections: -9 }, 0)
+
+    publish_survey(site.chief, id)
+    expect since(site, 2010) == (9, Changes { corrections: -7, growth: 0.1 }, 2.1)
+  })
+}
+
 // ## Any run of surveys, against a book in which the mistakes were never made
 
 // Every way in which `count` published surveys can tell of tree 1. No two volumes are the same.
