@@ -224,15 +224,19 @@ fn every_life(count: Int) -> List<List<Readings>> {
 
 // Rewrites the period's surveys of tree 1 as they should have been published.
 fn put_right(take life: List<Readings>, skipped: Size) -> List<Readings> {
-  last = life[skipped..].filter_map(survey => copy survey.get("1")).pop() else return life
-  if last.finding is :struck_off(_) {
-    for i in skipped..life.size { life[i].clear() }
-    life[skipped]["1"] = last
+  // Striking off takes the tree out of the old total, and it has no past until it's brought back.
+  var from = skipped
+  for at in skipped..life.size {
+    entry = copy life[at].get("1") else continue
+    if entry.finding is not :struck_off(_) { continue }
+    for i in skipped..=at { life[i].clear() }
+    life[skipped]["1"] = entry
+    from = at + 1
   }
 
-  for i in reverse skipped..life.size {
+  for i in reverse from..life.size {
     fix = copy life[i].get("1")?.correction else continue
-    if not life[skipped..i].any(survey => survey.has("1")) { continue }
+    if not life[from..i].any(survey => survey.has("1")) { continue }
     life[i]["1"].correction = none
 
     // If the survey before left the tree out, the correction is handed further back.
@@ -263,6 +267,27 @@ test "whatever happened to a tree, a period reads as if its mistakes had never b
 
     if count > 0 {
       expect bridge_after(life, count - 1) == sum_of_reports(life, count - 1)
+    }
+  }
+}
+
+test "whatever a tree had before it was struck off, the owner sees the same growth" (
+  slips: (Volume, Volume),
+) {
+  for life in every_life(4) {
+    struck =
+      life.find_last_where(survey => survey.get("1")?.finding is some(:struck_off(_))) else continue
+    var other = copy life
+    for edit survey in other[..struck] {
+      for _, edit reading in survey {
+        if reading.is_standing() { reading.finding = :standing(slips.0) }
+        if edit reading.correction is some(fix) { fix.volume = slips.1 }
+      }
+    }
+
+    for skipped in 0..=struck {
+      expect bridge_after(other, skipped).changes.growth
+        == bridge_after(life, skipped).changes.growth
     }
   }
 }

@@ -31,7 +31,12 @@ spec fn really_had(history: [Readings], i: Int, tag: Tag) -> CubicMeters {
   said_to_have(history, i, tag)
 }
 
-// Each of the five changes, for a tree that the period's surveys mention.
+spec fn is_struck_off(survey: Readings, tag: Tag) -> Bool {
+  survey.get(tag)?.finding is some(:struck_off(_))
+}
+
+// Each of the five changes, for a tree that the period's surveys mention. The next proof has the
+// one other case: a tree that's struck off in the period, but doesn't end that way.
 pub proof fn tree_runs_from_start_to_end(
   history: [Readings],
   skipped: Size,
@@ -40,6 +45,8 @@ pub proof fn tree_runs_from_start_to_end(
   last: Size,
 ) {
   require is_unbroken(history) and spans(history, skipped, tag, first, last)
+  require is_struck_off(history[last], tag)
+    or every i in first..last { not is_struck_off(history[i], tag) }
 
   spec changes = tree_after(history, skipped, tag).changes
   spec reported = said_to_have(history, skipped - 1, tag)
@@ -54,6 +61,34 @@ pub proof fn tree_runs_from_start_to_end(
   claim changes.new_trees == if fate is :struck_off(_) or not is_new { 0 } else { start }
   claim changes.corrections
     == if fate is :struck_off(_) or is_new { -reported } else { start - reported }
+}
+
+// The tree was last struck off in `history[struck]`, and brought back in `history[back]`.
+pub proof fn struck_off_tree_starts_again(
+  history: [Readings],
+  skipped: Size,
+  tag: Tag,
+  struck: Size,
+  back: Size,
+  last: Size,
+) {
+  require skipped <= struck and spans(history, struck + 1, tag, back, last)
+  require is_struck_off(history[struck], tag)
+  require every i in back..=last { not is_struck_off(history[i], tag) }
+
+  spec changes = tree_after(history, skipped, tag).changes
+  spec fate = history[last][tag].finding
+  spec end = really_had(history, if fate is :standing(_) { last } else { last - 1 }, tag)
+
+  claim changes.death == if fate is :dead { -end } else { 0 }
+  claim changes.harvest == if fate is :harvested { -end } else { 0 }
+  claim changes.new_trees == 0
+
+  // The check on entries only lets a tree come back with a correction.
+  claim if history[back][tag].correction is some(start) {
+    changes.growth == end - start.volume
+      and changes.corrections == start.volume - said_to_have(history, skipped - 1, tag)
+  }
 }
 
 pub proof fn unmentioned_tree_changes_nothing(history: [Readings], skipped: Size, tag: Tag) {
@@ -203,20 +238,36 @@ spec fn without(survey: Readings, tag: Tag) -> Readings {
 
 // ## Corrected mistakes
 
-// Two books tell the same story, except for findings that the next survey corrected.
-spec fn differ_only_in_mistakes(one: [Readings], other: [Readings]) -> Bool {
+// Two books tell the same story, except for what was corrected, or struck off in the period.
+spec fn differ_only_in_mistakes(one: [Readings], other: [Readings], skipped: Size) -> Bool {
   one.size == other.size and every i in 0..one.size {
-    one[i].keys() == other[i].keys() and every tag, reading in one[i] {
-      other[i].get(tag) is some(twin)
-        and twin.correction == reading.correction
-        and (twin.finding == reading.finding or one.get(i + 1)?.get(tag)?.correction is not none)
+    one[i].keys() == other[i].keys() and every tag, _ in one[i] {
+      agree_once_corrected(one, other, skipped, i, tag)
+        or any later in max(skipped, i + 1)..one.size { is_struck_off(one[later], tag) }
     }
   }
 }
 
-// However wrong the corrected figures were, the owner sees the same growth, over any period.
+// Their findings may differ if the next survey corrected them. But within the period, a tree that's
+// wrongly struck off loses its earlier growth to corrections, so they have to agree on that.
+spec fn agree_once_corrected(
+  one: [Readings],
+  other: [Readings],
+  skipped: Size,
+  i: Int,
+  tag: Tag,
+) -> Bool {
+  one.get(i)?.get(tag) is some(reading)
+    and other.get(i)?.get(tag) is some(twin)
+    and twin.correction == reading.correction
+    and (twin.finding == reading.finding or one.get(i + 1)?.get(tag)?.correction is not none)
+    and (i < skipped or (twin.finding is :struck_off(_)) == (reading.finding is :struck_off(_)))
+}
+
+// However wrong the corrected or struck-off figures were, the owner sees the same growth, over any
+// period.
 pub proof fn mistakes_never_move_growth(one: [Readings], other: [Readings], skipped: Size) {
-  require skipped <= one.size and differ_only_in_mistakes(one, other)
+  require skipped <= one.size and differ_only_in_mistakes(one, other, skipped)
   require bridge_after(one, skipped) returns _ and bridge_after(other, skipped) returns _
   claim bridge_after(one, skipped).changes.growth == bridge_after(other, skipped).changes.growth
 
@@ -235,7 +286,7 @@ pub proof fn mistakes_never_move_growth(one: [Readings], other: [Readings], skip
 }
 
 proof fn tree_grows_alike(one: [Readings], other: [Readings], skipped: Size, tag: Tag) {
-  require skipped <= one.size and differ_only_in_mistakes(one, other)
+  require skipped <= one.size and differ_only_in_mistakes(one, other, skipped)
   claim changes_after(one, skipped, tag).growth == changes_after(other, skipped, tag).growth
 
   prove every i in 0..one.size { one[i].has(tag) == other[i].has(tag) }
