@@ -1,7 +1,6 @@
 # Notes
 
 ## Open questions
-- **Where does a tree start if it's struck off, and then brought back, within one period?** Today its earlier figure is taken as right, since nobody gave it a new volume. So one that's published at 50 m³ by a slip for 5, struck off, and then found at 5.6 (5.3 last time) shows growth of −44.4. Starting it at 5.3 would give growth of +0.3 and a correction, but would lose real growth where the first figure was right.
 - **Should an import be stricter about its columns?** Today “Vol (ft³)” is read as cubic meters, and “Volume 2020” as this survey's. A third column of notes, or of “Live”, replaces each tree's species. Requiring the headings Tag, Volume (m³) and Species would stop all of those, but would refuse files that work now.
 - **Should every tag have a digit?** Today a row such as “Plot,12” or “Summe,35” is imported as a new tree. That rule would stop it, but would refuse tags such as A and B.
 - **What counts as a heading row in an import?** A first row whose first cell is “Tag”, in any case. Other headings, such as “Tree,Volume”, are read as a tree, so that file is refused for its first row.
@@ -20,7 +19,8 @@ Who may see and do what:
 
 The book:
 - Over any period, the old total plus the listed changes equals the new total exactly, and both totals are as published.
-- Over any period, a corrected mistake never counts as growth: however wrong the figure was, the owner sees the same growth.
+- Over any period, a corrected mistake never counts as growth: however wrong the figure was, the owner sees the same growth. The one exception is a tree that was wrongly struck off in the period, whose earlier growth shows as a correction.
+- Whatever volumes were published for a tree before it was struck off, the owner sees the same growth over a period that includes the striking off.
 - A tree that was overlooked never counts as a new one.
 - A survey can't be published while a tree that stood in the previous one is unaccounted for.
 - A published survey is never changed or removed. Its mistakes are corrected in the next one, with a reason.
@@ -39,7 +39,8 @@ The book:
   - A new one starts at its first volume as corrected, which is its share of New trees.
   - One that's first entered as overlooked or brought back starts at the earlier volume in that entry, which is a correction.
   - Its growth runs to its last volume as corrected. If it ends dead or harvested, it's lost at that volume.
-  - If it ends struck off, its share of the old total comes off as a correction, and it adds nothing to any other cause.
+  - Once it's struck off, its share of the old total comes off as a correction, and none of its earlier figures count in that period again.
+  - If it's then brought back, it starts at the earlier volume in the entry that last brought it back from being struck off. That's a correction too, and never New trees.
 - “Was it overlooked?” opens a tree's entry as a correction, which the crew can untick. A volume that they had begun to type isn't carried over.
 - A tag that was dead, harvested or struck off is never given to a new tree. It can only come back as a correction.
 - Only the previous survey can be corrected. Its report stays as it was published, and points to the next one.

@@ -8,6 +8,7 @@ A forest survey book that explains each change in an owner's timber volume as gr
 
 ## Limits
 - The book can't know whether a mistake goes further back than the survey that was corrected. A figure that nobody corrected is taken as right.
+- Striking a tree off voids its earlier figures, right or wrong. So if it was wrongly struck off and is brought back, a period that includes the striking off shows its earlier growth as a correction. A tree that was wrongly dead or harvested keeps its growth.
 - An import reads each volume from the second column. If the file starts with a heading row, whose first heading is “Tag”, the second has to contain “vol”, in any case, or nothing is recorded. A file with no heading row can't be checked, so a diameter in its second column is taken for a volume.
 - An import takes every volume to be in cubic meters, and the third column to be the species, whatever their headings say. It only knows a row of totals by a few English words.
 
@@ -37,8 +38,9 @@ The proofs stop at what the server saves and replies. They trust Stet's store an
 **For each tree** (share/lines.stet, src/matching.stet, src/objections.stet and src/proofs/periods.stet):
 - It's counted once, and only ever compared with the tree that had its tag.
 - Its five changes, in a survey or over a period, are as NOTES.md gives them. So growth runs between corrected volumes, only a dead tree is a death, only a felled one is a harvest, and one that ends struck off is only a correction.
-- Over any run of surveys, a plot shows the same growth however wrong a tree's published volume was, once the next survey has given the right one. That includes a tree that was wrongly entered as dead, harvested or struck off. Striking off gives no volume, so if that tree is brought back, its old figure counts again, right or wrong.
-- A tree that was overlooked never counts as new, in a survey or over a period.
+- Over any run of surveys, a plot shows the same growth however wrong a tree's published volume was, once the next survey has given the right one. That includes a tree that was wrongly entered as dead or harvested, or wrongly struck off before the period, but not one that was wrongly struck off within it.
+- Over a period in which a tree was struck off, a plot shows the same growth whatever volumes were published for that tree before then.
+- A tree that was overlooked never counts as new, in a survey or over a period. Nor does one that's struck off in the period and brought back.
 - The check on the crew's entries refuses a tag that was written off, unless it comes back as a correction. It has no objection to an uncorrected finding for a standing tree, or to an unused tag on a new one.
 - It's flagged as missing just if it stood last time and has no entry, and as shrinking just if it lowers growth.
 

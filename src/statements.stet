@@ -139,14 +139,19 @@ fn tree_after(history: [Readings], skipped: Size, tag: Tag) -> Bridge {
 // counts for nothing.
 fn changes_after(history: [Readings], skipped: Size, tag: Tag) -> Changes {
   period = history[skipped..]
-  first = skipped + (period.find_where(survey => survey.has(tag)) else return Changes {})
-  last = skipped + (period.find_last_where(survey => survey.has(tag)) else never)
+  last = skipped + (period.find_last_where(survey => survey.has(tag)) else return Changes {})
+
+  // Striking a tree off voids its earlier figures, so it starts again when it's brought back.
+  struck = last_striking_off(history[skipped..last], tag)
+  from = if struck is some(at) { skipped + at + 1 } else { skipped }
+  first = from + (history[from..].find_where(survey => survey.has(tag)) else never)
 
   // A tree that had no volume before its first entry, even as corrected, is a new one.
   reported = as_published(history, skipped - 1, tag)
   restated = as_corrected(history, first - 1, tag)
   start = if restated > 0 { restated } else { as_corrected(history, first, tag) }
-  opening = Changes { corrections: restated - reported, new_trees: start - restated }
+  new_trees = if struck is none { start - restated } else { 0 }
+  opening = Changes { corrections: start - new_trees - reported, new_trees }
 
   lost = as_corrected(history, last - 1, tag)
   match history[last][tag].finding {
@@ -155,6 +160,10 @@ fn changes_after(history: [Readings], skipped: Size, tag: Tag) -> Changes {
     :harvested => Changes { ..opening, growth: lost - start, harvest: -lost }
     :struck_off(_) => Changes { corrections: -reported }
   }
+}
+
+fn last_striking_off(surveys: [Readings], tag: Tag) -> Size? {
+  surveys.find_last_where(survey => survey.get(tag)?.finding is some(:struck_off(_)))
 }
 
 // A tree's share of the total of `history[i]`. Before the first survey, that's nothing.

@@ -61,6 +61,11 @@ pub proof fn tree_runs_from_start_to_end(
   claim changes.new_trees == if fate is :struck_off(_) or not is_new { 0 } else { start }
   claim changes.corrections
     == if fate is :struck_off(_) or is_new { -reported } else { start - reported }
+
+  // Without these steps, the claims take a long search.
+  if fate is :struck_off(_) { return }
+  prove last_striking_off(history[skipped..last], tag) is none
+  prove history[skipped..].find_where(survey => survey.has(tag)) == first - skipped
 }
 
 // The tree was last struck off in `history[struck]`, and brought back in `history[back]`.
@@ -290,9 +295,25 @@ proof fn tree_grows_alike(one: [Readings], other: [Readings], skipped: Size, tag
   claim changes_after(one, skipped, tag).growth == changes_after(other, skipped, tag).growth
 
   prove every i in 0..one.size { one[i].has(tag) == other[i].has(tag) }
-  prove every i in -1..one.size { as_corrected(one, i, tag) == as_corrected(other, i, tag) }
-  prove one[skipped..].find_where(survey => survey.has(tag))
-    == other[skipped..].find_where(survey => survey.has(tag))
   prove one[skipped..].find_last_where(survey => survey.has(tag))
     == other[skipped..].find_last_where(survey => survey.has(tag))
+
+  found = one[skipped..].find_last_where(survey => survey.has(tag)) else return
+  last = skipped + found
+  prove is_struck_off(one[last], tag) == is_struck_off(other[last], tag)
+  if is_struck_off(one[last], tag) { return }
+
+  // The two books agree from where they last struck the tree off, and only that part counts.
+  struck = last_striking_off(one[skipped..last], tag)
+  from = if struck is some(at) { skipped + at + 1 } else { skipped }
+  prove every i in from..one.size { not is_struck_off(one[i], tag) }
+  prove every i in max(0, from - 1)..one.size {
+    if one[i].has(tag) { agree_once_corrected(one, other, skipped, i, tag) }
+  }
+
+  prove struck == last_striking_off(other[skipped..last], tag)
+  prove every i in from - 1..one.size { as_corrected(one, i, tag) == as_corrected(other, i, tag) }
+  prove one[from..].find_where(survey => survey.has(tag))
+    == other[from..].find_where(survey => survey.has(tag))
+  prove one[last][tag].finding == other[last][tag].finding
 }
