@@ -31,6 +31,18 @@ test "any volumes are read back" (volumes: List<Volume>) {
   expect read(text).values() == volumes.map(volume => Reading { finding: :standing(volume) })
 }
 
+test "cubic meters and species are read under their usual headings, or under none" {
+  found = read(
+    each(
+      "Tag,Net VOL (m³),Species\n1,1.2,Oak",
+      "TAG;VOLUME (M3);Tree species;Notes\n1;1,2;Oak;forked",
+      "Tag,vol,\n1,1.2,Oak",
+      "1,1.2,Oak",
+    )
+  )
+  expect found.size == 1 and found.get("1") == Reading { finding: :standing(1.2), species: "Oak" }
+}
+
 table Column  | heading: Str   | is_volume: Bool {
   volume      | "Volume"       | true
   net_volume  | "Net VOL (m³)" | true

@@ -125,6 +125,37 @@ test "an import refuses diameters, and takes volumes with a heading or without" 
   })
 }
 
+test "an import refuses other units, and a third column that isn't the species" {
+  not_cubic_meters = "Volumes have to be in cubic meters, under a heading such as “Volume (m³)”."
+  not_species = "The third column has to be the species, with a heading such as “Species”."
+  not_volume = "The second column has to be the volume, with a heading such as “Volume”."
+  files: List<(Str, Str)> = [
+    ("Tag,Vol (ft³)\n1,1.2", not_cubic_meters),
+    ("Tag,Vol (dm³)\n1,1.2", not_cubic_meters),
+    ("Tag,Vol (m³/ha)\n1,1.2", not_cubic_meters),
+    ("Tag,Volume 2020\n1,1.2", not_cubic_meters),
+    ("Tag,Vol (ft³),Status\n1,1.2", not_cubic_meters),
+    ("Tag,DBH,Status\n1,1.2", not_volume),
+    ("Tag,Volume,Status\n1,1.2,Live", not_species),
+  ]
+  play(() => {
+    site = surveyed_forest()
+    id = start_survey(site.crew, site.ridge, "2025-06-01")
+    untouched = site.crew.send(Server.fieldwork.sheet(id))
+    tab = site.crew.open_tab("/surveys/{id}")
+    tab.click("Import")
+    for (rows, refusal) in files {
+      tab.type("Rows", rows)
+      expect tab.texts(css("dialog p[role=status]")) == [refusal]
+      tab.click("Record them")
+      expect tab.has_text(css("dialog .form-error"), refusal)
+      expect site.crew.send(Server.fieldwork.sheet(id)) == untouched
+    }
+
+    expect tab.has_text(css("dialog hgroup"), "its volume in m³")
+  })
+}
+
 test "a large plot's progress is drawn, and the missing trees that don't fit are counted" {
   play(() => {
     site = new_forest()
