@@ -43,35 +43,64 @@ test "cubic meters and species are read under their usual headings, or under non
   expect found.size == 1 and found.get("1") == Reading { finding: :standing(1.2), species: "Oak" }
 }
 
-table Column  | heading: Str   | is_volume: Bool {
-  volume      | "Volume"       | true
-  net_volume  | "Net VOL (m³)" | true
-  stem_volume | "stemvol"      | true
-  diameter    | "DBH"          | false
-  height      | "Height (m)"   | false
-  value       | "Value"        | false
-  unnamed     | ""             | false
+// What a column's heading tells a person about it.
+type Holds = cubic_meters | unsure_volume | species | unsaid | other
+
+table Column   | heading: Str        | holds: Holds {
+  volume       | "Volume"            | :cubic_meters
+  short_volume | " vOL "             | :cubic_meters
+  net_volume   | "Net VOL (m³)"      | :cubic_meters
+  plain_volume | "Stemvol(M3)"       | :cubic_meters
+  stem_volume  | "stemvol"           | :unsure_volume
+  cubic_feet   | "Vol (ft³)"         | :unsure_volume
+  liters       | "Volume (dm3)"      | :unsure_volume
+  per_hectare  | "Vol (m³/ha)"       | :unsure_volume
+  thousands    | "Vol (m³) x 1000"   | :unsure_volume
+  old_volume   | "Volume 2020"       | :unsure_volume
+  species      | "Species"           | :species
+  species_code | "Tree SPECIES code" | :species
+  diameter     | "DBH"               | :other
+  height       | "Height (m)"        | :other
+  value        | "Value"             | :other
+  decay        | "Decay (m³)"        | :other
+  status       | "Status"            | :other
+  unnamed      | ""                  | :unsaid
+  spaces       | " \u{a0}"           | :unsaid
 }
 
-test "whatever a file's columns, only one that's headed as a volume is read as one" (
+test "whatever a file's columns, none is read as something that its heading doesn't say" (
   cells: List<(Column, Volume)>,
 ) {
   separator = each(",", ";", "\t")
   var headings = Text(each("Tag", " TAG", "\u{feff}tag", "\nTag")), row = "1"
-  for i, cell in cells {
-    headings.add("{separator}{cell.0.heading}")
-    row.add("{separator}{cell.1}")
-    if i == 0 {
-      headings.add("{separator}Species")
-      row.add("{separator}Oak")
-    }
+  for i, (column, volume) in cells {
+    headings.add("{separator}{column.heading}")
+    row.add(if i == 1 { "{separator}Oak" } else { "{separator}{volume}" })
   }
 
-  if cells.first() is some((second, volume)) and second.is_volume {
-    expect read("{headings}\n{row}").values()
-      == [Reading { finding: :standing(volume), species: "Oak" }]
-  } else {
-    expect read("{headings}\n{row}") fails e
+  expect_as_headed("{headings}\n{row}", cells.map(cell => cell.0), cells.first()?.1 else 1)
+}
+
+test "each pair of headings is read as it says, or refused" {
+  for second in Column.all {
+    for third in Column.all {
+      file = "Tag,{second.heading},{third.heading}\n1,1.2,Oak"
+      expect_as_headed(file, [second, third], 1.2)
+    }
+  }
+}
+
+// `columns` are those after the tag's. The file's one row has `volume`, and then perhaps "Oak".
+fn expect_as_headed(file: Str, columns: [Column], volume: Volume) {
+  species: Species = if columns.size > 1 { "Oak" } else { "" }
+  match (columns.get(0)?.holds, columns.get(1)?.holds) {
+    (some(:cubic_meters), none | some(:species | :unsaid)) =>
+      expect read(file).values() == [Reading { finding: :standing(volume), species }]
+    (some(:cubic_meters), _) => expect read(file) fails e
+      and e.message == "The third column has to be the species, with a heading such as “Species”."
+    (some(:unsure_volume), _) => expect read(file) fails e
+      and e.message == "Volumes have to be in cubic meters, under a heading such as “Volume (m³)”."
+    else => expect read(file) fails e
       and e.message == "The second column has to be the volume, with a heading such as “Volume”."
   }
 }
