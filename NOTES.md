@@ -1,7 +1,6 @@
 # Notes
 
 ## Open questions
-- **Should an import be stricter about its columns?** Today “Vol (ft³)” is read as cubic meters, and “Volume 2020” as this survey's. A third column of notes, or of “Live”, replaces each tree's species. Requiring the headings Tag, Volume (m³) and Species would stop all of those, but would refuse files that work now.
 - **Should every tag have a digit?** Today a row such as “Plot,12” or “Summe,35” is imported as a new tree. That rule would stop it, but would refuse tags such as A and B.
 - **What counts as a heading row in an import?** A first row whose first cell is “Tag”, in any case. Other headings, such as “Tree,Volume”, are read as a tree, so that file is refused for its first row.
 - **Should a tree that's brought back be told apart from one that was overlooked?** Today its owner reads that it “was left out”, even if it was reported as harvested, and the crew has to type its species again.

@@ -9,8 +9,11 @@ A forest survey book that explains each change in an owner's timber volume as gr
 ## Limits
 - The book can't know whether a mistake goes further back than the survey that was corrected. A figure that nobody corrected is taken as right.
 - Striking a tree off voids its earlier figures, right or wrong. So if it was wrongly struck off and is brought back, a period that includes the striking off shows its earlier growth as a correction. A tree that was wrongly dead or harvested keeps its growth.
-- An import reads each volume from the second column. If the file starts with a heading row, whose first heading is “Tag”, the second has to contain “vol”, in any case, or nothing is recorded. A file with no heading row can't be checked, so a diameter in its second column is taken for a volume.
-- An import takes every volume to be in cubic meters, and the third column to be the species, whatever their headings say. It only knows a row of totals by a few English words.
+- An import reads each volume from the second column, in cubic meters, and the species from the third. If the file starts with a heading row, whose first heading is “Tag”, nothing is recorded unless both of these hold, in any case of letters:
+  - The second heading is “Vol” or “Volume” alone, or contains “vol” and ends in “(m³)” or “(m3)”.
+  - The third is absent or blank, or contains “species”.
+- A column with no heading can't be checked. So in a file with no heading row, a diameter or cubic feet in the second column is taken for cubic meters. Whatever is in a third column with no heading is taken for the species.
+- An import only knows a row of totals by a few English words.
 
 ## Starting it
     ADMIN_EMAIL=you@example.com ADMIN_PASSWORD=… stet run --watch

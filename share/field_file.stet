@@ -41,11 +41,26 @@ fn separator_of(text: Str) -> csv.Separator {
 
 fn cell_at(cells: [Text], column: Int) -> Str { cells.get(column)?.trim() else "" }
 
-// A diameter or a height looks just like a volume, so only its heading can tell them apart.
+// A diameter, or a volume in cubic feet, looks just like one in cubic meters, and a remark looks
+// like a species. Only their headings can tell them apart.
 fn check_headings(cells: [Text]) {
-  if cell_at(cells, 1).lower_ascii().contains("vol") { return }
-  fail Unreadable {
-    message: "The second column has to be the volume, with a heading such as “Volume”.",
+  (second, third) = (cell_at(cells, 1).lower_ascii(), cell_at(cells, 2).lower_ascii())
+  if not second.contains("vol") {
+    fail Unreadable {
+      message: "The second column has to be the volume, with a heading such as “Volume”.",
+    }
+  }
+
+  if not (second is "vol" | "volume" or second.ends_with("(m³)") or second.ends_with("(m3)")) {
+    fail Unreadable {
+      message: "Volumes have to be in cubic meters, under a heading such as “Volume (m³)”.",
+    }
+  }
+
+  if not (third.is_blank() or third.contains("species")) {
+    fail Unreadable {
+      message: "The third column has to be the species, with a heading such as “Species”.",
+    }
   }
 }
 

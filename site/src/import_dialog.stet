@@ -25,7 +25,7 @@ pub view ImportDialog(sheet: Sheet, on.close) {
       <hgroup>
         <h2>"Import trees"</h2>
         <p>
-          "Each row has a tag, then its volume or “dead” or “harvested”, and then a species if it's new."
+          "Each row has a tag, then its volume in m³ or “dead” or “harvested”, and then a species if it's new."
         </p>
       </hgroup>
       <textarea
