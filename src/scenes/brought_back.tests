@@ -1,0 +1,81 @@
+// A tree that was written off, and is found again.
+import csv
+import test_tabs { BrowserTab, css }
+import server/scenarios
+import ../forest { Forest, new_forest, publish_survey, record, start_survey }
+import ../main { play }
+
+with scenarios, test_tabs
+
+fn statuses(tab: BrowserTab) -> List<Text> { tab.texts(css("tbody .dot, tbody .badge")) }
+
+test "an oak that was reported as harvested is brought back" {
+  play(() => {
+    site = new_forest()
+    first = start_survey(site.crew, site.ridge, "2010-06-01")
+    record(site.crew, first, "1", :standing(5))
+    publish_survey(site.chief, first)
+    second = start_survey(site.crew, site.ridge, "2015-06-01")
+    record(site.crew, second, "1", :harvested)
+    publish_survey(site.chief, second)
+
+    id = start_survey(site.crew, site.ridge, "2020-06-01")
+    sheet = site.crew.open_tab("/surveys/{id}")
+    sheet.type(css("#quick-tag"), "1")
+    sheet.click("Was it overlooked?")
+    sheet.type("Volume now (m³)", "5.6")
+    sheet.type("What it really had then (m³)", "5.3")
+    sheet.type("What went wrong?", "Wrong stump")
+    sheet.click("Save")
+    expect statuses(sheet) == ["Brought back"]
+    sheet.click("What the owner will see")
+    what_was_wrong = "had been reported as harvested, but had 5.300 m³"
+    expect sheet.texts(css(".corrections span")) == ["Tree 1 {what_was_wrong}"]
+
+    publish_survey(site.chief, id)
+    tab = site.ann.open_tab("/plots/{site.ridge}/surveys/3")
+    expect statuses(tab) == ["Brought back"]
+    expect tab.texts(css(".corrections span")) == ["Tree 1 {what_was_wrong}"]
+    tab.click("Download CSV")
+    expect csv.rows(tab.downloads()[0].text(), ',')[1][2] == "Brought back"
+    tab.click("Tree 1")
+    expect tab.is_visible("Last time it {what_was_wrong}: Wrong stump")
+
+    tab.visit("/")
+    tab.type("Period", "2015")
+    expect tab.texts(css(".amount"))
+      == ["5.000", "0.000", "+0.600", "0.000", "0.000", "0.000", "5.600"]
+  })
+}
+
+// In 2010 tree 1 died and tree 2 was struck off. Both were oaks, and 2015 had neither.
+fn long_gone() -> Forest {
+  site = new_forest()
+  first = start_survey(site.crew, site.ridge, "2005-06-01")
+  for tag in ["1", "2"] { record(site.crew, first, tag, :standing(1)) }
+  publish_survey(site.chief, first)
+  second = start_survey(site.crew, site.ridge, "2010-06-01")
+  record(site.crew, second, "1", :dead)
+  record(site.crew, second, "2", :struck_off("Outside the plot"))
+  publish_survey(site.chief, second)
+  publish_survey(site.chief, start_survey(site.crew, site.ridge, "2015-06-01"))
+  site
+}
+
+test "a tree is brought back however long it was gone, and only an unknown one is overlooked" {
+  play(() => {
+    site = long_gone()
+    id = start_survey(site.crew, site.ridge, "2020-06-01")
+    record(site.crew, id, "1", :standing(2.1), corrected_to: 2)
+    record(site.crew, id, "2", :dead, corrected_to: 3)
+    record(site.crew, id, "3", :standing(1.1), corrected_to: 1)
+    publish_survey(site.chief, id)
+    tab = site.ann.open_tab("/plots/{site.ridge}/surveys/4")
+    expect statuses(tab) == ["Brought back", "Dead", "Overlooked"]
+    expect tab.texts(css(".corrections span")) == [
+      "Tree 1 had been reported as dead, but had 2.000 m³",
+      "Tree 2 had been struck off, but had 3.000 m³",
+      "Tree 3 was left out, but had 1.000 m³",
+    ]
+  })
+}
