@@ -3,7 +3,6 @@
 ## Open questions
 - **Should every tag have a digit?** Today a row such as “Plot,12” or “Summe,35” is imported as a new tree. That rule would stop it, but would refuse tags such as A and B.
 - **What counts as a heading row in an import?** A first row whose first cell is “Tag”, in any case. Other headings, such as “Tree,Volume”, are read as a tree, so that file is refused for its first row.
-- **Should a tree that's brought back be told apart from one that was overlooked?** Today its owner reads that it “was left out”, even if it was reported as harvested, and the crew has to type its species again.
 - **May a first survey with no trees be published?** Today it may, as for bare land. If that was a slip, the plot can never be removed, and the next survey's trees all count as new with no word of why.
 - **Do any crews write a decimal comma?** In a German browser, a typed 4,255 or 4.255 is refused as ambiguous, and they're told to write 4,2550. Two decimals work, and so does an import. A volume field of the app's own could read it as an import does.
 
@@ -42,6 +41,9 @@ The book:
   - If it's then brought back, it starts at the earlier volume in the entry that last brought it back from being struck off. That's a correction too, and never New trees.
 - “Was it overlooked?” opens a tree's entry as a correction, which the crew can untick. A volume that they had begun to type isn't carried over.
 - A tag that was dead, harvested or struck off is never given to a new tree. It can only come back as a correction.
+- A tree is brought back if its latest earlier published entry, however long ago, was dead, harvested or struck off. Only a tag that no earlier survey had is overlooked. In every survey, including those that are already published:
+  - Its status is “Brought back” where an overlooked tree's is “Overlooked”. So one that's dead, harvested or shrinking says that instead.
+  - It “had been reported as dead”, “had been reported as harvested” or “had been struck off”, going by that entry, where an overlooked tree “was left out”.
 - Only the previous survey can be corrected. Its report stays as it was published, and points to the next one.
 - A survey's date is from 1900 to today, wherever on earth that's latest. It may be the same as the previous survey's.
 - Handing in takes a complete survey, and locks it until it's sent back. A chief forester may publish one that hasn't been handed in, or that they measured themselves.

@@ -38,13 +38,14 @@ The proofs stop at what the server saves and replies. They trust Stet's store an
 - Each cause of a survey or a period is the sum of its trees', and each cause of an estate is the sum of its plots'.
 - A period of one survey has the same totals and changes as that survey's report.
 
-**For each tree** (share/lines.stet, src/matching.stet, src/objections.stet and src/proofs/periods.stet):
+**For each tree** (share/lines.stet, src/matching.stet, src/objections.stet, src/write_offs.stet and src/proofs/periods.stet):
 - It's counted once, and only ever compared with the tree that had its tag.
 - Its five changes, in a survey or over a period, are as NOTES.md gives them. So growth runs between corrected volumes, only a dead tree is a death, only a felled one is a harvest, and one that ends struck off is only a correction.
 - Over any run of surveys, a plot shows the same growth however wrong a tree's published volume was, once the next survey has given the right one. That includes a tree that was wrongly entered as dead or harvested, or wrongly struck off before the period, but not one that was wrongly struck off within it.
 - Over a period in which a tree was struck off, a plot shows the same growth whatever volumes were published for that tree before then.
 - A tree that was overlooked never counts as new, in a survey or over a period. Nor does one that's struck off in the period and brought back.
 - The check on the crew's entries refuses a tag that was written off, unless it comes back as a correction. It has no objection to an uncorrected finding for a standing tree, or to an unused tag on a new one.
+- The sheet, a report and its history mark it as brought back just if its latest earlier entry was dead, harvested or struck off, and say which. The words that the page makes of that are only tested.
 - It's flagged as missing just if it stood last time and has no entry, and as shrinking just if it lowers growth.
 
 **For who sees what** (src/access.stet and src/privacy.stet):

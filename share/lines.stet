@@ -3,8 +3,17 @@ import ./bridge { Bridge, Changes }
 import ./trees { Correction, CubicMeters, Reading, Species, Tag, Volume }
 
 // `reported` is the tree's volume in the previous survey, if it was standing in that. `reading` is
-// none until the crew has accounted for the tree.
-pub data Line { key tag: Tag, species: Species = "", reported: Volume?, reading: Reading? }
+// none until the crew has accounted for the tree. `written_off` is set if the tree is brought back:
+// it's what its latest earlier entry said, however long ago.
+pub data Line {
+  key tag: Tag,
+  species: Species = "",
+  reported: Volume?,
+  reading: Reading?,
+  written_off: WriteOff? = none,
+}
+
+pub type WriteOff = dead | harvested | struck_off
 
 // The tree's volume at the previous survey, once any mistake has been corrected.
 pub fn Line.restated(self) -> Volume? {

@@ -13,6 +13,7 @@ import ./matching
 import ./objections
 import ./roles { Role }
 import ./state { OpenSurvey, State, Survey }
+import ./write_offs
 
 pub type Stage = state.Stage
 
@@ -40,13 +41,20 @@ export query sheet(user: User, db: State, id: Text) -> Sheet {
     db.open_surveys.row(id)?.owner == result.plot_id
       and db.under_way(id) is some(saved)
       and result.revision == saved.revision
-      and result.lines == matching.match_tags(db.latest_readings(result.plot_id), saved.readings)
       and result.bridge == matching.restate(db.latest_readings(result.plot_id), saved.readings)
+      and any past: List<Survey> {
+        db.has_history(result.plot_id, past)
+          and result.lines == write_offs.mark(
+            past,
+            matching.match_tags(db.latest_readings(result.plot_id), saved.readings),
+          )
+      }
   }
 
   Fieldwork { plot_id, survey, .. } = access.fieldwork(db, user, id)
   (plot, previous) = (access.plot(db, user, plot_id), access.latest(db, user, plot_id))
   before: Readings = previous?.readings else Map()
+  history = access.history(db, user, plot_id)
   Sheet {
     id,
     revision: survey.revision,
@@ -56,7 +64,7 @@ export query sheet(user: User, db: State, id: Text) -> Sheet {
     date: survey.date,
     previous_date: previous?.date,
     stage: survey.stage,
-    lines: matching.match_tags(before, survey.readings),
+    lines: write_offs.mark(history, matching.match_tags(before, survey.readings)),
     bridge: matching.restate(before, survey.readings),
   }
 }

@@ -9,6 +9,7 @@ import ./access
 import ./account
 import ./matching
 import ./state { State, Survey }
+import ./write_offs
 
 pub data Report {
   plot: Text,
@@ -30,7 +31,7 @@ export query survey(user: User, db: State, plot_id: Text, number: Int) -> Report
 
   claim if db.is_valid() and succeeds { explains(result.bridge, db, plot_id, number) }
   claim if db.is_valid() and succeeds {
-    result.lines == lines_of(db, plot_id, number)
+    are_lines_of(result.lines, db, plot_id, number)
       and db.survey(plot_id, number)?.date == result.date
       and db.survey(plot_id, number - 1)?.date == result.previous_date
   }
@@ -48,7 +49,7 @@ export query survey(user: User, db: State, plot_id: Text, number: Int) -> Report
     published_at: current.published_at,
     remarks: current.remarks,
     bridge: matching.restate(before, current.readings),
-    lines: matching.match_tags(before, current.readings),
+    lines: write_offs.mark(history[..number - 1], matching.match_tags(before, current.readings)),
     is_corrected_later: history.get(number) is some(later)
       and later.readings.any((_, it) => it.mistake() is not none),
   }
@@ -94,14 +95,16 @@ export query tree(user: User, db: State, plot_id: Text, tag: Text) -> List<Sight
 
   wanted = trees.read_tag(tag)
   var sightings = List<Sighting>(), before: Readings = Map()
-  for i, current in access.history(db, user, plot_id) {
+  history = access.history(db, user, plot_id)
+  for i, current in history {
     invariant if db.is_valid() {
       identical(before, db.readings(plot_id, i))
         and every seen in sightings { is_sighting(seen, db, plot_id, tag) }
     }
 
     if matching.match_tags(before, current.readings).first_where(it => wanted == it.tag)
-        is some(line) {
+        is some(matched) {
+      line = Line { ..matched, written_off: write_offs.latest(history[..i], matched.tag) }
       sightings.push(Sighting { number: i + 1, date: current.date, line })
     }
 
@@ -127,9 +130,15 @@ spec fn explains(whole: Bridge, db: State, plot_id: Str, number: Int) -> Bool {
     and whole.adds_up()
 }
 
-spec fn lines_of(db: State, plot_id: Str, number: Int) -> List<Line> {
-  if number < 1 { return [] }
-  matching.match_tags(db.readings(plot_id, number - 1), db.readings(plot_id, number))
+// Only the surveys before this one say which trees are brought back.
+spec fn are_lines_of(shown: List<Line>, db: State, plot_id: Str, number: Int) -> Bool {
+  if number < 1 { return false }
+  matched = matching.match_tags(db.readings(plot_id, number - 1), db.readings(plot_id, number))
+  any history: List<Survey> {
+    db.has_history(plot_id, history)
+      and number <= history.size
+      and shown == write_offs.mark(history[..number - 1], matched)
+  }
 }
 
 spec fn summarize(summaries: [Summary], db: State, plot_id: Str) -> Bool {
@@ -149,4 +158,9 @@ spec fn is_sighting(seen: Sighting, db: State, plot_id: Str, tag: Str) -> Bool {
       db.readings(plot_id, seen.number - 1),
       db.readings(plot_id, seen.number),
     )
+    and any history: List<Survey> {
+      db.has_history(plot_id, history)
+        and seen.number <= history.size
+        and seen.line.written_off == write_offs.latest(history[..seen.number - 1], seen.line.tag)
+    }
 }

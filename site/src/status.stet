@@ -9,6 +9,7 @@ pub table Status | label: Str   | class: Literal {
   standing       | "Standing"   | "dot cause-growth"
   new_tree       | "New"        | "dot cause-new_trees"
   overlooked     | "Overlooked" | "dot cause-corrections"
+  brought_back | "Brought back" | "dot cause-corrections"
   dead           | "Dead"       | "dot cause-death"
   harvested      | "Harvested"  | "dot cause-harvest"
   struck_off     | "Struck off" | "dot cause-corrections"
@@ -18,6 +19,7 @@ pub fn of(line: Line) -> Status {
   match line.reading?.finding else return :missing {
     :standing(_) if line.is_shrinking() => :shrinking
     :standing(_) if line.restated() is none => :new_tree
+    :standing(_) if line.written_off is not none => :brought_back
     :standing(_) if line.reported is none => :overlooked
     :standing(_) => :standing
     :dead => :dead

@@ -2,7 +2,7 @@
 import fields
 import locale
 import extra/data_table { Column, FilterOption }
-import ../../share/lines { Line }
+import ../../share/lines { Line, WriteOff }
 import ../../share/trees { CubicMeters }
 import ./amounts { Change }
 import ./status { Status, StatusLabel }
@@ -94,6 +94,14 @@ pub view Corrections(lines: List<Line>) {
 
 pub fn what_was_wrong(line: Line) -> Text {
   correction = line.reading?.correction else return "shouldn't have been counted"
-  reported = line.reported else return "was left out, but had {amounts.plain(correction.volume)} m³"
-  "was reported as {amounts.plain(reported)} m³, but had {amounts.plain(correction.volume)}"
+  had = amounts.plain(correction.volume)
+  reported = line.reported else return "{why_not_counted(line.written_off)}, but had {had} m³"
+  "was reported as {amounts.plain(reported)} m³, but had {had}"
+}
+
+table why_not_counted(written_off: WriteOff?) -> Str {
+  none => "was left out"
+  some(:dead) => "had been reported as dead"
+  some(:harvested) => "had been reported as harvested"
+  some(:struck_off) => "had been struck off"
 }

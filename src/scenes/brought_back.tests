@@ -131,7 +131,7 @@ test "whatever its life, a tree is described by the last thing that its owner wa
       tab = site.ann.open_tab("/plots/{site.ridge}/surveys/{i + 1}")
       expect tab.texts(css(".corrections span")) == sentences
       tab.click("Download CSV")
-      expect csv.rows(tab.downloads()[0].text(), ',')[1..].map(cells => copy cells[2]) == labels
+      expect csv.rows(tab.downloads()[i].text(), ',')[1..].map(cells => copy cells[2]) == labels
     }
   })
 }

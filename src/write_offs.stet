@@ -1,0 +1,34 @@
+// A tree that was dead, harvested or struck off can be brought back, however long afterwards.
+// `past` has the plot's surveys before the one in question, oldest first.
+import ../share/lines { Line, WriteOff }
+import ../share/trees { Tag }
+import ./state { Survey }
+
+// Says of each line's tree whether it had been written off, and how.
+pub fn mark(past: [Survey], take matched: List<Line>) -> List<Line> {
+  claim result == (old matched).map(line => Line { ..line, written_off: latest(past, line.tag) })
+
+  for edit line in matched { line.written_off = latest(past, line.tag) }
+  matched
+}
+
+// How the tree was written off, if that's the last that was published of it.
+pub fn latest(past: [Survey], tag: Tag) -> WriteOff? {
+  claim if (every survey in past { not survey.readings.has(tag) }) { result is none }
+  claim every i, survey in past {
+    if survey.readings.get(tag)?.finding is some(finding)
+        and (every later in past[i + 1..] { not later.readings.has(tag) }) {
+      (result == :dead) == (finding is :dead)
+        and (result == :harvested) == (finding is :harvested)
+        and (result == :struck_off) == (finding is :struck_off(_))
+    }
+  }
+
+  at = try past.find_last_where(survey => survey.readings.has(tag))
+  match past[at].readings[tag].finding {
+    :standing(_) => none
+    :dead => :dead
+    :harvested => :harvested
+    :struck_off(_) => :struck_off
+  }
+}
