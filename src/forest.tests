@@ -2,7 +2,7 @@
 import calls { Edit, Seen }
 import time
 import server/scenarios { TestClient }
-import ../share/trees { Correction, Finding, Reading, Volume }
+import ../share/trees { Correction, Finding, Reading, Species, Volume }
 import ./account { signed_in }
 import ./fieldwork
 import ./people { invited }
@@ -30,9 +30,10 @@ pub fn record(
   tag: Str,
   finding: Finding,
   corrected_to: Volume? = none,
+  species: Species = "Oak",
 ) {
   correction = corrected_to.map(volume => Correction { volume, reason: "Misread the tape" })
-  reading = Reading { finding, correction, species: "Oak" }
+  reading = Reading { finding, correction, species }
   _ = forester.send(Server.fieldwork.record(id, tag, Edit.of(none, some(reading))))
 }
 

@@ -1,14 +1,13 @@
 // A tree that was written off, and is found again.
 import csv
-import test_tabs { BrowserTab, css }
+import test_tabs { css }
 import server/scenarios
 import ../../share/trees { Finding }
 import ../forest { Forest, new_forest, publish_survey, record, start_survey }
 import ../main { play }
+import ./report { table_rows }
 
 with scenarios, test_tabs
-
-fn statuses(tab: BrowserTab) -> List<Text> { tab.texts(css("tbody .dot, tbody .badge")) }
 
 test "an oak that was reported as harvested is brought back" {
   play(() => {
@@ -28,18 +27,19 @@ test "an oak that was reported as harvested is brought back" {
     sheet.type("What it really had then (m³)", "5.3")
     sheet.type("What went wrong?", "Wrong stump")
     sheet.click("Save")
-    expect statuses(sheet) == ["Brought back"]
+    expect table_rows(sheet) == ["1|Oak|Brought back|–|+5.300|+0.300|5.600||"]
     sheet.click("What the owner will see")
     what_was_wrong = "had been reported as harvested, but had 5.300 m³"
     expect sheet.texts(css(".corrections span")) == ["Tree 1 {what_was_wrong}"]
 
     publish_survey(site.chief, id)
     tab = site.ann.open_tab("/plots/{site.ridge}/surveys/3")
-    expect statuses(tab) == ["Brought back"]
+    expect table_rows(tab) == ["1|Oak|Brought back|–|+5.300|+0.300|5.600|"]
     expect tab.texts(css(".corrections span")) == ["Tree 1 {what_was_wrong}"]
     tab.click("Download CSV")
-    expect csv.rows(tab.downloads()[0].text(), ',')[1][2] == "Brought back"
+    expect csv.rows(tab.downloads()[0].text(), ',')[1][..3] == ["1", "Oak", "Brought back"]
     tab.click("Tree 1")
+    expect tab.texts(css("hgroup p")) == ["Oak"]
     expect tab.is_visible("Last time it {what_was_wrong}: Wrong stump")
 
     tab.visit("/")
@@ -67,12 +67,16 @@ test "a tree is brought back however long it was gone, and only an unknown one i
   play(() => {
     site = long_gone()
     id = start_survey(site.crew, site.ridge, "2020-06-01")
-    record(site.crew, id, "1", :standing(2.1), corrected_to: 2)
-    record(site.crew, id, "2", :dead, corrected_to: 3)
-    record(site.crew, id, "3", :standing(1.1), corrected_to: 1)
+    record(site.crew, id, "1", :standing(2.1), corrected_to: 2, species: "Ash")
+    record(site.crew, id, "2", :dead, corrected_to: 3, species: "")
+    record(site.crew, id, "3", :standing(1.1), corrected_to: 1, species: "")
     publish_survey(site.chief, id)
     tab = site.ann.open_tab("/plots/{site.ridge}/surveys/4")
-    expect statuses(tab) == ["Brought back", "Dead", "Overlooked"]
+    expect table_rows(tab) == [
+      "1|Ash|Brought back|–|+2.000|+0.100|2.100|",
+      "2|Oak|Dead|–|+3.000|−3.000|0.000|",
+      "3||Overlooked|–|+1.000|+0.100|1.100|",
+    ]
     expect tab.texts(css(".corrections span")) == [
       "Tree 1 had been reported as dead, but had 2.000 m³",
       "Tree 2 had been struck off, but had 3.000 m³",
