@@ -1,10 +1,12 @@
 import tasks
 import server/scenarios { TestClient, kill }
+import ../share/trees { Correction, Finding, Species }
 import ./forest {
   day, new_forest, open_second_survey, publish_survey, start_survey, surveyed_forest,
 }
 import ./main { play }
 import ./people { invited }
+import ./reports
 
 with scenarios
 
@@ -50,6 +52,43 @@ test "a tag that was written off is refused, typed or imported, until it's a cor
 
     expect site.crew.send(Server.fieldwork.sheet(id)).bridge.changes
       == bridge.Changes { corrections: 2.7, growth: 0.3 }
+  })
+}
+
+// Of a tree's number, four bits say which surveys give its species, and three which find it gone.
+test "only a tree that's brought back has a blank species filled in, with the last that it had" {
+  set_time_limit(2m)
+  loss = each(Finding.dead, :harvested, :struck_off("Outside"))
+  play(() => {
+    site = new_forest()
+    var last_named = Map<Int, Species>(), gone = Set<Int>()
+    for survey in 0..4 {
+      id = start_survey(site.crew, site.ridge, "{2020 + survey}-06-01")
+      var expected = Map<Text, Species>()
+      for tree in 0..128 {
+        is_named = (tree >> survey) % 2 == 1
+        is_lost = survey > 0 and (tree >> (survey + 3)) % 2 == 1
+        if is_lost and gone.has(tree) { continue }
+        is_back = gone.swap_remove(tree)
+        typed = Species.of(if is_named { "Kind {survey}" } else { " ".repeat(tree % 3) }) else never
+        reading = Reading {
+          finding: if is_lost { loss } else { :standing(2) },
+          correction: if is_back { Correction { volume: 1, reason: "Found" } } else { none },
+          species: typed,
+        }
+
+        species = if is_back and not is_named { last_named.get(tree) else typed } else { typed }
+        entry = Server.fieldwork.record(id, "{tree}", Edit.of(none, some(reading)))
+        expect site.crew.send(entry) == Reading { ..reading, species }
+        expected["{tree}"] = species
+        if is_named { last_named[tree] = typed }
+        if is_lost { gone.add(tree) }
+      }
+
+      publish_survey(site.chief, id)
+      published = site.ann.send(Server.reports.survey(site.ridge, survey + 1)).lines
+      expect Map.of(published, line => (Text(line.tag), copy line.species)) == expected
+    }
   })
 }
 
