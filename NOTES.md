@@ -44,6 +44,7 @@ The book:
 - A tree is brought back if its latest earlier published entry, however long ago, was dead, harvested or struck off. Only a tag that no earlier survey had is overlooked. In every survey, including those that are already published:
   - Its status is “Brought back” where an overlooked tree's is “Overlooked”. So one that's dead, harvested or shrinking says that instead.
   - It “had been reported as dead”, “had been reported as harvested” or “had been struck off”, going by that entry, where an overlooked tree “was left out”.
+- If the crew leaves the species of a tree that's brought back blank, or types only spaces, it's recorded with the last one that any published entry gave it. Entries that are already saved keep their species.
 - Only the previous survey can be corrected. Its report stays as it was published, and points to the next one.
 - A survey's date is from 1900 to today, wherever on earth that's latest. It may be the same as the previous survey's.
 - Handing in takes a complete survey, and locks it until it's sent back. A chief forester may publish one that hasn't been handed in, or that they measured themselves.

@@ -55,6 +55,7 @@ The proofs stop at what the server saves and replies. They trust Stet's store an
 **For working together** (src/fieldwork.stet and src/review.stet):
 - What's published is the revision that the chief forester's request names, and the sheet's figures are of the revision that it names.
 - An entry only replaces the one that its maker saw, and changes no other tree's in that survey. An import replaces none.
+- A typed entry is saved as it was entered, except that a blank species may be filled in for a tree that's brought back. That it's filled in, and with which species, is only tested.
 
 ## What's checked or only tested
 Each save is checked, though it isn't proved, for these: a plot has one survey under way, a plot with surveys isn't removed, only a chief forester sets someone else's name, and a published survey's date, tags and corrections fit the earlier ones. The proofs about statements rely on that check of dates.

@@ -126,7 +126,8 @@ export mutation record(
 
   // It only replaces the entry that its caller saw, and leaves every other tree's alone.
   claim if succeeds {
-    trees.read_tag(tag) is some(own) and change.over(entry(old db, id, own)) == result
+    trees.read_tag(tag) is some(own)
+      and write_offs.is_as_entered(result, change.over(entry(old db, id, own)))
   }
 
   claim if succeeds {
@@ -135,16 +136,23 @@ export mutation record(
     }
   }
 
+  // It's saved just as it was entered, unless its tree is brought back.
+  claim if succeeds and (old db).is_valid() {
+    trees.read_tag(tag) is some(own)
+      and (old db).open_surveys.row(id) is some(row)
+      and (result == change.over(entry(old db, id, own)) or is_written_off(old db, row.owner, own))
+  }
+
   var work = in_field(db, user, id)
   key = trees.read_tag(tag)
     else fail calls.invalid("Enter a tag of up to 12 letters, digits and dashes.")
   clash = "Someone has just changed the entry for tree {key}. Look at theirs before you replace it."
-  saved = change.over(copy work.survey.readings.get(key), message: clash)
-  match saved {
+  match change.over(copy work.survey.readings.get(key), message: clash) {
     some(reading) => enter(db, user, edit work, [(key, copy reading)])
     none => _ = work.survey.readings.swap_remove(key)
   }
 
+  saved = copy work.survey.readings.get(key)
   save(edit db, work)
   saved
 }
@@ -197,13 +205,21 @@ fn enter(db: State, user: User, edit work: Fieldwork, found: [(Tag, Reading)]) {
       or any row in found { row.0 == other }
   }
 
-  history: List<Readings> = access.history(db, user, work.plot_id).map(past => copy past.readings)
+  claim if succeeds and found is [(tag, reading)] {
+    write_offs.is_as_entered(work.survey.readings.get(tag), reading)
+      and if db.is_valid() {
+        work.survey.readings.get(tag) == reading or is_written_off(db, work.plot_id, tag)
+      }
+  }
+
+  published = access.history(db, user, work.plot_id)
+  history: List<Readings> = published.map(past => copy past.readings)
   for (tag, reading) in found {
     if objections.find(history, tag, reading) is some(objection) {
       fail calls.invalid("Tree {tag} {objection.message()}")
     }
 
-    work.survey.readings[tag] = reading
+    work.survey.readings[tag] = write_offs.with_species(published, tag, reading)
   }
 
   // Missing trees count too, so that new ones can't take up the room that those need.
@@ -230,3 +246,9 @@ pub fn save(edit db: State, take work: Fieldwork) {
 }
 
 spec fn entry(db: State, id: Str, tag: Tag) -> Reading? { copy db.under_way(id)?.readings.get(tag) }
+
+spec fn is_written_off(db: State, plot_id: Str, tag: Tag) -> Bool {
+  any past: List<Survey> {
+    db.has_history(plot_id, past) and write_offs.latest(past, tag) is not none
+  }
+}

@@ -1,7 +1,7 @@
 // A tree that was dead, harvested or struck off can be brought back, however long afterwards.
 // `past` has the plot's surveys before the one in question, oldest first.
 import ../share/lines { Line, WriteOff }
-import ../share/trees { Tag }
+import ../share/trees { Reading, Tag }
 import ./state { Survey }
 
 // Says of each line's tree whether it had been written off, and how.
@@ -31,4 +31,24 @@ pub fn latest(past: [Survey], tag: Tag) -> WriteOff? {
     :harvested => :harvested
     :struck_off(_) => :struck_off
   }
+}
+
+// If a tree that's brought back is given no species, it has the last one that it had.
+pub fn with_species(past: [Survey], tag: Tag, reading: Reading) -> Reading {
+  claim is_as_entered(result, reading)
+  claim if latest(past, tag) is none { result == reading }
+
+  if not reading.species.is_blank() or latest(past, tag) is none { return reading }
+  at = past.find_last_where(survey => survey.readings.get(tag)?.species.is_blank() == false)
+    else return reading
+  Reading { ..reading, species: past[at].readings[tag].species }
+}
+
+// Nothing differs, except that a blank species may have been filled in.
+pub spec fn is_as_entered(saved: Reading?, entered: Reading?) -> Bool {
+  saved == entered
+    or (saved is some(filled)
+      and entered is some(typed)
+      and typed.species.is_blank()
+      and filled == Reading { ..typed, species: filled.species })
 }

@@ -3,16 +3,16 @@ import ../../share/bridge { Cause }
 import ../../share/lines { Line }
 import ./amounts
 
-pub table Status | label: Str   | class: Literal {
-  missing        | "Missing"    | "badge danger"
-  shrinking      | "Shrinking"  | "badge warning"
-  standing       | "Standing"   | "dot cause-growth"
-  new_tree       | "New"        | "dot cause-new_trees"
-  overlooked     | "Overlooked" | "dot cause-corrections"
-  brought_back | "Brought back" | "dot cause-corrections"
-  dead           | "Dead"       | "dot cause-death"
-  harvested      | "Harvested"  | "dot cause-harvest"
-  struck_off     | "Struck off" | "dot cause-corrections"
+pub table Status | label: Str     | class: Literal {
+  missing        | "Missing"      | "badge danger"
+  shrinking      | "Shrinking"    | "badge warning"
+  standing       | "Standing"     | "dot cause-growth"
+  new_tree       | "New"          | "dot cause-new_trees"
+  overlooked     | "Overlooked"   | "dot cause-corrections"
+  brought_back   | "Brought back" | "dot cause-corrections"
+  dead           | "Dead"         | "dot cause-death"
+  harvested      | "Harvested"    | "dot cause-harvest"
+  struck_off     | "Struck off"   | "dot cause-corrections"
 }
 
 pub fn of(line: Line) -> Status {

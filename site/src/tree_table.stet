@@ -100,8 +100,8 @@ pub fn what_was_wrong(line: Line) -> Text {
 }
 
 table why_not_counted(written_off: WriteOff?) -> Str {
-  none => "was left out"
-  some(:dead) => "had been reported as dead"
-  some(:harvested) => "had been reported as harvested"
+  none              => "was left out"
+  some(:dead)       => "had been reported as dead"
+  some(:harvested)  => "had been reported as harvested"
   some(:struck_off) => "had been struck off"
 }
