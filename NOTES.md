@@ -1,10 +1,7 @@
 # Notes
 
 ## Open questions
-- **Should every tag have a digit?** Today a row such as “Plot,12” or “Summe,35” is imported as a new tree. That rule would stop it, but would refuse tags such as A and B.
-- **What counts as a heading row in an import?** A first row whose first cell is “Tag”, in any case. Other headings, such as “Tree,Volume”, are read as a tree, so that file is refused for its first row.
-- **May a first survey with no trees be published?** Today it may, as for bare land. If that was a slip, the plot can never be removed, and the next survey's trees all count as new with no word of why.
-- **Do any crews write a decimal comma?** In a German browser, a typed 4,255 or 4.255 is refused as ambiguous, and they're told to write 4,2550. Two decimals work, and so does an import. A volume field of the app's own could read it as an import does.
+- **Should the note under a period's chart mention striking off?** It says “Mistakes that were both made and corrected within this period are left out.” But a tree that's struck off and brought back within the period shows under Corrections, as an overlooked one does. The note is unchanged.
 
 ## Rules that must always hold
 Who may see and do what:
@@ -27,9 +24,10 @@ The book:
 
 ## Other rules
 - A volume is in cubic meters, from 0.001 to 2,000, with up to three decimals. A plot has up to 2,000 trees in a survey.
-- A tag has up to 12 letters, digits and dashes. Its case doesn't matter, and nor do the leading zeros of one that's all digits.
+- A typed volume that the browser's language makes ambiguous is refused.
+- A tag has up to 12 letters, digits and dashes, and needs no digit, so an import takes “Plot,12” for a tree. Its case doesn't matter, and nor do the leading zeros of one that's all digits.
 - A shrinking tree doesn't stop a survey from being published. The chief forester is warned, and the loss lowers growth unless the crew corrects the old figure.
-- The trees of a plot's first survey count as new trees, and the owner is told so.
+- The trees of a plot's first survey count as new trees, and the owner is told so. A first survey may have no trees, as for bare land.
 - A dead or harvested tree is lost at its previous volume, after any correction.
 - A tree that should never have been counted is struck off, which is a correction and not a death.
 - Over a period, each tree counts from its start to its last entry, going by the published surveys:
@@ -48,6 +46,7 @@ The book:
 - Only the previous survey can be corrected. Its report stays as it was published, and points to the next one.
 - A survey's date is from 1900 to today, wherever on earth that's latest. It may be the same as the previous survey's.
 - Handing in takes a complete survey, and locks it until it's sent back. A chief forester may publish one that hasn't been handed in, or that they measured themselves.
+- An import's heading row is a first row that starts with the heading “Tag”, in any case. Other headings, such as “Tree,Volume”, are read as a tree, so that file is refused for its first row.
 - An import records all of its rows or none. It skips a row whose finding is already recorded, and is refused if one disagrees.
 - An import is refused if a row has a volume, and “dead” or “harvested” in a later column.
 - An import is refused if a row's tag is Total, Totals, Subtotal, Sub-total, Sum, Mean, Average or Count. Such a tag can still be typed.

@@ -14,6 +14,7 @@ A forest survey book that explains each change in an owner's timber volume as gr
   - The third is absent or blank, or contains “species”.
 - A column with no heading can't be checked. So in a file with no heading row, a diameter or cubic feet in the second column is taken for cubic meters. Whatever is in a third column with no heading is taken for the species.
 - An import only knows a row of totals by a few English words.
+- A typed volume is read in the browser's language, and refused if that makes it ambiguous. In German, 4,255 and 4.255 could each be thousands, so add a zero and type 4,2550. Two decimals, as in 4,25, need nothing more, and nor does an import.
 
 ## Starting it
     ADMIN_EMAIL=you@example.com ADMIN_PASSWORD=… stet run --watch

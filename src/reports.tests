@@ -58,6 +58,18 @@ test "a tree's history skips the surveys between its death and its return, even 
   })
 }
 
+test "a first survey may have no trees, and the next one's are then new" {
+  play(() => {
+    site = new_forest()
+    publish_survey(site.chief, start_survey(site.crew, site.ridge, "2020-06-01"))
+    id = start_survey(site.crew, site.ridge, "2025-06-01")
+    record(site.crew, id, "A", :standing(1))
+    publish_survey(site.chief, id)
+    expect site.ann.send(Server.reports.surveys(site.ridge)).map(it => it.bridge)
+      == [Bridge {}, Bridge { changes: Changes { new_trees: 1 }, new_total: 1 }]
+  })
+}
+
 test "nobody else's owner, and no visitor, can read a plot's surveys" {
   play(() => {
     (site, (bo, _)) = (surveyed_forest(), invited("bo"))

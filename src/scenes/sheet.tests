@@ -1,5 +1,5 @@
 // The crew at work on a survey.
-import test_tabs { BrowserTab, css }
+import test_tabs { BrowserTab, css, open_blank_tab }
 import server/scenarios { becomes_true, wait }
 import ../fieldwork
 import ../forest { new_forest, publish_survey, record, start_survey, surveyed_forest }
@@ -38,6 +38,28 @@ test "a volume that can't be right isn't saved" {
       expect tab.count(css(".field-error, .form-error")) == 1
       expect tab.is_visible("0 recorded · 0 missing · 0 shrinking")
     }
+  })
+}
+
+test "a volume that a German browser makes ambiguous is refused, until it has a fourth decimal" {
+  play(() => {
+    site = new_forest()
+    id = start_survey(site.crew, site.ridge, "2025-06-01")
+    _ = site.crew.open_tab("/", browser: "german")
+    tab = open_blank_tab("german")
+    tab.set_language("de")
+    tab.visit("/surveys/{id}")
+    for volume in ["4,255", "4.255"] {
+      measure(tab, "1", volume)
+      expect tab.count(css(".field-error")) == 1
+      expect site.crew.send(Server.fieldwork.sheet(id)).lines.is_empty()
+    }
+
+    measure(tab, "1", "4,2550")
+    measure(tab, "2", "4,25")
+    expect site.crew.send(Server.fieldwork.sheet(id)).lines
+        .map(line => line.reading?.volume() else 0)
+      == [4.255, 4.25]
   })
 }
 
