@@ -57,6 +57,8 @@ export query of(user: User, db: State, owner_id: Text?, from_year: Int?) -> Stat
   var plots = List<PlotChange>(), years = Set<Int>()
   for done, (id, plot) in estate.plots {
     invariant plots.size == done and every i in 0..done { plots[i].id == estate.plots[i].0 }
+
+    // Each plot's change comes from its own surveys and adds up, so their sum does too.
     invariant if db.is_valid() {
       every change in plots {
         is_from_book(change, db, from_year) and change.bridge.adds_up()
@@ -85,6 +87,8 @@ fn change_in(id: Str, name: Str, history: [Survey], from_year: Int?) -> PlotChan
   }
 
   proof if from_year is some(year) { earlier_years_come_first(history, year) }
+
+  // Surveys are in the order of their dates, so those that were counted are the first ones.
   prove if is_sound(history) { begins_after(history, skipped, from_year) }
   PlotChange {
     id,
