@@ -1,7 +1,7 @@
 # Notes
 
 ## Open questions
-- **Should the note under a period's chart mention striking off?** It says “Mistakes that were both made and corrected within this period are left out.” But a tree that's struck off and brought back within the period shows under Corrections, as an overlooked one does. The note is unchanged.
+None.
 
 ## Rules that must always hold
 Who may see and do what:
@@ -17,7 +17,9 @@ The book:
 - Over any period, a corrected mistake never counts as growth: however wrong the figure was, the owner sees the same growth. The one exception is a tree that was wrongly struck off in the period, whose earlier growth shows as a correction.
 - Whatever volumes were published for a tree before it was struck off, the owner sees the same growth over a period that includes the striking off.
 - A tree that was overlooked never counts as a new one.
-- A survey can't be published while a tree that stood in the previous one is unaccounted for.
+- Retagging moves no figure. Every total and change, in a survey or over any period, is what it would be had each tree kept its first tag.
+- Within a plot, a tag only ever means one tree.
+- A survey can't be published with a tree counted twice, or while a tree that stood in the previous one is unaccounted for.
 - A published survey is never changed or removed. Its mistakes are corrected in the next one, with a reason.
 - A plot has one survey under way at a time, and its surveys are in the order of their dates.
 - Nobody overwrites a colleague's entry, or publishes figures, that they haven't seen.
@@ -37,19 +39,34 @@ The book:
   - Its growth runs to its last volume as corrected. If it ends dead or harvested, it's lost at that volume.
   - Once it's struck off, its share of the old total comes off as a correction, and none of its earlier figures count in that period again.
   - If it's then brought back, it starts at the earlier volume in the entry that last brought it back from being struck off. That's a correction too, and never New trees.
+- The note under a period's chart says: “Mistakes that were both made and corrected within this period are left out, except that an overlooked or struck-off tree may show under Corrections.”
 - “Was it overlooked?” opens a tree's entry as a correction, which the crew can untick. A volume that they had begun to type isn't carried over.
 - A tag that was dead, harvested or struck off is never given to a new tree. It can only come back as a correction.
-- A tree is brought back if its latest earlier published entry, however long ago, was dead, harvested or struck off. Only a tag that no earlier survey had is overlooked. In every survey, including those that are already published:
+- A tree is brought back if its latest earlier published entry, however long ago, was dead, harvested or struck off. Only a tree that no earlier survey had, under any tag, is overlooked. In every survey, including those that are already published:
   - Its status is “Brought back” where an overlooked tree's is “Overlooked”. So one that's dead, harvested or shrinking says that instead.
   - It “had been reported as dead”, “had been reported as harvested” or “had been struck off”, going by that entry, where an overlooked tree “was left out”.
-- If the crew leaves the species of a tree that's brought back blank, or types only spaces, it's recorded with the last one that any published entry gave it. Entries that are already saved keep their species.
+- If the crew leaves the species of a tree that's brought back or retagged blank, or types only spaces, it's recorded with the last one that any published entry gave it. Entries that are already saved keep their species.
 - Only the previous survey can be corrected. Its report stays as it was published, and points to the next one.
 - A survey's date is from 1900 to today, wherever on earth that's latest. It may be the same as the previous survey's.
 - Handing in takes a complete survey, and locks it until it's sent back. A chief forester may publish one that hasn't been handed in, or that they measured themselves.
 - An import's heading row is a first row that starts with the heading “Tag”, in any case. Other headings, such as “Tree,Volume”, are read as a tree, so that file is refused for its first row.
-- An import records all of its rows or none. It skips a row whose finding is already recorded, and is refused if one disagrees.
-- An import is refused if a row has a volume, and “dead” or “harvested” in a later column.
+- An import records all of its rows or none. It skips a row whose finding is already recorded, and is refused if one disagrees. A row also disagrees if it names a former tag that the entry doesn't have.
+- An import is refused if a row has a volume, and “dead” or “harvested” in a later column, other than its former tag's.
 - An import is refused if a row's tag is Total, Totals, Subtotal, Sub-total, Sum, Mean, Average or Count. Such a tag can still be typed.
 - A report credits everyone who made an entry or ran an import, even if none of theirs was kept.
 - A click outside a dialog doesn't close it. Cancel and Escape do, and discard what was typed.
 - An owner's plots have different names. An invitation can't be withdrawn from someone who has a plot.
+
+Retagging:
+- An entry may name a **former tag**, which is read like any tag. It's then the same tree, and is checked, flagged and counted just as it would be under that tag. So it counts once toward the 2,000, and a tree that was written off can come back under a new tag, with a correction.
+- The crew can start from the new tag, with the missing trees suggested, or from the missing tree. They can add, change or remove the former tag of a saved entry. Removing it, or clearing the entry, undoes the retagging. A species that was filled in stays until they change it.
+- An entry is refused with the first of these that applies, and then by the other checks, whose messages name its former tag if it has one:
+  1. Its tag, or else its former tag, was replaced in a published survey or by another entry: “Tree 17 has been retagged as 501.” This names the latest tag, published or in another entry, and applies to corrections too.
+  2. It has a former tag, and a published survey has its own tag: “Tag 19 has been used before.”
+  3. No published survey has its former tag: “No earlier survey has tree 99.”
+  4. Its former tag has an entry in this survey: “Tree 18 already has an entry.”
+  5. It has a former tag, and isn't standing: “Only a standing tree can be retagged.”
+- An import's former tags are in the first column headed “Former tag”, in any case, from the fourth on. A blank cell gives none. The order of the rows only decides which refusal is given. The preview counts a row that has a former tag as matched, and its tree as not missing.
+- On the sheet and in that survey's report, the tree has one row, under its new tag, with “formerly 17”. Searching for either tag finds it. Earlier reports keep their tags.
+- The report, and the crew's preview of it, list “Tree 17 is now tree 501” under “Retagged trees”, if there are any. The download's last column is “Former tag”.
+- Any of a tree's published tags opens its whole history, which is titled with the latest and says where each tag changed.
