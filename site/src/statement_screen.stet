@@ -48,7 +48,7 @@ pub view StatementView(title: Str, statement: Statement, edit from: Int?) {
     />
     if @from is not none {
       <p class="muted">
-        "Mistakes that were both made and corrected within this period are left out."
+        "Mistakes that were both made and corrected within this period are left out, except that an overlooked or struck-off tree may show under Corrections."
       </p>
     }
   }

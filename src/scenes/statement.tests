@@ -47,7 +47,7 @@ test "a run of surveys says which mistakes it leaves out, to an owner and to a f
   play(() => {
     site = surveyed_forest()
     publish_survey(site.chief, open_second_survey(site))
-    sentence = "Mistakes that were both made and corrected within this period are left out."
+    sentence = "Mistakes that were both made and corrected within this period are left out, except that an overlooked or struck-off tree may show under Corrections."
     for tab in [site.ann.open_tab("/"), site.crew.open_tab("/owners/{site.ann_id}")] {
       expect not tab.is_visible(sentence)
       tab.type("Period", "2020")
