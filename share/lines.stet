@@ -1,4 +1,4 @@
-// A line of the survey book has what two surveys in a row say about one tag.
+// A line of the survey book has what two surveys in a row say about one tree, under its later tag.
 import ./bridge { Bridge, Changes }
 import ./trees { Correction, CubicMeters, Reading, Species, Tag, Volume }
 
@@ -14,6 +14,15 @@ pub data Line {
 }
 
 pub type WriteOff = dead | harvested | struck_off
+
+pub fn Line.former_tag(self) -> Tag? { @reading?.former_tag }
+
+// The tag that earlier surveys know the tree by.
+pub fn Line.earlier_tag(self) -> Tag {
+  claim if @reading?.former_tag is some(former) { result == former } else { result == @tag }
+
+  @former_tag() else @tag
+}
 
 // The tree's volume at the previous survey, once any mistake has been corrected.
 pub fn Line.restated(self) -> Volume? {

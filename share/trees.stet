@@ -26,16 +26,25 @@ pub type Finding =
 // `volume` is what the previous survey should have said.
 pub data Correction { volume: Volume, reason: Reason }
 
+// `former_tag` is set if the tree is given a new tag in this survey.
 pub data Reading {
   finding: Finding,
   correction: Correction? = none,
   species: Species = "",
   note: Note = "",
+  former_tag: Tag? = none,
 }
 
 pub type Readings = Map<Tag, Reading>
 
 pub fn Reading.is_standing(self) -> Bool { @finding is :standing(_) }
+
+// The tag that earlier surveys know the tree by, if this is the reading for `tag`.
+pub fn Reading.earlier_tag(self, tag: Tag) -> Tag {
+  claim if @former_tag is some(former) { result == former } else { result == tag }
+
+  @former_tag else tag
+}
 
 // If this reading corrects the previous survey, returns what was wrong with that.
 pub fn Reading.mistake(self) -> Text? {

@@ -144,17 +144,24 @@ export mutation record(
   }
 
   var work = in_field(db, user, id)
-  key = trees.read_tag(tag)
-    else fail calls.invalid("Enter a tag of up to 12 letters, digits and dashes.")
+  key = read_tag(tag)
   clash = "Someone has just changed the entry for tree {key}. Look at theirs before you replace it."
   match change.over(copy work.survey.readings.get(key), message: clash) {
-    some(reading) => enter(db, user, edit work, [(key, copy reading)])
+    some(typed) => {
+      reading = Reading { ..typed, former_tag: typed.former_tag.map(former => read_tag(former)) }
+      enter(db, user, edit work, [(key, reading)])
+    }
     none => _ = work.survey.readings.swap_remove(key)
   }
 
   saved = copy work.survey.readings.get(key)
   save(edit db, work)
   saved
+}
+
+fn read_tag(typed: Str) -> Tag {
+  trees.read_tag(typed)
+    else fail calls.invalid("Enter a tag of up to 12 letters, digits and dashes.")
 }
 
 // Records every row of a file, or none of them. It never replaces an entry, so the same file can be
@@ -215,8 +222,9 @@ fn enter(db: State, user: User, edit work: Fieldwork, found: [(Tag, Reading)]) {
   published = access.history(db, user, work.plot_id)
   history: List<Readings> = published.map(past => copy past.readings)
   for (tag, reading) in found {
-    if objections.find(history, tag, reading) is some(objection) {
-      fail calls.invalid("Tree {tag} {objection.message()}")
+    known_as = reading.earlier_tag(tag)
+    if objections.find(history, known_as, reading) is some(objection) {
+      fail calls.invalid("Tree {known_as} {objection.message()}")
     }
 
     work.survey.readings[tag] = write_offs.with_species(published, tag, reading)

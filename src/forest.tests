@@ -2,7 +2,7 @@
 import calls { Edit, Seen }
 import time
 import server/scenarios { TestClient }
-import ../share/trees { Correction, Finding, Reading, Species, Volume }
+import ../share/trees { Correction, Finding, Reading, Species, Tag, Volume }
 import ./account { signed_in }
 import ./fieldwork
 import ./people { invited }
@@ -31,9 +31,10 @@ pub fn record(
   finding: Finding,
   corrected_to: Volume? = none,
   species: Species = "Oak",
+  formerly: Tag? = none,
 ) {
   correction = corrected_to.map(volume => Correction { volume, reason: "Misread the tape" })
-  reading = Reading { finding, correction, species }
+  reading = Reading { finding, correction, species, former_tag: formerly }
   _ = forester.send(Server.fieldwork.record(id, tag, Edit.of(none, some(reading))))
 }
 
@@ -68,4 +69,16 @@ pub fn open_second_survey(site: Forest) -> Text {
   record(site.crew, id, "11", :standing(0.125))
   record(site.crew, id, "12", :standing(2.3), corrected_to: 2)
   id
+}
+
+// In 2010 Ridge had tree 17, an oak of 5 m³, and tree 18, an ash of 2. Returns the survey of 2015,
+// which has no entries yet.
+pub fn two_trees() -> (Forest, Text) {
+  site = new_forest()
+  first = start_survey(site.crew, site.ridge, "2010-06-01")
+  record(site.crew, first, "17", :standing(5))
+  record(site.crew, first, "18", :standing(2), species: "Ash")
+  publish_survey(site.chief, first)
+  id = start_survey(site.crew, site.ridge, "2015-06-01")
+  (site, id)
 }

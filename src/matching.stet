@@ -2,6 +2,7 @@
 import ../share/bridge { Bridge }
 import ../share/lines { Line }
 import ../share/trees { CubicMeters, Finding, Readings, Tag }
+import ./retags
 
 pub fn total(readings: Readings) -> CubicMeters {
   // The claims about totals all rest on this one.
@@ -14,13 +15,15 @@ spec fn standing_volume(finding: Finding) -> CubicMeters {
   if finding is :standing(volume) { volume } else { 0 }
 }
 
-// Every tree that stood in the previous survey has a reading in this one.
+// Every tree that stood in the previous survey has a reading in this one, under its tag or a new
+// one.
 pub fn accounts_for(previous: Readings, current: Readings) -> Bool {
   claim result == (every tag, reading in previous {
-    if reading.finding is :standing(_) { current.has(tag) }
+    if reading.finding is :standing(_) { current.has(tag) or retags.replaces(current, tag) }
   })
 
-  previous.all((tag, reading) => not reading.is_standing() or current.has(tag))
+  new_tags = retags.new_tags(current)
+  previous.all((tag, reading) => not reading.is_standing() or current.has(tag) or new_tags.has(tag))
 }
 
 spec fn old_total(matched: [Line]) -> CubicMeters { matched.sum(line => line.explain().old_total) }
@@ -34,9 +37,9 @@ spec fn has_line(matched: [Line], tag: Tag) -> Bool {
   any line in matched { line.tag == tag }
 }
 
-// A line has what the two surveys say of its own tag, and not of another tree's.
+// A line has what the two surveys say of its own tree, and not of another tree's.
 pub spec fn is_paired(line: Line, previous: Readings, current: Readings) -> Bool {
-  line.reading == current.get(line.tag) and match previous.get(line.tag)?.finding {
+  line.reading == current.get(line.tag) and match previous.get(line.earlier_tag())?.finding {
     some(:standing(volume)) => line.reported == volume
     else => line.reported is none
   }
@@ -56,6 +59,7 @@ pub fn match_tags(previous: Readings, current: Readings) -> List<Line> {
   claim if accounts_for(previous, current) { old_total(result) == total(previous) }
 
   var matched = List<Line>(), unmatched = copy current
+  new_tags = retags.new_tags(current)
   for tag, earlier in previous {
     invariant new_total(matched) + total(unmatched) == total(current)
     invariant every line in matched { is_paired(line, previous, current) }
@@ -77,8 +81,10 @@ pub fn match_tags(previous: Readings, current: Readings) -> List<Line> {
     }
 
     :standing(reported) = earlier.finding else continue
-    reading = unmatched.swap_remove(tag)
-    matched.push(Line { tag, species: reading?.species else earlier.species, reported, reading })
+    tag_now: Tag = new_tags.get(tag) else tag
+    reading = unmatched.swap_remove(tag_now)
+    species = reading?.species else earlier.species
+    matched.push(Line { tag: tag_now, species, reported, reading })
   }
 
   for tag, reading in unmatched {

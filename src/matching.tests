@@ -20,6 +20,15 @@ test "tags are matched whatever their order, and a tree that's gone isn't looked
   expect not accounts_for(previous, current)
 }
 
+test "a retagged tree is matched by its former tag, and has one line under its new one" {
+  previous = survey([(1, Reading { finding: :standing(1) }), (2, Reading { finding: :dead })])
+  retagged = Reading { finding: :standing(1.5), former_tag: "1" }
+  current = survey([(9, retagged)])
+  expect match_tags(previous, current) == [Line { tag: "9", reported: 1, reading: retagged }]
+  expect accounts_for(previous, current)
+  expect not accounts_for(previous, survey([(9, Reading { ..retagged, former_tag: "2" })]))
+}
+
 expect restate(survey([]), survey([])) == Bridge {}
 
 // This is the forester's identity, which finds growth as whatever the other causes leave over.
@@ -30,7 +39,12 @@ test "growth is what's left once everything else is explained" (pairs: List<(Rea
     (earlier, reading) = pair
     tag = Tag.of("{number}") else never
     if earlier is some(found) { previous[tag] = found }
-    current[tag] = reading
+    if reading.former_tag is none {
+      current[tag] = reading
+    } else {
+      current[Tag.of("NEW-{number}") else never] = Reading { ..reading, former_tag: tag }
+    }
+
     if reading.finding is :struck_off(_) { continue }
     really_was: CubicMeters = reading.correction?.volume else earlier?.volume() else 0
     start += really_was

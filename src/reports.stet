@@ -104,7 +104,8 @@ export query tree(user: User, db: State, plot_id: Text, tag: Text) -> List<Sight
 
     if matching.match_tags(before, current.readings).first_where(it => wanted == it.tag)
         is some(matched) {
-      line = Line { ..matched, written_off: write_offs.latest(history[..i], matched.tag) }
+      written_off = write_offs.latest(history[..i], matched.earlier_tag())
+      line = Line { ..matched, written_off }
       sightings.push(Sighting { number: i + 1, date: current.date, line })
     }
 
@@ -161,6 +162,6 @@ spec fn is_sighting(seen: Sighting, db: State, plot_id: Str, tag: Str) -> Bool {
     and any history: List<Survey> {
       db.has_history(plot_id, history)
         and seen.number <= history.size
-        and seen.line.written_off == write_offs.latest(history[..seen.number - 1], seen.line.tag)
+        and seen.line.written_off == write_offs.latest(history[..seen.number - 1], seen.line.earlier_tag())
     }
 }

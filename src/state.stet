@@ -213,7 +213,9 @@ fn State.fits_history(self, row: Private<Survey>) -> Bool {
   history = @published.all().under(row.owner).values().map(earlier => copy unsealed(earlier))
   past_readings = history.map(earlier => copy earlier.readings)
   history.all(earlier => earlier.date <= survey.date)
-    and survey.readings.all((tag, reading) => objections.find(past_readings, tag, reading) is none)
+    and survey.readings.all((tag, reading) => {
+      objections.find(past_readings, reading.earlier_tag(tag), reading) is none
+    })
 }
 
 // The rules may look inside any survey, since they show it to nobody.

@@ -6,9 +6,9 @@ import ./state { Survey }
 
 // Says of each line's tree whether it had been written off, and how.
 pub fn mark(past: [Survey], take matched: List<Line>) -> List<Line> {
-  claim result == (old matched).map(line => Line { ..line, written_off: latest(past, line.tag) })
+  claim result == (old matched).map(line => Line { ..line, written_off: latest(past, line.earlier_tag()) })
 
-  for edit line in matched { line.written_off = latest(past, line.tag) }
+  for edit line in matched { line.written_off = latest(past, line.earlier_tag()) }
   matched
 }
 
@@ -33,15 +33,18 @@ pub fn latest(past: [Survey], tag: Tag) -> WriteOff? {
   }
 }
 
-// If a tree that's brought back is given no species, it has the last one that it had.
+// If a tree that's brought back or retagged is given no species, it has the last one that it had.
+// So a new tag starts with a species if its tree ever had one, and older tags needn't be searched.
 pub fn with_species(past: [Survey], tag: Tag, reading: Reading) -> Reading {
   claim is_as_entered(result, reading)
-  claim if latest(past, tag) is none { result == reading }
+  claim if reading.former_tag is none and latest(past, tag) is none { result == reading }
 
-  if not reading.species.is_blank() or latest(past, tag) is none { return reading }
-  at = past.find_last_where(survey => survey.readings.get(tag)?.species.is_blank() == false)
+  if not reading.species.is_blank() { return reading }
+  if reading.former_tag is none and latest(past, tag) is none { return reading }
+  known_as = reading.earlier_tag(tag)
+  at = past.find_last_where(survey => survey.readings.get(known_as)?.species.is_blank() == false)
     else return reading
-  Reading { ..reading, species: past[at].readings[tag].species }
+  Reading { ..reading, species: past[at].readings[known_as].species }
 }
 
 // Nothing differs, except that a blank species may have been filled in.
