@@ -149,7 +149,7 @@ export mutation record(
   match change.over(copy work.survey.readings.get(key), message: clash) {
     some(typed) => {
       reading = Reading { ..typed, former_tag: typed.former_tag.map(former => read_tag(former)) }
-      enter(db, user, edit work, [(key, reading)])
+      enter(db, user, edit work, Map.of_pairs([(key, reading)]))
     }
     none => _ = work.survey.readings.swap_remove(key)
   }
@@ -174,9 +174,9 @@ export mutation record_many(user: User, edit db: State, id: Text, rows: Text) {
   var work = in_field(db, user, id)
   in_file = field_file.read(rows) catch problem { fail calls.invalid(problem.message) }
   previous: Readings = access.latest(db, user, work.plot_id)?.readings else Map()
-  var found = List<(Tag, Reading)>()
+  var found: Readings = Map()
   for tag, reading in in_file {
-    invariant every row in found { not work.survey.readings.has(row.0) }
+    invariant every added, _ in found { not work.survey.readings.has(added) }
 
     if work.survey.readings.get(tag) is some(saved) {
       if saved.finding == reading.finding { continue }
@@ -189,44 +189,43 @@ export mutation record_many(user: User, edit db: State, id: Text, rows: Text) {
       reading.species
     }
 
-    found.push((tag, Reading { ..reading, species }))
+    found[tag] = Reading { ..reading, species }
   }
 
   enter(db, user, edit work, found)
   save(edit db, work)
 }
 
-fn enter(db: State, user: User, edit work: Fieldwork, found: [(Tag, Reading)]) {
+fn enter(db: State, user: User, edit work: Fieldwork, found: Readings) {
   // Nothing is entered if the plot's earlier surveys object to it, as they do to a retired tag.
   claim if succeeds and db.is_valid() {
     any past: List<Survey> {
-      db.has_history(work.plot_id, past) and every (tag, reading) in found {
-        objections.find(past.map(survey => copy survey.readings), tag, reading) is none
-      }
+      db.has_history(work.plot_id, past)
+        and objections.fits(past.map(survey => copy survey.readings), found)
     }
   }
 
   claim work.id == (old work).id
   claim every other: Tag {
-    work.survey.readings.get(other) == (old work).survey.readings.get(other)
-      or any row in found { row.0 == other }
+    work.survey.readings.get(other) == (old work).survey.readings.get(other) or found.has(other)
   }
 
-  claim if succeeds and found is [(tag, reading)] {
-    write_offs.is_as_entered(work.survey.readings.get(tag), reading)
-      and if db.is_valid() {
-        work.survey.readings.get(tag) == reading or is_written_off(db, work.plot_id, tag)
-      }
+  claim if succeeds {
+    every tag, reading in found {
+      write_offs.is_as_entered(work.survey.readings.get(tag), reading)
+        and if db.is_valid() and reading.former_tag is none {
+          work.survey.readings.get(tag) == reading or is_written_off(db, work.plot_id, tag)
+        }
+    }
   }
 
   published = access.history(db, user, work.plot_id)
   history: List<Readings> = published.map(past => copy past.readings)
-  for (tag, reading) in found {
-    known_as = reading.earlier_tag(tag)
-    if objections.find(history, known_as, reading) is some(objection) {
-      fail calls.invalid("Tree {known_as} {objection.message()}")
-    }
+  if objections.refusal(history, work.survey.readings, found) is some(why) {
+    fail calls.invalid(why)
+  }
 
+  for tag, reading in found {
     work.survey.readings[tag] = write_offs.with_species(published, tag, reading)
   }
 

@@ -26,6 +26,23 @@ pub fn accounts_for(previous: Readings, current: Readings) -> Bool {
   previous.all((tag, reading) => not reading.is_standing() or current.has(tag) or new_tags.has(tag))
 }
 
+// No two readings are of one tree, and no tree takes a tag that the previous survey had.
+pub fn counts_once(previous: Readings, current: Readings) -> Bool {
+  claim result == (every tag, reading in current {
+    if reading.former_tag is some(former) {
+      not previous.has(tag)
+        and not current.has(former)
+        and every other, theirs in current { other == tag or theirs.former_tag != former }
+    }
+  })
+
+  new_tags = retags.new_tags(current)
+  current.all((tag, reading) => {
+    former = reading.former_tag else return true
+    not previous.has(tag) and not current.has(former) and new_tags.get(former) == tag
+  })
+}
+
 spec fn old_total(matched: [Line]) -> CubicMeters { matched.sum(line => line.explain().old_total) }
 spec fn new_total(matched: [Line]) -> CubicMeters { matched.sum(line => line.explain().new_total) }
 

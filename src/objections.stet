@@ -1,6 +1,8 @@
-// A reading has to make sense beside what the plot's earlier surveys said about its tag.
+// A reading has to make sense beside what the plot's earlier surveys said about its tree, and
+// its tag can only ever mean that tree.
 import ../share/trees { Reading, Readings, Tag }
 import ./matching
+import ./retags
 
 pub type Objection =
   | unknown_tree
@@ -17,7 +19,45 @@ pub table Objection.message(self) -> Str {
   :corrected_and_struck => "can't be both struck off and given a corrected volume."
 }
 
-// `history` has the readings of the plot's published surveys, oldest first.
+// Checks each of `found` in turn, as it joins a survey's `entries` or replaces one. Says why the
+// first that doesn't fit is refused. `history` has the plot's published surveys, oldest first.
+pub fn refusal(history: [Readings], entries: Readings, found: Readings) -> Text? {
+  // So the order of `found` makes no difference to whether it's refused.
+  claim (result is none) == (fits(history, found) and every tag, reading in found {
+    every other, theirs in entries { found.has(other) or are_apart(tag, reading, other, theirs) }
+  })
+
+  var others = entries.filter((tag, _) => not found.has(tag))
+  var replaced = Set.of(history.flat_map(past => retags.new_tags(past).keys()))
+  for former, _ in retags.new_tags(others) { replaced.add(former) }
+  for tag, reading in found {
+    known_as = reading.earlier_tag(tag)
+    if replaced.has(tag) { return retagged_as(history, others, tag) }
+    if replaced.has(known_as) { return retagged_as(history, others, known_as) }
+    if reading.former_tag is some(former) {
+      if history.any(past => past.has(tag)) { return "Tag {tag} has been used before." }
+      if not history.any(past => past.has(former)) { return "No earlier survey has tree {former}." }
+      if others.has(former) { return "Tree {former} already has an entry." }
+      if not reading.is_standing() { return "Only a standing tree can be retagged." }
+      replaced.add(former)
+    }
+
+    if find(history, known_as, reading) is some(objection) {
+      return "Tree {known_as} {objection.message()}"
+    }
+
+    others[tag] = reading
+  }
+
+  none
+}
+
+fn retagged_as(history: [Readings], entries: Readings, tag: Tag) -> Text {
+  latest = retags.latest_tag([entries], retags.latest_tag(history, tag))
+  "Tree {tag} has been retagged as {latest}."
+}
+
+// `tag` is the one that `history` knows the tree by.
 pub fn find(history: [Readings], tag: Tag, reading: Reading) -> Objection? {
   spec was_standing = history.last()?.get(tag)?.finding is some(:standing(_))
   spec was_used = any earlier in history { earlier.has(tag) }
@@ -50,11 +90,39 @@ pub fn find(history: [Readings], tag: Tag, reading: Reading) -> Objection? {
   if reading.is_standing() { none } else { :unknown_tree }
 }
 
-// No tag is counted among a survey's new trees if any earlier survey had it.
+// ## For claims
+
+// Each of a survey's entries fits the earlier surveys, and the other entries.
+pub spec fn fits(history: [Readings], survey: Readings) -> Bool {
+  every tag, reading in survey {
+    fits_past(history, tag, reading)
+      and every other, theirs in survey { other == tag or are_apart(tag, reading, other, theirs) }
+  }
+}
+
+spec fn fits_past(history: [Readings], tag: Tag, reading: Reading) -> Bool {
+  not retags.was_replaced(history, tag)
+    and find(history, reading.earlier_tag(tag), reading) is none
+    and if reading.former_tag is some(former) {
+      not retags.was_replaced(history, former)
+        and (every past in history { not past.has(tag) })
+        and (any past in history { past.has(former) })
+        and reading.finding is :standing(_)
+    }
+}
+
+// Neither entry's former tag is a tag of the other's.
+spec fn are_apart(tag: Tag, reading: Reading, other: Tag, theirs: Reading) -> Bool {
+  theirs.former_tag != tag
+    and if reading.former_tag is some(former) { former != other and theirs.former_tag != former }
+}
+
+// No tree is counted among a survey's new trees if it's retagged, or any earlier survey had its tag.
 pub proof fn no_tag_is_new_twice(history: [Readings], current: Readings) {
   require history.size > 0 and matching.match_tags(history[history.size - 1], current) returns _
-  require every tag, reading in current { find(history, tag, reading) is none }
+  require fits(history, current)
   claim every line in matching.match_tags(history[history.size - 1], current) {
-    line.explain().changes.new_trees == 0 or every earlier in history { not earlier.has(line.tag) }
+    line.explain().changes.new_trees == 0
+      or (line.reading?.former_tag is none and every earlier in history { not earlier.has(line.tag) })
   }
 }

@@ -16,6 +16,17 @@ pub fn new_tags(survey: Readings) -> Map<Tag, Tag> {
   found
 }
 
+// The tag that a tree has after these surveys, which are oldest first.
+pub fn latest_tag(surveys: [Readings], tag: Tag) -> Tag {
+  var latest = copy tag
+  for survey in surveys { latest = new_tags(survey).get(latest) else latest }
+  latest
+}
+
 pub spec fn replaces(survey: Readings, tag: Tag) -> Bool {
   any _, reading in survey { reading.former_tag == tag }
+}
+
+pub spec fn was_replaced(surveys: [Readings], tag: Tag) -> Bool {
+  any survey in surveys { replaces(survey, tag) }
 }

@@ -1,13 +1,16 @@
 import calls { Edit }
+import tasks
 import server/scenarios
 import ../share/bridge { Bridge, Changes }
 import ../share/lines { Tally }
 import ../share/trees { Correction, Finding, Reading }
 import ./fieldwork
-import ./forest { Forest, publish_survey, record, start_survey, two_trees }
+import ./forest { Forest, new_forest, publish_survey, record, start_survey, two_trees }
 import ./main { play }
+import ./people
 import ./plots
 import ./reports
+import ./review
 
 with scenarios
 
@@ -67,5 +70,108 @@ test "a blank species is the last that the tree had, under any of its tags" {
     record(site.crew, fourth, "902", :standing(2), species: "", formerly: "502")
     expect site.crew.send(Server.fieldwork.sheet(fourth)).lines.map(line => copy line.species)
       == ["Oak", "Elm"]
+  })
+}
+
+// ## Refusals
+
+// Trees 17, 18 and 19 stood in 2010. The survey of 2015 so far has 18, and 501 for 17.
+fn part_done() -> (Forest, Text) {
+  site = new_forest()
+  first = start_survey(site.crew, site.ridge, "2010-06-01")
+  site.crew.send(Server.fieldwork.record_many(first, "17,5\n18,2\n19,1"))
+  publish_survey(site.chief, first)
+  id = start_survey(site.crew, site.ridge, "2015-06-01")
+  record(site.crew, id, "18", :standing(2.1))
+  record(site.crew, id, "501", :standing(5.4), formerly: "17")
+  (site, id)
+}
+
+test "an entry that would confuse two trees is refused with the first reason, and changes nothing" {
+  refused: List<(Str, Tag?, Finding, Str)> = [
+    ("17", none, :standing(6), "Tree 17 has been retagged as 501."),
+    ("502", "17", :standing(6), "Tree 17 has been retagged as 501."),
+    ("19", "18", :standing(6), "Tag 19 has been used before."),
+    ("502", "99", :standing(6), "No earlier survey has tree 99."),
+    ("502", "501", :standing(6), "No earlier survey has tree 501."),
+    ("502", "18", :standing(6), "Tree 18 already has an entry."),
+    ("502", "19", :dead, "Only a standing tree can be retagged."),
+    ("502", "19", :harvested, "Only a standing tree can be retagged."),
+    ("502", "19", :struck_off("Outside"), "Only a standing tree can be retagged."),
+    ("19", "19", :standing(6), "Tag 19 has been used before."),
+    ("502", "502", :standing(6), "No earlier survey has tree 502."),
+
+    // Each of these has a later fault too.
+    ("17", "99", :dead, "Tree 17 has been retagged as 501."),
+    ("19", "17", :dead, "Tree 17 has been retagged as 501."),
+    ("19", "99", :dead, "Tag 19 has been used before."),
+    ("502", "99", :dead, "No earlier survey has tree 99."),
+    ("502", "18", :dead, "Tree 18 already has an entry."),
+  ]
+  play(() => {
+    (site, id) = part_done()
+    untouched = site.crew.send(Server.fieldwork.sheet(id))
+    for (tag, formerly, finding, why) in refused {
+      expect record(site.chief, id, tag, finding, formerly: formerly) fails e and e.message == why
+      expect record(site.chief, id, tag, finding, corrected_to: 0.5, formerly: formerly) fails e
+        and e.message == why
+      expect site.crew.send(Server.fieldwork.sheet(id)) == untouched
+    }
+
+    expect record(site.crew, id, "502", :standing(2), corrected_to: 1, formerly: "19") fails e
+      and e.message == "Tree 19 already had that volume in the previous survey."
+  })
+}
+
+test "a retagged entry can be changed, and once it's cleared its tree can take another tag" {
+  play(() => {
+    (site, id) = part_done()
+    amend(site, id, "501", Reading { finding: :standing(5.5), former_tag: "17" })
+    expect site.crew.send(Server.fieldwork.sheet(id)).bridge.changes == Changes { growth: 0.6 }
+    expect amend(site, id, "501", Reading { finding: :dead, former_tag: "17" }) fails e
+      and e.message == "Only a standing tree can be retagged."
+
+    amend(site, id, "501", none)
+    expect site.crew.send(Server.review.hand_in(forest.seen_now(site.crew, id))) fails e
+      and e.message.ends_with("Still missing: 17, 19.")
+    record(site.crew, id, "502", :standing(5.4), formerly: "17")
+  })
+}
+
+test "a replaced tag is refused in the name of its tree's latest, published or not" {
+  play(() => {
+    (site, id) = part_done()
+    record(site.crew, id, "19", :dead)
+    publish_survey(site.chief, id)
+    next = start_survey(site.crew, site.ridge, "2020-06-01")
+    expect record(site.crew, next, "501", :standing(6), formerly: "17") fails e
+      and e.message == "Tree 17 has been retagged as 501."
+    record(site.crew, next, "902", :standing(6), formerly: "501")
+    expect record(site.crew, next, "17", :standing(6), corrected_to: 5) fails e
+      and e.message == "Tree 17 has been retagged as 902."
+    expect record(site.crew, next, "501", :standing(6), formerly: "17") fails e
+      and e.message == "Tree 501 has been retagged as 902."
+    expect record(site.crew, next, "19", :standing(6), formerly: "18") fails e
+      and e.message == "Tag 19 has been used before."
+  })
+}
+
+test "of three people who enter one tree at once, under three tags, one succeeds" {
+  first = each(0..3)
+  entries: List<(Text, Tag?)> = [("17", none), ("501", "17"), ("502", "17")]
+  play(() => {
+    (site, id) = two_trees()
+    crew = [copy site.crew, copy site.chief, people.invited("di", :crew).0]
+    simulate(only: [], () => {
+      replies = tasks.map_index(3, i => {
+        (tag, former_tag) = entries[(first + i) % 3]
+        reading = Reading { finding: :standing(5.4), former_tag }
+        crew[i].post_call(Server.fieldwork.record(id, tag, Edit.of(none, some(reading))))
+      })
+
+      expect replies.count(reply => reply.status() == 200) == 1
+      expect site.crew.send(Server.fieldwork.sheet(id)).bridge
+        == Bridge { old_total: 5, changes: Changes { growth: 0.4 }, new_total: 5.4 }
+    })
   })
 }

@@ -51,10 +51,16 @@ export mutation publish(
   user = User.of_staff(chief)
   Fieldwork { id, plot_id, survey } = as_seen(db, user, seen)
   number = db.published.count_under(plot_id) + 1
+  var before: Readings = Map()
   if number > 1 {
     previous = access.published(db, user, plot_id, number - 1)
     check_complete(previous.readings, survey.readings)
     if survey.date < previous.date { panic("fieldwork.check_date refuses such a date") }
+    before = previous.readings
+  }
+
+  if not matching.counts_once(before, survey.readings) {
+    panic("objections.refusal turns away a second entry for a tree")
   }
 
   final = Survey {

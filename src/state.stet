@@ -141,11 +141,19 @@ pub State is saved_state.Stored {
     kept_complete = tx.keeps_rule("no survey is published with a tree missing", is_complete)
     proved require kept_complete
 
+    is_once = published.all_changes(before.published, (key, _, row) => {
+      (plot_id, number) = key
+      counts_once(if number > 1 { before.published.get((plot_id, number - 1)) } else { none }, row)
+    })
+
+    kept_once = tx.keeps_rule("no survey is published with a tree counted twice", is_once)
+    proved require kept_once
+
     fits = published.all_changes(before.published, (key, _, row) => {
       row is some(added) and added.owner == key.0 and before.fits_history(added)
     })
 
-    tx.guard_rule("a survey's date and corrections fit the plot's earlier surveys", fits)
+    tx.guard_rule("a survey's date, tags and corrections fit the plot's earlier surveys", fits)
 
     keeps_plots =
       plots.all_changes(before.plots, (id, _, _) => { plots.has(id) or not after.has_surveys(id) })
@@ -208,14 +216,18 @@ fn accounts_for_previous(previous: Private<Survey>?, next: Private<Survey>?) -> 
     and matching.accounts_for(unsealed(earlier).readings, unsealed(later).readings)
 }
 
+fn counts_once(previous: Private<Survey>?, next: Private<Survey>?) -> Bool {
+  later = next else return false
+  earlier = previous else return matching.counts_once(Map(), unsealed(later).readings)
+  matching.counts_once(unsealed(earlier).readings, unsealed(later).readings)
+}
+
 fn State.fits_history(self, row: Private<Survey>) -> Bool {
   survey = unsealed(row)
   history = @published.all().under(row.owner).values().map(earlier => copy unsealed(earlier))
   past_readings = history.map(earlier => copy earlier.readings)
   history.all(earlier => earlier.date <= survey.date)
-    and survey.readings.all((tag, reading) => {
-      objections.find(past_readings, reading.earlier_tag(tag), reading) is none
-    })
+    and objections.refusal(past_readings, Map(), survey.readings) is none
 }
 
 // The rules may look inside any survey, since they show it to nobody.
@@ -228,7 +240,7 @@ fn unsealed<T>(row: Private<T>) -> read T {
 // ## A valid book
 
 // Each plot's published surveys are numbered from 1 with no gap, are in the order of their dates,
-// and have no tree missing.
+// and have no tree missing or counted twice.
 pub spec fn State.is_valid(self) -> Bool {
   every key: (Text, Int) {
     if @published.row(key) is not none { follows_on(@published, key) }
@@ -262,9 +274,11 @@ fn follows_on(published: store.Table<(Text, Int), Private<Survey>>, key: (Text, 
   (plot_id, number) = key
   row = published.get(key) else return false
   if row.owner != plot_id { return false }
-  if number <= 1 { return number == 1 }
+  if number <= 1 { return number == 1 and counts_once(none, row) }
   previous = published.get((plot_id, number - 1)) else return false
-  unsealed(previous).date <= unsealed(row).date and accounts_for_previous(previous, row)
+  unsealed(previous).date <= unsealed(row).date
+    and accounts_for_previous(previous, row)
+    and counts_once(previous, row)
 }
 
 // ## For claims

@@ -121,6 +121,35 @@ test "a tree that was written off only comes back as a correction" {
   expect not is_allowed(:chief, felled, db => db.published.put(("ridge", 3), survey_of("1", alive)))
 }
 
+const retagged = Reading { ..alive, former_tag: "1" }
+
+fn with_entry(row: Private<Survey>, tag: Tag, reading: Reading) -> Private<Survey> {
+  var survey = copy unsealed(row)
+  survey.readings[tag] = reading
+  Private("ridge", survey)
+}
+
+test "no survey is published with a tree counted twice" {
+  once = survey_of("2", retagged)
+  expect is_allowed(:chief, db => db.published.put(("ridge", 2), once))
+  twice = each(with_entry(once, "1", alive), with_entry(once, "3", retagged))
+  expect not is_allowed(:chief, db => db.published.put(("ridge", 2), twice))
+}
+
+test "a tag that was replaced is never published again, even with a correction" {
+  var before = sample_state()
+  before.published.insert(("ridge", 2), survey_of("2", retagged))
+  before.published.insert(("ridge", 3), survey_of("2", alive))
+  correction = Correction { volume: 2, reason: "Found" }
+  misfit = each(
+    with_entry(survey_of("2", alive), "1", Reading { ..alive, correction }),
+    with_entry(survey_of("2", alive), "3", Reading { ..retagged, correction }),
+    survey_of("1", Reading { ..alive, former_tag: "2" }),
+  )
+  expect is_allowed(:chief, before, db => db.published.put(("ridge", 4), survey_of("2", alive)))
+  expect not is_allowed(:chief, before, db => db.published.put(("ridge", 4), misfit))
+}
+
 test "a start takes saved surveys only if each follows on from the one before" {
   var saved = sample_state()
   saved.published.insert(("ridge", 2), survey_of("1", alive))
@@ -129,6 +158,7 @@ test "a start takes saved surveys only if each follows on from the one before" {
   misfits: List<(Text, Int, Private<Survey>)> = [
     ("ridge", 3, survey_of("2", alive)),
     ("ridge", 3, survey_of("1", alive, day.plus_days(-1) else never)),
+    ("ridge", 3, with_entry(survey_of("1", alive), "2", retagged)),
     ("ridge", 4, survey_of("1", alive)),
     ("ridge", 0, survey_of("1", alive)),
     ("hollow", 1, survey_of("1", alive)),
