@@ -9,6 +9,7 @@ import ../share/trees { CubicMeters, Readings, Tag }
 import ./access
 import ./matching
 import ./objections
+import ./retags
 import ./state { State, Survey }
 
 // The old total is from the survey of `old_date`, and the new one from that of `new_date`.
@@ -90,16 +91,18 @@ fn change_in(id: Str, name: Str, history: [Survey], from_year: Int?) -> PlotChan
 
   // Surveys are in the order of their dates, so those that were counted are the first ones.
   prove if is_sound(history) { begins_after(history, skipped, from_year) }
+  readings = retags.under_first_tags(history.map(survey => copy survey.readings))
   PlotChange {
     id,
     name,
     old_date: history.get(skipped - 1)?.date,
     new_date: history.last()?.date,
-    bridge: bridge_after(history.map(survey => copy survey.readings), skipped),
+    bridge: bridge_after(readings, skipped),
   }
 }
 
-// Leads from the last of the surveys that are skipped to the plot's latest, tree by tree.
+// Leads from the last of the surveys that are skipped to the plot's latest, tree by tree. Each tree
+// has one tag throughout `history`.
 pub fn bridge_after(history: [Readings], skipped: Size) -> Bridge {
   require skipped <= history.size
   claim if is_unbroken(history) { result.adds_up() }

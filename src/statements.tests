@@ -50,12 +50,12 @@ test "an owner can't ask for another's statement" {
 
 // ## Mistakes in a run of surveys
 
-data Entry { tag: Text = "1", found: Finding, corrected_to: Volume? = none }
+data Entry { tag: Text = "1", found: Finding, corrected_to: Volume? = none, formerly: Tag? = none }
 
 fn enter_survey(site: Forest, year: Int, entries: [Entry]) -> Text {
   id = start_survey(site.crew, site.ridge, "{year}-06-01")
   for entry in entries {
-    record(site.crew, id, entry.tag, entry.found, entry.corrected_to)
+    record(site.crew, id, entry.tag, entry.found, entry.corrected_to, formerly: entry.formerly)
   }
 
   id
@@ -198,6 +198,49 @@ test "a tree that's struck off twice starts at its last return, once that's publ
   })
 }
 
+// ## Retagged trees
+
+fn retagged(tag: Str, formerly: Tag, volume: Volume, corrected_to: Volume? = none) -> Entry {
+  Entry { tag, found: :standing(volume), corrected_to, formerly }
+}
+
+test "a period follows a tree through all of its tags" {
+  play(() => {
+    site = published(
+      [standing(5, tag: "17")],
+      [retagged("501", "17", 54)],
+      [retagged("902", "501", 5.9, corrected_to: 5.4)],
+    )
+    id = enter_survey(site, 2025, [Entry { tag: "902", found: :harvested }])
+    expect record(site.crew, id, "17", :standing(6), corrected_to: 5) fails e
+      and e.message == "Tree 17 has been retagged as 902."
+
+    publish_survey(site.chief, id)
+    expect since(site, 2010) == (0, Changes { growth: 0.9, new_trees: 5, harvest: -5.9 }, 0)
+    expect since(site, 2015) == (5, Changes { growth: 0.9, harvest: -5.9 }, 0)
+    expect since(site, 2020) == (54, Changes { corrections: -48.6, growth: 0.5, harvest: -5.9 }, 0)
+  })
+}
+
+test "a tree that was written off comes back under a new tag, as a correction" {
+  (loss, from_2015) = each(
+    (Finding.dead, Changes { growth: 0.6 }),
+    (Finding.struck_off("Outside"), Changes { corrections: 0.3, growth: 0.3 }),
+  )
+  play(() => {
+    site = new_forest()
+    publish_survey(site.chief, enter_survey(site, 2010, [standing(5, tag: "17")]))
+    publish_survey(site.chief, enter_survey(site, 2015, [Entry { tag: "17", found: loss }]))
+    id = start_survey(site.crew, site.ridge, "2020-06-01")
+    why = "Tree 17 was written off in an earlier survey. If that was a mistake, correct it."
+    expect record(site.crew, id, "501", :standing(5.6), formerly: "17") fails e and e.message == why
+    record(site.crew, id, "501", :standing(5.6), corrected_to: 5.3, formerly: "17")
+    publish_survey(site.chief, id)
+    expect since(site, 2020) == (0, Changes { corrections: 5.3, growth: 0.3 }, 5.6)
+    expect since(site, 2015) == (5, from_2015, 5.6)
+  })
+}
+
 // ## Any run of surveys, against a book in which the mistakes were never made
 
 // Every way in which `count` published surveys can tell of tree 1. No two volumes are the same.
@@ -303,4 +346,39 @@ test "a plot's period is the sum of its trees'" {
   skipped = each(0..=4)
   expect bridge_after(plot, skipped)
     == bridge.combined(lives.map(life => bridge_after(life, skipped)))
+}
+
+// Every way of telling the same life with new tags, which a tree may get whenever it's standing.
+fn every_tagging(life: [Readings]) -> List<(List<Readings>, Tag)> {
+  last = life.last() else return [([], "1")]
+  earlier = life[..life.size - 1]
+  var tellings = List<(List<Readings>, Tag)>()
+  for (past, tag) in every_tagging(earlier) {
+    var same: Readings = Map()
+    if last.get("1") is some(reading) { same[tag] = reading }
+    tellings.push((past + [same], tag))
+    if last.get("1") is some(reading)
+        and reading.is_standing()
+        and earlier.any(survey => survey.has("1")) {
+      new_tag = Tag.of("NEW-{life.size}") else never
+      renewed: Readings = Map.of_pairs([(new_tag, Reading { ..reading, former_tag: tag })])
+      tellings.push((past + [renewed], new_tag))
+    }
+  }
+
+  tellings
+}
+
+test "whatever happened to a tree, and whenever it was retagged, no figure moves" {
+  count = each(1..=5)
+  for life in every_life(count) {
+    for (told, _) in every_tagging(life) {
+      expect objections.refusal(told[..count - 1], Map(), told[count - 1]) is none
+      expect sum_of_reports(told, count - 1) == sum_of_reports(life, count - 1)
+      kept = retags.under_first_tags(told)
+      for skipped in 0..=count {
+        expect bridge_after(kept, skipped) == bridge_after(life, skipped)
+      }
+    }
+  }
 }
