@@ -8,6 +8,7 @@ import ../share/trees { Readings }
 import ./access
 import ./account
 import ./matching
+import ./retags { FirstTags }
 import ./state { State, Survey }
 import ./write_offs
 
@@ -86,23 +87,24 @@ export query surveys(user: User, db: State, plot_id: Text) -> List<Summary> {
 
 pub data Sighting { key number: Int, date: time.Date, line: Line }
 
-// What each published survey said of one tree, oldest first.
+// What each published survey said of one tree, under any of its tags, oldest first.
 export query tree(user: User, db: State, plot_id: Text, tag: Text) -> List<Sighting> {
   claim if succeeds { access.is_visible(db, user, plot_id) }
   claim if db.is_valid() and succeeds {
     every seen in result { is_sighting(seen, db, plot_id, tag) }
   }
 
-  wanted = trees.read_tag(tag)
-  var sightings = List<Sighting>(), before: Readings = Map()
   history = access.history(db, user, plot_id)
+  firsts = first_tags(history)
+  wanted = trees.read_tag(tag).map(known => firsts.of(known))
+  var sightings = List<Sighting>(), before: Readings = Map()
   for i, current in history {
     invariant if db.is_valid() {
       identical(before, db.readings(plot_id, i))
         and every seen in sightings { is_sighting(seen, db, plot_id, tag) }
     }
 
-    if matching.match_tags(before, current.readings).first_where(it => wanted == it.tag)
+    if matching.match_tags(before, current.readings).first_where(it => wanted == firsts.of(it.tag))
         is some(matched) {
       written_off = write_offs.latest(history[..i], matched.earlier_tag())
       line = Line { ..matched, written_off }
@@ -117,6 +119,12 @@ export query tree(user: User, db: State, plot_id: Text, tag: Text) -> List<Sight
   }
 
   sightings
+}
+
+fn first_tags(history: [Survey]) -> FirstTags {
+  var firsts = FirstTags()
+  for survey in history { firsts.follow(survey.readings) }
+  firsts
 }
 
 // ## For claims
@@ -162,6 +170,7 @@ spec fn is_sighting(seen: Sighting, db: State, plot_id: Str, tag: Str) -> Bool {
     and any history: List<Survey> {
       db.has_history(plot_id, history)
         and seen.number <= history.size
-        and seen.line.written_off == write_offs.latest(history[..seen.number - 1], seen.line.earlier_tag())
+        and seen.line.written_off
+          == write_offs.latest(history[..seen.number - 1], seen.line.earlier_tag())
     }
 }

@@ -32,6 +32,9 @@ view SightingRow(plot_id: Str, sighting: Sighting) {
         "Survey of {locale.date(sighting.date)}"
       </a>
       <Causes line={@line}/>
+      if reading.former_tag is some(former) {
+        <small>"Its tag changed from {former} to {@line.tag}."</small>
+      }
       if reading.mistake() is some(reason) {
         <small>"Last time it {tree_table.what_was_wrong(@line)}: {reason}"</small>
       }

@@ -1,0 +1,56 @@
+// A tree that has lost its tag, and is given another.
+import test_tabs { css }
+import server/scenarios
+import ../forest { publish_survey, record, start_survey, two_trees }
+import ../main { play }
+
+with scenarios, test_tabs
+
+test "a new tag is no part of a tree's history until it's published" {
+  play(() => {
+    (site, id) = two_trees()
+    record(site.crew, id, "501", :standing(5.4), formerly: "17")
+    tab = site.ann.open_tab("/plots/{site.ridge}/trees/17")
+    expect tab.texts(css("h1, .life strong, .life small")) == ["Tree 17", "5.000 m³"]
+    tab.visit("/plots/{site.ridge}/trees/501")
+    expect tab.is_visible("No published survey of this plot has that tag.")
+  })
+}
+
+test "any of a tree's tags opens its whole history, which says where each changed" {
+  play(() => {
+    (site, second) = two_trees()
+    record(site.crew, second, "501", :standing(54), formerly: "17")
+    record(site.crew, second, "18", :dead)
+    publish_survey(site.chief, second)
+    third = start_survey(site.crew, site.ridge, "2020-06-01")
+    record(site.crew, third, "902", :standing(5.9), corrected_to: 5.4, formerly: "501")
+    record(site.crew, third, "903", :standing(2.2), corrected_to: 2.1, formerly: "18")
+    publish_survey(site.chief, third)
+    fourth = start_survey(site.crew, site.ridge, "2025-06-01")
+    for tag in ["902", "903"] { record(site.crew, fourth, tag, :harvested) }
+    publish_survey(site.chief, fourth)
+
+    tab = site.ann.open_tab("/")
+    for tag in ["17", "501", "0902"] {
+      tab.visit("/plots/{site.ridge}/trees/{tag}")
+      expect tab.texts(css("h1, .life strong, .life small")) == [
+        "Tree 902",
+        "5.000 m³",
+        "Its tag changed from 17 to 501.",
+        "54.000 m³",
+        "Its tag changed from 501 to 902.",
+        "Last time it was reported as 54.000 m³, but had 5.400: Misread the tape",
+        "5.900 m³",
+        "Harvested",
+      ]
+    }
+
+    tab.visit("/plots/{site.ridge}/trees/18")
+    expect tab.texts(css("h1, .life small")) == [
+      "Tree 903",
+      "Its tag changed from 18 to 903.",
+      "Last time it had been reported as dead, but had 2.100 m³: Misread the tape",
+    ]
+  })
+}
