@@ -1,5 +1,6 @@
 // Reads the rows that a crew brings from a spreadsheet or a data logger. Each has a tag, then a
-// volume or "dead" or "harvested", and then perhaps a species.
+// volume or "dead" or "harvested", and then perhaps a species. A later column that's headed "Former
+// tag" says which trees are retagged.
 import csv
 import ./trees { CubicMeters, Finding, Reading, Readings, Species, Tag, Volume }
 
@@ -11,17 +12,20 @@ pub fn read(text: Str) -> Readings {
     fail Unreadable { message: "Line {error.line} can't be read. Check its quotation marks." }
   }
 
-  var found: Readings = Map()
+  var found: Readings = Map(), former_column: Size? = none
   for i, cells in rows {
     if cells.all(cell => cell.is_blank()) { continue }
     if i == 0 and cell_at(cells, 0).equals_no_case_ascii("tag") {
       check_headings(cells)
+
+      // The first three columns can't have this heading.
+      former_column = cells.find_where(cell => cell.trim().equals_no_case_ascii("former tag"))
       continue
     }
 
     tag = tag_of(cell_at(cells, 0))
     if found.has(tag) { fail Unreadable { message: "Tree {tag} is listed twice." } }
-    found[tag] = reading_of(tag, cells)
+    found[tag] = reading_of(tag, cells, former_column)
   }
 
   if found.size == 0 { fail Unreadable { message: "There are no trees in that." } }
@@ -64,9 +68,12 @@ fn check_headings(cells: [Text]) {
   }
 }
 
+fn read_tag(cell: Str) -> Tag {
+  trees.read_tag(cell) else fail Unreadable { message: "“{cell.first_bytes(40)}” isn't a tag." }
+}
+
 fn tag_of(cell: Str) -> Tag {
-  tag = trees.read_tag(cell)
-    else fail Unreadable { message: "“{cell.first_bytes(40)}” isn't a tag." }
+  tag = read_tag(cell)
 
   // A row that sums up the others would pass for a new tree.
   if tag is "TOTAL" | "TOTALS" | "SUBTOTAL" | "SUB-TOTAL" | "SUM" | "MEAN" | "AVERAGE" | "COUNT" {
@@ -76,13 +83,14 @@ fn tag_of(cell: Str) -> Tag {
   tag
 }
 
-fn reading_of(tag: Tag, cells: [Text]) -> Reading {
+fn reading_of(tag: Tag, cells: [Text], former_column: Size?) -> Reading {
   finding = finding_of(cell_at(cells, 1)) else fail Unreadable {
     message: "Tree {tag} needs “dead”, “harvested” or a volume from 0.001 to 2,000, with up to three decimals.",
   }
 
   // Some crews measure a dead tree too, and have another column for what became of it.
-  for cell in cells[2..] {
+  for column, cell in cells {
+    if column < 2 or former_column == column { continue }
     if finding is :standing(_) and finding_of(cell.trim()) is some(:dead | :harvested) {
       fate = cell.trim().lower_ascii()
       fail Unreadable {
@@ -93,10 +101,15 @@ fn reading_of(tag: Tag, cells: [Text]) -> Reading {
 
   // A decimal comma in a file that's split at commas would put half of a volume in this column.
   if Species.of(cell_at(cells, 2)) is some(species) and species.to_float() is none {
-    return Reading { finding, species }
+    return Reading { finding, species, former_tag: former_tag_of(cells, former_column) }
   }
 
   fail Unreadable { message: "The third column of tree {tag} should be its species." }
+}
+
+fn former_tag_of(cells: [Text], column: Size?) -> Tag? {
+  cell = cell_at(cells, try column)
+  if cell.is_blank() { none } else { read_tag(cell) }
 }
 
 fn finding_of(cell: Str) -> Finding? {

@@ -177,3 +177,31 @@ test "any trees are read back, whichever of them have a species" (listed: List<(
 
   expect read(text).values() == expected
 }
+
+test "former tags are read from a later column with that heading, and a blank cell gives none" {
+  found = read(
+    each(
+      "Tag,Volume,Species,Notes,FORMER TAG\n501,5.4,,nail gone,017\n18,2.1,,,",
+      "Tag;Volume;; former tag ;Notes\n501;5,4;; 17 ;9\n18;2,1;; ;9",
+      "Tag\tVolume\tSpecies\tFormer tag\n501\t5.4\t\t17\n18\t2.1",
+    )
+  )
+  expect found.values()
+    == [Reading { finding: :standing(5.4), former_tag: "17" }, Reading { finding: :standing(2.1) }]
+}
+
+test "no other column gives a former tag" {
+  expect read(each("501,5.4,Oak,17", "Tag,Volume,Species,Old tag\n501,5.4,Oak,17")).values()
+    == [Reading { finding: :standing(5.4), species: "Oak" }]
+  expect read(each("Tag,Former tag\n501,17", "Tag,Volume,Former tag\n501,5.4,A17")) fails e
+    and e.message.contains("column has to be the")
+}
+
+test "a former tag is read like a typed one" {
+  heading = "Tag,Volume,Species,Former tag"
+  word = each("a7", "Total", "dead")
+  expect read("{heading}\n501,5.4,,{word}").get("501")?.former_tag == trees.read_tag(word)
+  expect read("{heading}\n501,5.4,,1 7") fails e and e.message == "“1 7” isn't a tag."
+  expect read("{heading},Status\n501,5.4,,17,dead") fails e
+    and e.message.starts_with("Tree 501 has both")
+}

@@ -179,7 +179,8 @@ export mutation record_many(user: User, edit db: State, id: Text, rows: Text) {
     invariant every added, _ in found { not work.survey.readings.has(added) }
 
     if work.survey.readings.get(tag) is some(saved) {
-      if saved.finding == reading.finding { continue }
+      is_same_tree = reading.former_tag is none or reading.former_tag == saved.former_tag
+      if is_same_tree and saved.finding == reading.finding { continue }
       fail calls.invalid("Tree {tag} already has a different entry. Clear that, or remove its row.")
     }
 

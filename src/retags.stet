@@ -32,7 +32,9 @@ pub fn FirstTags.of(self, tag: Tag) -> Tag { @by_new_tag.get(tag) else tag }
 
 // Takes in the plot's next survey.
 pub fn FirstTags.follow(edit self, survey: Readings) {
-  claim every tag: Tag { @of(tag) == (old self).of(survey.get(tag)?.former_tag else tag) }
+  claim every tag: Tag {
+    @of(tag) == (old self).of(survey.get(tag)?.former_tag else tag)
+  }
 
   var added = Map<Tag, Tag>()
   for tag, reading in survey {

@@ -175,3 +175,72 @@ test "of three people who enter one tree at once, under three tags, one succeeds
     })
   })
 }
+
+// ## Importing
+
+const heading = "Tag,Volume,Species,Former tag"
+
+test "an import retags a tree, and then only disagrees if it names another former tag" {
+  rows = "Tag,Volume,Species,Notes,FORMER TAG\n501,5.4,,nail gone,17\n18,2.1,,,"
+  play(() => {
+    (site, id) = two_trees()
+    site.crew.send(Server.fieldwork.record_many(id, rows))
+    sheet = site.crew.send(Server.fieldwork.sheet(id))
+    expect sheet.bridge == Bridge { old_total: 7, changes: Changes { growth: 0.5 }, new_total: 7.5 }
+    expect sheet.lines.map(line => "{line.tag} {line.species}") == ["501 Oak", "18 Ash"]
+
+    for again in [rows, "501,5.4"] { site.crew.send(Server.fieldwork.record_many(id, again)) }
+    for (tag, row) in [("501", "501,5.4,,18"), ("18", "18,2.1,,17")] {
+      expect site.crew.send(Server.fieldwork.record_many(id, "{heading}\n{row}")) fails e
+        and e.message.starts_with("Tree {tag} already has a different entry.")
+    }
+
+    expect site.crew.send(Server.fieldwork.sheet(id)).lines == sheet.lines
+  })
+}
+
+test "an import that has a tree twice records nothing, whatever the order of its rows" {
+  refused: List<(Str, Str)> = [
+    ("501,5.4,,17\n17,5.4,,", "Tree 17 has been retagged as 501."),
+    ("17,5.4,,\n501,5.4,,17", "Tree 17 already has an entry."),
+    ("501,5.4,,17\n502,5.4,,17", "Tree 17 has been retagged as 501."),
+    ("502,5.4,,17\n501,5.4,,17", "Tree 17 has been retagged as 502."),
+    ("501,5.4,,17\n502,5.4,,501", "No earlier survey has tree 501."),
+    ("17,5.4,,18\n18,5.4,,17", "Tag 17 has been used before."),
+  ]
+  play(() => {
+    (site, id) = two_trees()
+    untouched = site.crew.send(Server.fieldwork.sheet(id))
+    for (rows, why) in refused {
+      expect site.crew.send(Server.fieldwork.record_many(id, "{heading}\n{rows}")) fails e
+        and e.message == why
+      expect site.crew.send(Server.fieldwork.sheet(id)) == untouched
+    }
+
+    site.crew.send(Server.fieldwork.record_many(id, "501,5.4,Oak,17"))
+    sheet = site.crew.send(Server.fieldwork.sheet(id))
+    expect sheet.bridge.changes == Changes { new_trees: 5.4 }
+    expect sheet.lines.filter(line => line.is_missing()).map(line => copy line.tag) == ["17", "18"]
+  })
+}
+
+test "every tree of a full plot can be retagged at once" {
+  set_time_limit(2m)
+  play(() => {
+    site = new_forest()
+    first = start_survey(site.crew, site.ridge, "2010-06-01")
+    measured = List.filled_by(2_000, i => "{i + 1},1")
+    site.crew.send(Server.fieldwork.record_many(first, measured.join("\n")))
+    publish_survey(site.chief, first)
+    id = start_survey(site.crew, site.ridge, "2015-06-01")
+    retagged = List.filled_by(2_000, i => "{i + 2_001},1.1,,{i + 1}")
+    site.crew.send(Server.fieldwork.record_many(id, "{heading}\n{retagged.join("\n")}"))
+
+    // Without its former tag, it would be one tree too many.
+    expect amend(site, id, "2001", Reading { finding: :standing(1.1) }) fails e
+      and e.message.contains("up to 2,000 trees")
+    publish_survey(site.chief, id)
+    expect site.ann.send(Server.reports.survey(site.ridge, 2)).bridge
+      == Bridge { old_total: 2_000, changes: Changes { growth: 200 }, new_total: 2_200 }
+  })
+}

@@ -25,7 +25,8 @@ pub view ImportDialog(sheet: Sheet, on.close) {
       <hgroup>
         <h2>"Import trees"</h2>
         <p>
-          "Each row has a tag, then its volume in m³ or “dead” or “harvested”, and then a species if it's new."
+          "Each row has a tag, then its volume in m³ or “dead” or “harvested”, and then a species if it's new. "
+          "To retag trees, start with the headings “Tag, Volume, Species, Former tag”."
         </p>
       </hgroup>
       <textarea
@@ -50,7 +51,10 @@ pub view ImportDialog(sheet: Sheet, on.close) {
 
 fn preview(sheet: Sheet, text: Str) -> Text {
   found: Readings = field_file.read(text) catch problem { return problem.message }
-  matched = sheet.lines.count(line => found.has(line.tag))
-  missing = sheet.lines.count(line => line.is_missing() and not found.has(line.tag))
+  on_sheet = Set.of(sheet.lines.map(line => copy line.tag))
+  replaced = Set.of(found.filter_map((_, reading) => copy reading.former_tag))
+  matched = found.count((tag, reading) => on_sheet.has(tag) or reading.former_tag is not none)
+  missing =
+    sheet.lines.count(line => line.is_missing() and not found.has(line.tag) and not replaced.has(line.tag))
   "{matched} matched · {found.size - matched} new · {missing} still missing"
 }
