@@ -7,7 +7,7 @@ import ./amounts
 import ./chart { Chart, Headline }
 import ./layout { BackLink, Shell }
 import ./spreadsheet
-import ./tree_table { Corrections, TreeCell }
+import ./tree_table { Corrections, Formerly, Retaggings, TreeCell }
 
 view ReportScreen(id: Text, number: Int) at "/plots/{id}/surveys/{number}" in Shell {
   live report = await Server.reports.survey(id, number)
@@ -51,6 +51,7 @@ view ReportScreen(id: Text, number: Int) at "/plots/{id}/surveys/{number}" in Sh
     </dl>
   }
   <Corrections lines={@lines}/>
+  <Retaggings lines={@lines}/>
   <section>
     <h2>"Tree by tree, in m³"</h2>
     <DataTable table={@table} label="Trees" empty="This survey found no trees.">
@@ -59,6 +60,7 @@ view ReportScreen(id: Text, number: Int) at "/plots/{id}/surveys/{number}" in Sh
           <a class="row-link tag" href="/plots/{id}/trees/{row.tag}" aria-label="Tree {row.tag}">
             {row.tag}
           </a>
+          <Formerly row={row}/>
         } else {
           <TreeCell row={row} field={field}/>
         }

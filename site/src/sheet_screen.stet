@@ -15,7 +15,7 @@ import ./import_dialog { ImportDialog }
 import ./layout { BackLink, Shell }
 import ./quick_entry { QuickEntry }
 import ./survey_card { ProgressBar, StageBadge }
-import ./tree_table { Corrections, TreeCell }
+import ./tree_table { Corrections, Retaggings, TreeCell }
 
 table Part | label: Str {
   trees    | "Trees"
@@ -119,4 +119,5 @@ view Preview(sheet: Sheet) {
     new_note={locale.date(sheet.date)}
   />
   <Corrections lines={sheet.lines}/>
+  <Retaggings lines={sheet.lines}/>
 }

@@ -7,11 +7,11 @@ import ./status
 pub fn of(lines: [Line]) -> Text {
   var formats: List<csv.ColumnFormat> = [:codes, :words, :words]
   formats.grow_by(Cause.all.size + 2, :general)  // the causes, and the old and new volumes
-  formats.extend([:words, :words])
+  formats.extend([:words, :words, :codes])
   var sheet = csv.Writer.for_people(',', formats)
   for heading in ["Tag", "Species", "Status", "Old volume"] { sheet.write_cell(heading) }
   for cause in Cause.all { sheet.write_cell(cause.label) }
-  for heading in ["New volume", "Reason for correction", "Note"] { sheet.write_cell(heading) }
+  for heading in ["New volume", "Reason for correction", "Note", "Former tag"] { sheet.write_cell(heading) }
   sheet.end_row()
   for line in lines { sheet.write_row(cells_of(line)) }
 
@@ -26,5 +26,6 @@ fn cells_of(line: Line) -> List<Text> {
   cells.push("{explained.new_total}")
   cells.push(line.reading?.mistake() else "")
   cells.push(line.reading?.note else "")
+  cells.push(line.former_tag() else "")
   cells
 }

@@ -10,6 +10,7 @@ import ./status { Status, StatusLabel }
 // `change` is what has really happened to the tree, and leaves out any correction.
 pub data TreeRow {
   tag: Text,
+  former_tag: Text,
   species: Text,
   status: Status,
   is_corrected: Bool,
@@ -26,6 +27,7 @@ pub fn row_of(line: Line) -> TreeRow {
   explained = line.explain()
   TreeRow {
     tag: line.tag,
+    former_tag: line.former_tag() else "",
     species: line.species,
     status: status.of(line),
     is_corrected: line.reading?.mistake() is not none,
@@ -45,7 +47,7 @@ pub fn in_tag_order(take lines: List<Line>) -> List<Line> {
 pub fn columns() -> List<Column> {
   statuses = Status.all.map(it => FilterOption { value: it.name, label: it.label })
   [
-    data_table.column("tag", "Tag"),
+    data_table.column("tag", "Tag", also_shows: ["former_tag"]),
     data_table.column("species", "Species", filter: true),
     data_table.column("status", "Status", options: statuses, cell_class: "card-top"),
     data_table.column("is_corrected", "Corrected", filter: true, hidden: true),
@@ -67,8 +69,27 @@ pub view TreeCell(row: TreeRow, field: Str) {
     "change" => <Change amount={row.change}/>
     "now" => "{amounts.or_dash(row.now)}"
     "note" => "{row.note}"
-    else => <span class="tag">{row.tag}</span>
+    else => {
+      <span class="tag">{row.tag}</span>
+      <Formerly row={row}/>
+    }
   }
+}
+
+pub view Formerly(row: TreeRow) {
+  if not row.former_tag.is_empty() { <small class="muted">" formerly {row.former_tag}"</small> }
+}
+
+pub view Retaggings(lines: List<Line>) {
+  live retagged = in_tag_order(lines.filter(line => line.former_tag() is not none))
+
+  if @retagged.is_empty() { return }
+  <section>
+    <h2>"Retagged trees"</h2>
+    <ul class="retaggings">
+      for line in @retagged { <li>"Tree {line.earlier_tag()} is now tree {line.tag}"</li> }
+    </ul>
+  </section>
 }
 
 // Each mistake that a survey puts right, with the crew's reason.

@@ -52,8 +52,8 @@ test "a report explains every tree, and gives the reason for each correction" {
     file = csv.rows(tab.downloads()[0].text(), ',').map(cells => cells.join(","))
     expect file.size == 9
     expect file[0].contains("Old volume,Corrections,Growth,New trees,Death,Harvest,New volume")
-    expect file[2] == "2,Oak,Standing,1.000,2.000,0.200,0.000,0.000,0.000,3.200,Misread the tape,"
-    expect file[3] == "3,Oak,Dead,2.000,0.000,0.000,0.000,-2.000,0.000,0.000,,"
+    expect file[2] == "2,Oak,Standing,1.000,2.000,0.200,0.000,0.000,0.000,3.200,Misread the tape,,"
+    expect file[3] == "3,Oak,Dead,2.000,0.000,0.000,0.000,-2.000,0.000,0.000,,,"
   })
 }
 
@@ -70,7 +70,7 @@ test "the download tells a spreadsheet its encoding, and which cells are words" 
     file = tab.downloads()[0]
     expect file.body.starts_with("\u{feff}Tag,")
     expect csv.rows(file.text(), ',')[9].join(",")
-      == "20,Épicéa,Overlooked,0.000,1.000,1.000,0.000,0.000,0.000,2.000,'3-4,'007"
+      == "20,Épicéa,Overlooked,0.000,1.000,1.000,0.000,0.000,0.000,2.000,'3-4,'007,"
   })
 }
 

@@ -1,10 +1,67 @@
 // A tree that has lost its tag, and is given another.
+import csv
 import test_tabs { css }
-import server/scenarios
+import server/scenarios { becomes_true }
 import ../forest { publish_survey, record, start_survey, two_trees }
 import ../main { play }
+import ./report { table_rows }
 
 with scenarios, test_tabs
+
+test "a retagged tree has one row, which either tag finds, and is listed and downloaded" {
+  play(() => {
+    (site, id) = two_trees()
+    record(site.crew, id, "18", :standing(2.1), species: "Ash")
+    record(site.crew, id, "501", :standing(5.4), species: "", formerly: "017")
+    (ash, oak) = (
+      "18|Ash|Standing|2.000|–|+0.100|2.100|",
+      "501 formerly 17|Oak|Standing|5.000|–|+0.400|5.400|",
+    )
+    listed: List<Text> = ["Tree 17 is now tree 501"]
+    sheet = site.crew.open_tab("/surveys/{id}")
+    expect table_rows(sheet) == ["{ash}|", "{oak}|"]
+    expect sheet.is_visible("2 recorded · 0 missing · 0 shrinking")
+    for tag in ["17", "501"] {
+      sheet.type(css("input[type=search]"), tag)
+      expect becomes_true(2s, () => table_rows(sheet) == ["{oak}|"])
+    }
+
+    sheet.click("What the owner will see")
+    expect sheet.is_visible("Retagged trees") and sheet.texts(css(".retaggings li")) == listed
+
+    publish_survey(site.chief, id)
+    tab = site.ann.open_tab("/plots/{site.ridge}/surveys/2")
+    expect tab.texts(css(".amount"))
+      == ["7.000", "0.000", "+0.500", "0.000", "0.000", "0.000", "7.500"]
+    expect tab.is_visible("Retagged trees") and tab.texts(css(".retaggings li")) == listed
+    expect table_rows(tab) == [ash, oak]
+    tab.type(css("input[type=search]"), "17")
+    expect becomes_true(2s, () => table_rows(tab) == [oak])
+    tab.click("Download CSV")
+    expect csv.rows(tab.downloads()[0].text(), ',')
+        .map(cells => "{cells[0]}:{cells[cells.size - 1]}")
+      == ["Tag:Former tag", "18:", "501:17"]
+
+    tab.visit("/plots/{site.ridge}/surveys/1")
+    expect tab.texts(css("tbody td:first-child")) == ["17", "18"]
+    expect not tab.is_visible("Retagged trees")
+  })
+}
+
+test "a dead tree that comes back under a new tag is said to be brought back" {
+  play(() => {
+    (site, second) = two_trees()
+    for tag in ["17", "18"] { record(site.crew, second, tag, :dead, species: "") }
+    publish_survey(site.chief, second)
+    id = start_survey(site.crew, site.ridge, "2020-06-01")
+    record(site.crew, id, "501", :standing(5.6), corrected_to: 5.3, species: "", formerly: "17")
+    publish_survey(site.chief, id)
+    tab = site.ann.open_tab("/plots/{site.ridge}/surveys/3")
+    expect table_rows(tab) == ["501 formerly 17|Oak|Brought back|–|+5.300|+0.300|5.600|"]
+    expect tab.texts(css(".corrections span"))
+      == ["Tree 501 had been reported as dead, but had 5.300 m³"]
+  })
+}
 
 test "a new tag is no part of a tree's history until it's published" {
   play(() => {
