@@ -3,19 +3,23 @@ import calls { Edit }
 import editing { Draft }
 import widgets/dialog
 import ../../share/lines { Line }
-import ../../share/trees { Finding, Reading }
+import ../../share/trees { Finding, Reading, Tag }
 import ../../src/fieldwork { Sheet }
 import ./amounts
 import ./layout { Field }
+import ./retagging { TagField }
 import ./status { Causes }
 
-pub view EntryEditor(sheet: Sheet, line: Line, on.close) {
+// `is_retagged` is set if the crew has said that `tag` is a new tag on an old tree.
+pub data Opening { tag: Tag, is_retagged: Bool = false }
+
+pub view EntryEditor(sheet: Sheet, line: Line, opening: Opening, on.close) {
   var draft = Draft.of(line.reading).preset((edit new) => if line.reading is none {
     new.switch(true)
     new.species.set(line.species)
 
-    // A tree that neither survey has is only opened here because it was overlooked.
-    if line.reported is none { new.correction.switch(true) }
+    // A tree that neither survey has is only opened here because it was overlooked or retagged.
+    if line.reported is none and not opening.is_retagged { new.correction.switch(true) }
 
     // Choosing a case takes a value, which is then cleared for the crew to fill in.
     new.finding.set(:standing(1))
@@ -24,6 +28,12 @@ pub view EntryEditor(sheet: Sheet, line: Line, on.close) {
 
   // Clearing is refused if a colleague has changed the entry since this opened.
   var first_seen = line.reading
+
+  // What the previous survey reported depends on the former tag, as it's typed.
+  live known_as = trees.read_tag(@draft.former_tag.text()) else line.tag
+  live reported = sheet.lines.first_where(it => it.earlier_tag() == @known_as)?.reported
+  live has_old_tag =
+    line.former_tag() is none and (line.reported is not none or line.written_off is not none)
 
   <dialog.AlertDialog aria-label="Entry for tree {line.tag}" on.close={on.close()}>
     <form
@@ -36,17 +46,27 @@ pub view EntryEditor(sheet: Sheet, line: Line, on.close) {
     >
       <hgroup>
         <h2>"Tree {line.tag}"</h2>
-        if line.reported is some(reported) {
+        if @reported is some(reported) {
           <p>"The previous survey reported {amounts.plain(reported)} m³."</p>
         }
       </hgroup>
+      if sheet.previous_date is not none and not @has_old_tag {
+        <TagField
+          label="Former tag"
+          text={@draft.former_tag.text()}
+          likely={sheet.lines.filter(it => it.is_missing())}
+          required={opening.is_retagged}
+          form-part={edit @draft.former_tag}
+          on.type={editing.enter(edit @draft.former_tag, value.trim(), shown: value)}
+        />
+      }
       <FindingFields reading={edit @draft} has_choice={sheet.previous_date is not none}/>
       if sheet.previous_date is not none and not @draft.finding.struck_off.is_on() {
-        <CorrectionFields reading={edit @draft} was_reported={line.reported is not none}/>
+        <CorrectionFields reading={edit @draft} was_reported={@reported is not none}/>
       }
       <Field label="Note for the owner" value={edit @draft.note}/>
       if @draft.value() is some(reading) {
-        <p class="preview"><Causes line={Line { ..line, reading }}/></p>
+        <p class="preview"><Causes line={Line { ..line, reported: @reported, reading }}/></p>
       }
       <footer>
         if line.reading is not none {

@@ -3,12 +3,13 @@ import calls { Edit }
 import text_search
 import widgets/combobox
 import ../../share/lines { Line }
-import ../../share/trees { Finding, Reading, Species, Tag, Volume }
+import ../../share/trees { Finding, Reading, Species, Volume }
 import ../../src/fieldwork { Sheet }
 import ./amounts
+import ./entry_editor { Opening }
 import ./status
 
-pub view QuickEntry(sheet: Sheet, on.open: Tag) {
+pub view QuickEntry(sheet: Sheet, on.open: Opening) {
   var typed_tag = ""
   var typed_species = ""
   var last_saved = ""
@@ -26,8 +27,8 @@ pub view QuickEntry(sheet: Sheet, on.open: Tag) {
     @typed_tag = ""
   }
 
-  fn open() {
-    on.open(@tag else return)
+  fn open(is_retagged: Bool = false) {
+    on.open(Opening { tag: @tag else return, is_retagged })
     @typed_tag = ""
   }
 
@@ -92,6 +93,8 @@ pub view QuickEntry(sheet: Sheet, on.open: Tag) {
         >
           if line.is_missing() { "Was that a mistake?" } else { "Change its entry" }
         </button>
+      } else if @is_new and sheet.lines.first_where(it => it.former_tag() == @tag) is some(line) {
+        <span>"Tree {line.earlier_tag()} has been retagged as {line.tag}."</span>
       } else if @is_new and sheet.previous_date is not none {
         <span>"No tree with that tag was standing last time."</span>
         <button
@@ -103,6 +106,16 @@ pub view QuickEntry(sheet: Sheet, on.open: Tag) {
           }
         >
           "Was it overlooked?"
+        </button>
+        <button
+          type="button"
+          class="link"
+          on.click={
+            open(is_retagged: true)
+            form.reset()
+          }
+        >
+          "Was it retagged?"
         </button>
       } else if sheet.lines.first_where(line => line.tag == @last_saved) is some(line) {
         <span>{describe(line)}</span>

@@ -9,7 +9,7 @@ import ../../src/account
 import ../../src/fieldwork { Sheet }
 import ./chart { Chart, Headline }
 import ./decisions { Decisions }
-import ./entry_editor { EntryEditor }
+import ./entry_editor { EntryEditor, Opening }
 import ./flags { Flags }
 import ./import_dialog { ImportDialog }
 import ./layout { BackLink, Shell }
@@ -29,7 +29,7 @@ view SheetScreen(id: Text) at "/surveys/{id}" in Shell {
   live is_locked = @sheet.stage is :handed_in
   var part = Part.trees
   var is_importing = false
-  var open_tag: Tag? = none
+  var opening: Opening? = none
 
   <title>"Survey of {@sheet.plot}"</title>
   <BackLink href="/plots/{@sheet.plot_id}">{@sheet.plot}</BackLink>
@@ -50,9 +50,9 @@ view SheetScreen(id: Text) at "/surveys/{id}" in Shell {
   }
   <ProgressBar tally={lines.tally(@ordered)}/>
   <div class="desk">
-    if not @is_locked { <QuickEntry sheet={@sheet} on.open={@open_tag = value}/> }
+    if not @is_locked { <QuickEntry sheet={@sheet} on.open={@opening = value}/> }
     <div class="stack">
-      <Flags ordered={@ordered} is_locked={@is_locked} on.open={@open_tag = value}/>
+      <Flags ordered={@ordered} is_locked={@is_locked} on.open={@opening = Opening { tag: value }}/>
     </div>
   </div>
   <tabs.Tabs
@@ -69,7 +69,7 @@ view SheetScreen(id: Text) at "/surveys/{id}" in Shell {
       :trees => <Trees
         ordered={@ordered}
         is_locked={@is_locked}
-        on.open={@open_tag = Tag.of(value)}
+        on.open={@opening = Tag.of(value).map(tag => Opening { tag })}
       />
       :changes => <Preview sheet={@sheet}/>
     }
@@ -77,10 +77,11 @@ view SheetScreen(id: Text) at "/surveys/{id}" in Shell {
   if @is_importing {
     <ImportDialog sheet={@sheet} on.close={@is_importing = false}/>
   }
-  if @open_tag is some(tag) {
+  if @opening is some(opening) {
+    tag = opening.tag
     line = @ordered.first_where(it => it.tag == tag)
       else Line { tag, reported: none, reading: none }
-    <EntryEditor key={tag} sheet={@sheet} line={line} on.close={@open_tag = none}/>
+    <EntryEditor key={tag} sheet={@sheet} line={line} opening={opening} on.close={@opening = none}/>
   }
 }
 

@@ -8,6 +8,77 @@ import ./report { table_rows }
 
 with scenarios, test_tabs
 
+test "the crew starts from the new tag, and picks its tree from the missing ones" {
+  play(() => {
+    (site, id) = two_trees()
+    record(site.crew, id, "18", :standing(2.1))
+    tab = site.crew.open_tab("/surveys/{id}")
+    tab.type(css("#quick-tag"), "501")
+    tab.click("Was it retagged?")
+    tab.type("Volume now (m³)", "5.4")
+    tab.type("Former tag", each("", " "))
+    tab.click("Save")
+    expect tab.is_focused("Former tag")  // It isn't saved as a new tree.
+
+    tab.type("Former tag", "1")
+    expect tab.texts(css("[role=option]")) == ["17 Oak 5.000 m³"]
+    tab.click(css("[role=option]"))
+    expect tab.is_visible("The previous survey reported 5.000 m³.")
+    expect tab.texts(css(".causes .dot")) == ["Growth +0.400"]
+    tab.click("Save")
+    expect table_rows(tab)[1] == "501 formerly 17|Oak|Standing|5.000|–|+0.400|5.400||"
+
+    tab.type(css("#quick-tag"), "17")
+    expect tab.is_visible("Tree 17 has been retagged as 501.")
+  })
+}
+
+test "a saved entry is given a former tag, loses it, and has it back with a correction" {
+  play(() => {
+    (site, id) = two_trees()
+    record(site.crew, id, "18", :standing(2.1))
+    record(site.crew, id, "501", :standing(4.8))
+    tab = site.crew.open_tab("/surveys/{id}")
+    expect tab.texts(css(".danger .tag")) == ["17"] and tab.is_disabled("Hand in")
+
+    tab.click("Edit tree 501")
+    for (typed, why) in [
+      ("18", "Tree 18 already has an entry."),
+      ("1234567890123", "Enter a tag of up to 12 letters, digits and dashes."),
+    ] {
+      tab.type("Former tag", typed)
+      tab.click("Save")
+      expect tab.is_visible(why)
+    }
+
+    tab.type("Former tag", " 017")
+    tab.click("Save")
+    expect table_rows(tab)[1] == "501 formerly 17|Oak|Shrinking|5.000|–|−0.200|4.800||"
+    expect tab.is_visible("2 recorded · 0 missing · 1 shrinking")
+    tab.click("What the owner will see")
+    expect tab.texts(css(".amount"))
+      == ["7.000", "0.000", "−0.100", "0.000", "0.000", "0.000", "6.900"]
+
+    tab.click("Check tree 501")
+    expect tab.value("Former tag") == "17"
+    tab.type("Former tag", each("", " "))
+    expect tab.texts(css(".causes .dot")) == ["New trees +4.800"]
+    tab.click("Save")
+    tab.click("Trees")
+    expect tab.texts(css("tbody .dot, tbody .badge")) == ["Missing", "Standing", "New"]
+
+    tab.click("Edit tree 501")
+    tab.type("Former tag", "17")
+    tab.click("The previous volume was a mistake")
+    tab.type("What it really had then (m³)", "4.5")
+    tab.type("What went wrong?", "Misread the tape")
+    tab.click("Save")
+    tab.click("What the owner will see")
+    expect tab.texts(css(".amount"))
+      == ["7.000", "−0.500", "+0.400", "0.000", "0.000", "0.000", "6.900"]
+  })
+}
+
 test "a retagged tree has one row, which either tag finds, and is listed and downloaded" {
   play(() => {
     (site, id) = two_trees()
