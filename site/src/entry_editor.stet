@@ -10,20 +10,25 @@ import ./layout { Field }
 import ./retagging { TagField }
 import ./status { Causes }
 
-// `is_retagged` is set if the crew has said that `tag` is a new tag on an old tree.
-pub data Opening { tag: Tag, is_retagged: Bool = false }
+// `is_retagged` is set if the crew has said that `tag` is a new tag on an old tree, and
+// `former_tag` if they've said which.
+pub data Opening { tag: Tag, is_retagged: Bool = false, former_tag: Tag? = none }
 
-pub view EntryEditor(sheet: Sheet, line: Line, opening: Opening, on.close) {
-  var draft = Draft.of(line.reading).preset((edit new) => if line.reading is none {
-    new.switch(true)
-    new.species.set(line.species)
+pub view EntryEditor(sheet: Sheet, line: Line, opening: Opening, on.retag, on.close) {
+  var draft = Draft.of(line.reading).preset((edit new) => {
+    if line.reading is none {
+      new.switch(true)
+      new.species.set(line.species)
 
-    // A tree that neither survey has is only opened here because it was overlooked or retagged.
-    if line.reported is none and not opening.is_retagged { new.correction.switch(true) }
+      // A tree that neither survey has is only opened here because it was overlooked or retagged.
+      if line.reported is none and not opening.is_retagged { new.correction.switch(true) }
 
-    // Choosing a case takes a value, which is then cleared for the crew to fill in.
-    new.finding.set(:standing(1))
-    editing.enter(edit new.finding.standing, "")
+      // Choosing a case takes a value, which is then cleared for the crew to fill in.
+      new.finding.set(:standing(1))
+      editing.enter(edit new.finding.standing, "")
+    }
+
+    if opening.former_tag is some(former) { new.former_tag.set(former) }
   })
 
   // Clearing is refused if a colleague has changed the entry since this opened.
@@ -32,8 +37,6 @@ pub view EntryEditor(sheet: Sheet, line: Line, opening: Opening, on.close) {
   // What the previous survey reported depends on the former tag, as it's typed.
   live known_as = trees.read_tag(@draft.former_tag.text()) else line.tag
   live reported = sheet.lines.first_where(it => it.earlier_tag() == @known_as)?.reported
-  live has_old_tag =
-    line.former_tag() is none and (line.reported is not none or line.written_off is not none)
 
   <dialog.AlertDialog aria-label="Entry for tree {line.tag}" on.close={on.close()}>
     <form
@@ -50,7 +53,7 @@ pub view EntryEditor(sheet: Sheet, line: Line, opening: Opening, on.close) {
           <p>"The previous survey reported {amounts.plain(reported)} m³."</p>
         }
       </hgroup>
-      if sheet.previous_date is not none and not @has_old_tag {
+      if sheet.previous_date is not none and not retagging.has_old_tag(line) {
         <TagField
           label="Former tag"
           text={@draft.former_tag.text()}
@@ -80,6 +83,8 @@ pub view EntryEditor(sheet: Sheet, line: Line, opening: Opening, on.close) {
           >
             "Clear entry"
           </button>
+        } else if line.reported is not none {
+          <button type="button" class="ghost apart" on.click={on.retag()}>"It has a new tag"</button>
         }
         <button type="button" on.click={on.close()}>"Cancel"</button>
         <button class="primary">"Save"</button>

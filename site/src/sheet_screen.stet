@@ -14,6 +14,7 @@ import ./flags { Flags }
 import ./import_dialog { ImportDialog }
 import ./layout { BackLink, Shell }
 import ./quick_entry { QuickEntry }
+import ./retagging { NewTagDialog }
 import ./survey_card { ProgressBar, StageBadge }
 import ./tree_table { Corrections, Retaggings, TreeCell }
 
@@ -30,6 +31,7 @@ view SheetScreen(id: Text) at "/surveys/{id}" in Shell {
   var part = Part.trees
   var is_importing = false
   var opening: Opening? = none
+  var lost_tag: Tag? = none
 
   <title>"Survey of {@sheet.plot}"</title>
   <BackLink href="/plots/{@sheet.plot_id}">{@sheet.plot}</BackLink>
@@ -77,11 +79,22 @@ view SheetScreen(id: Text) at "/surveys/{id}" in Shell {
   if @is_importing {
     <ImportDialog sheet={@sheet} on.close={@is_importing = false}/>
   }
+  if @lost_tag is some(former) {
+    <NewTagDialog
+      lines={@ordered}
+      former={former}
+      on.choose={
+        @lost_tag = none
+        @opening = Opening { tag: value, is_retagged: true, former_tag: former }
+      }
+      on.close={@lost_tag = none}
+    />
+  }
   if @opening is some(opening) {
     tag = opening.tag
     line = @ordered.first_where(it => it.tag == tag)
       else Line { tag, reported: none, reading: none }
-    <EntryEditor key={tag} sheet={@sheet} line={line} opening={opening} on.close={@opening = none}/>
+    <EntryEditor key={tag} sheet={@sheet} line={line} opening={opening} on.retag={@opening = none; @lost_tag = tag} on.close={@opening = none}/>
   }
 }
 

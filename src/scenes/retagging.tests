@@ -1,7 +1,7 @@
 // A tree that has lost its tag, and is given another.
 import csv
 import test_tabs { css }
-import server/scenarios { becomes_true }
+import server/scenarios { becomes_true, wait }
 import ../forest { publish_survey, record, start_survey, two_trees }
 import ../main { play }
 import ./report { table_rows }
@@ -30,6 +30,59 @@ test "the crew starts from the new tag, and picks its tree from the missing ones
 
     tab.type(css("#quick-tag"), "17")
     expect tab.is_visible("Tree 17 has been retagged as 501.")
+  })
+}
+
+test "the crew starts from the missing tree, whether or not its new tag has an entry" {
+  play(() => {
+    (site, id) = two_trees()
+    record(site.crew, id, "502", :standing(2.1), species: "")
+    tab = site.crew.open_tab("/surveys/{id}")
+    tab.click("Check tree 17")
+    tab.click("It has a new tag")
+    tab.type("New tag", "0501")
+    tab.click("Continue")
+    expect tab.value("Former tag") == "17"
+    tab.type("Volume now (m³)", "5.4")
+    tab.click("Save")
+
+    tab.click("Check tree 18")
+    tab.click("It has a new tag")
+    for (typed, why) in [
+      ("18", "Tag 18 has been used before."),
+      ("501", "Tree 17 has been retagged as 501."),
+      ("5 02", "Enter a tag of up to 12 letters, digits and dashes."),
+    ] {
+      tab.type("New tag", typed)
+      tab.click("Continue")
+      expect tab.is_visible(why)
+    }
+
+    tab.type("New tag", "50")
+    expect tab.texts(css("[role=option] .tag")) == ["502"]
+    tab.click(css("[role=option]"))
+    tab.click("Continue")
+    tab.click("Save")
+    expect table_rows(tab) == [
+      "501 formerly 17|Oak|Standing|5.000|–|+0.400|5.400||",
+      "502 formerly 18|Ash|Standing|2.000|–|+0.100|2.100||",
+    ]
+  })
+}
+
+test "a colleague whose sheet still shows the tree as missing can't retag it again" {
+  play(() => {
+    (site, id) = two_trees()
+    tab = site.crew.open_tab("/surveys/{id}")
+    tab.click("Check tree 17")
+    tab.click("It has a new tag")
+    tab.type("New tag", "502")
+    tab.click("Continue")
+    tab.type("Volume now (m³)", "5.5")
+    record(site.chief, id, "501", :standing(5.4), formerly: "17")
+    wait(each(0s, 15s))
+    tab.click("Save")
+    expect tab.has_text(css("dialog .form-error"), "Tree 17 has been retagged as 501.")
   })
 }
 
