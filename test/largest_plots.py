@@ -1,5 +1,8 @@
 #!/usr/bin/env python3
-"""Takes plots of the largest size through ten surveys on the built server, and checks the sums."""
+"""Takes plots of the largest size through ten surveys on the built server, and checks the sums.
+
+In the last plot, every tree gets a new tag at each survey.
+"""
 import http.cookiejar
 import json
 import os
@@ -35,10 +38,17 @@ def wait_for_server():
     raise SystemExit("The server didn't start.")
 
 
-def survey(plot_id, year, volume):
+def tag(tree, times_retagged):
+    return f"T{times_retagged:03}-{tree:07}"
+
+
+def survey(plot_id, year, volume, times_retagged):
     survey_id = call("fieldwork/start", plot_id=plot_id, date=f"{year}-06-01")
-    rows = "\n".join(f"TREE-{tag:07},{volume},{'x' * 60}" for tag in range(TREES))
-    call("fieldwork/record_many", id=survey_id, rows=rows)
+    rows = ["Tag,Volume,Species,Former tag"]
+    for tree in range(TREES):
+        former = tag(tree, times_retagged - 1) if times_retagged > 0 else ""
+        rows.append(f"{tag(tree, times_retagged)},{volume},{'x' * 60},{former}")
+    call("fieldwork/record_many", id=survey_id, rows="\n".join(rows))
     revision = call("fieldwork/sheet", id=survey_id)["revision"]
     call("review/publish", seen={"id": survey_id, "revision": revision}, remarks="")
 
@@ -51,10 +61,12 @@ def check():
         details = {"name": f"Plot {plot}", "location": "", "owner_id": owner_id}
         plot_id = call("plots/add", details=details)
         for number in range(SURVEYS):
-            survey(plot_id, 2000 + number, f"1999.{number:03}")
+            survey(plot_id, 2000 + number, f"1999.{number:03}", number if plot == PLOTS - 1 else 0)
 
     call("plots/list")
     call("reports/survey", plot_id=plot_id, number=SURVEYS)
+    life = call("reports/tree", plot_id=plot_id, tag=tag(TREES - 1, 1))
+    assert [seen["line"]["tag"] for seen in life] == [tag(TREES - 1, n) for n in range(SURVEYS)], life
     bridge = call("statements/of", owner_id=owner_id, from_year=2001)["bridge"]
     old_total, growth = PLOTS * TREES * 1999, PLOTS * TREES * (SURVEYS - 1) * Decimal("0.001")
     assert Decimal(bridge["old_total"]) == old_total, bridge
