@@ -84,7 +84,9 @@ pub view EntryEditor(sheet: Sheet, line: Line, opening: Opening, on.retag, on.cl
             "Clear entry"
           </button>
         } else if line.reported is not none {
-          <button type="button" class="ghost apart" on.click={on.retag()}>"It has a new tag"</button>
+          <button type="button" class="ghost apart" on.click={on.retag()}>
+            "It has a new tag"
+          </button>
         }
         <button type="button" on.click={on.close()}>"Cancel"</button>
         <button class="primary">"Save"</button>

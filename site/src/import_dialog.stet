@@ -54,7 +54,8 @@ fn preview(sheet: Sheet, text: Str) -> Text {
   on_sheet = Set.of(sheet.lines.map(line => copy line.tag))
   replaced = Set.of(found.filter_map((_, reading) => copy reading.former_tag))
   matched = found.count((tag, reading) => on_sheet.has(tag) or reading.former_tag is not none)
-  missing =
-    sheet.lines.count(line => line.is_missing() and not found.has(line.tag) and not replaced.has(line.tag))
+  missing = sheet.lines.count(
+    line => line.is_missing() and not found.has(line.tag) and not replaced.has(line.tag)
+  )
   "{matched} matched · {found.size - matched} new · {missing} still missing"
 }

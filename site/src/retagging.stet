@@ -35,7 +35,9 @@ pub view NewTagDialog(lines: List<Line>, former: Tag, on.choose: Tag, on.close) 
 
   <dialog.AlertDialog aria-label="Retagging" on.close={on.close()}>
     <form on.submit={choose()}>
-      <hgroup><h2>"Retag tree {former}"</h2><p>"It keeps its history under the new tag."</p></hgroup>
+      <hgroup>
+        <h2>"Retag tree {former}"</h2><p>"It keeps its history under the new tag."</p>
+      </hgroup>
       <TagField
         label="New tag"
         text={@typed}
@@ -51,7 +53,8 @@ pub view NewTagDialog(lines: List<Line>, former: Tag, on.choose: Tag, on.close) 
 // Takes any tag, and suggests those of `likely`.
 pub view TagField(label: Str, text: Str, likely: List<Line>, on.type: Text, ...input) {
   live typed: Text = trees.read_tag(text) else Text(text.trim())
-  live offered = tree_table.in_tag_order(likely.filter(line => text_search.contains(line.tag, @typed)))
+  live offered =
+    tree_table.in_tag_order(likely.filter(line => text_search.contains(line.tag, @typed)))
 
   <div>
     <label>

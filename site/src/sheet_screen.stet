@@ -94,7 +94,17 @@ view SheetScreen(id: Text) at "/surveys/{id}" in Shell {
     tag = opening.tag
     line = @ordered.first_where(it => it.tag == tag)
       else Line { tag, reported: none, reading: none }
-    <EntryEditor key={tag} sheet={@sheet} line={line} opening={opening} on.retag={@opening = none; @lost_tag = tag} on.close={@opening = none}/>
+    <EntryEditor
+      key={tag}
+      sheet={@sheet}
+      line={line}
+      opening={opening}
+      on.retag={
+        @opening = none
+        @lost_tag = tag
+      }
+      on.close={@opening = none}
+    />
   }
 }
 

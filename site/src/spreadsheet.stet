@@ -11,7 +11,10 @@ pub fn of(lines: [Line]) -> Text {
   var sheet = csv.Writer.for_people(',', formats)
   for heading in ["Tag", "Species", "Status", "Old volume"] { sheet.write_cell(heading) }
   for cause in Cause.all { sheet.write_cell(cause.label) }
-  for heading in ["New volume", "Reason for correction", "Note", "Former tag"] { sheet.write_cell(heading) }
+  for heading in ["New volume", "Reason for correction", "Note", "Former tag"] {
+    sheet.write_cell(heading)
+  }
+
   sheet.end_row()
   for line in lines { sheet.write_row(cells_of(line)) }
 
