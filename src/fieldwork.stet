@@ -127,7 +127,7 @@ export mutation record(
   // It only replaces the entry that its caller saw, and leaves every other tree's alone.
   claim if succeeds {
     trees.read_tag(tag) is some(own)
-      and write_offs.is_as_entered(result, change.over(entry(old db, id, own)))
+      and write_offs.is_as_entered(result, as_read(change.over(entry(old db, id, own))))
   }
 
   claim if succeeds {
@@ -136,11 +136,13 @@ export mutation record(
     }
   }
 
-  // It's saved just as it was entered, unless its tree is brought back.
+  // It's saved just as it was entered, unless its tree is brought back or retagged.
   claim if succeeds and (old db).is_valid() {
     trees.read_tag(tag) is some(own)
       and (old db).open_surveys.row(id) is some(row)
-      and (result == change.over(entry(old db, id, own)) or is_written_off(old db, row.owner, own))
+      and (result == change.over(entry(old db, id, own))
+        or is_written_off(old db, row.owner, own)
+        or change.over(entry(old db, id, own))?.former_tag is not none)
   }
 
   var work = in_field(db, user, id)
@@ -254,6 +256,13 @@ pub fn save(edit db: State, take work: Fieldwork) {
 }
 
 spec fn entry(db: State, id: Str, tag: Tag) -> Reading? { copy db.under_way(id)?.readings.get(tag) }
+
+// Its former tag is read as any typed tag is.
+spec fn as_read(entered: Reading?) -> Reading? {
+  typed = try entered
+  former = typed.former_tag else return typed
+  Reading { ..typed, former_tag: trees.read_tag(former) }
+}
 
 spec fn is_written_off(db: State, plot_id: Str, tag: Tag) -> Bool {
   any past: List<Survey> {

@@ -50,6 +50,11 @@ pub spec fn stood_in(survey: Readings, tag: Tag) -> Bool {
   survey.get(tag)?.finding is some(:standing(_))
 }
 
+// It has a line that earlier surveys know by this tag.
+spec fn has_earlier(matched: [Line], tag: Tag) -> Bool {
+  any line in matched { line.earlier_tag() == tag }
+}
+
 spec fn has_line(matched: [Line], tag: Tag) -> Bool {
   any line in matched { line.tag == tag }
 }
@@ -62,38 +67,65 @@ pub spec fn is_paired(line: Line, previous: Readings, current: Readings) -> Bool
   }
 }
 
+// Its tree is in this survey, or else stood in the previous one and hasn't been retagged.
+spec fn is_due(line: Line, previous: Readings, current: Readings) -> Bool {
+  current.has(line.tag) or (stood_in(previous, line.tag) and not retags.replaces(current, line.tag))
+}
+
 // There's a line for each tree that stood in the previous survey, and each that's in this one.
 pub fn match_tags(previous: Readings, current: Readings) -> List<Line> {
-  claim every line in result { is_paired(line, previous, current) }
-  claim result.all_distinct(line => line.tag)
-  claim every line in result { stood_in(previous, line.tag) or current.has(line.tag) }
-  claim every tag, _ in previous {
-    if stood_in(previous, tag) { has_line(result, tag) }
+  spec is_clear = counts_once(previous, current)
+  claim if is_clear {
+    every line in result {
+      is_paired(line, previous, current) and is_due(line, previous, current)
+    }
+  }
+
+  claim if is_clear {
+    result.all_distinct(line => line.tag) and result.all_distinct(line => line.earlier_tag())
+  }
+
+  claim if is_clear {
+    every tag, _ in previous {
+      if stood_in(previous, tag) { has_earlier(result, tag) }
+    }
   }
 
   claim every tag, _ in current { has_line(result, tag) }
   claim new_total(result) == total(current)
-  claim if accounts_for(previous, current) { old_total(result) == total(previous) }
+  claim if is_clear and accounts_for(previous, current) { old_total(result) == total(previous) }
 
   var matched = List<Line>(), unmatched = copy current
   new_tags = retags.new_tags(current)
   for tag, earlier in previous {
     invariant new_total(matched) + total(unmatched) == total(current)
-    invariant every line in matched { is_paired(line, previous, current) }
-    invariant every other, left in unmatched {
-      current.get(other) == left
-        and (_rest.has(other) or previous.get(other)?.is_standing() != true)
+    invariant every other, left in unmatched { current.get(other) == left }
+    invariant every other, _ in current { unmatched.has(other) or has_line(matched, other) }
+    invariant if is_clear {
+      every line in matched {
+        is_paired(line, previous, current)
+          and is_due(line, previous, current)
+          and stood_in(previous, line.earlier_tag())
+          and not _rest.has(line.earlier_tag())
+      }
     }
 
-    invariant matched.all_distinct(line => line.tag)
-    invariant every line in matched { stood_in(previous, line.tag) and not _rest.has(line.tag) }
-    invariant every done, _ in previous {
-      if stood_in(previous, done) and not _rest.has(done) { has_line(matched, done) }
+    invariant if is_clear {
+      every other, reading in current {
+        unmatched.has(other)
+          == (_rest.has(reading.earlier_tag(other))
+            or not stood_in(previous, reading.earlier_tag(other)))
+      }
     }
 
-    invariant every other, _ in current { unmatched.has(other) or stood_in(previous, other) }
-    invariant every other, _ in _rest { unmatched.has(other) == current.has(other) }
-    invariant if accounts_for(previous, current) {
+    invariant if is_clear { matched.all_distinct(line => line.earlier_tag()) }
+    invariant if is_clear {
+      every done, _ in previous {
+        if stood_in(previous, done) and not _rest.has(done) { has_earlier(matched, done) }
+      }
+    }
+
+    invariant if is_clear and accounts_for(previous, current) {
       old_total(matched) + _rest.entry_list().sum(left => left.value.volume()) == total(previous)
     }
 
@@ -105,20 +137,27 @@ pub fn match_tags(previous: Readings, current: Readings) -> List<Line> {
   }
 
   for tag, reading in unmatched {
-    invariant matched.all_distinct(line => line.tag)
-    invariant every line in matched {
-      (stood_in(previous, line.tag) or current.has(line.tag)) and not _rest.has(line.tag)
+    invariant if is_clear { matched.all_distinct(line => line.earlier_tag()) }
+    invariant if is_clear {
+      every line in matched {
+        is_paired(line, previous, current)
+          and is_due(line, previous, current)
+          and not _rest.has(line.tag)
+      }
     }
 
-    invariant every done, _ in previous {
-      if stood_in(previous, done) { has_line(matched, done) }
+    invariant if is_clear {
+      every done, _ in previous {
+        if stood_in(previous, done) { has_earlier(matched, done) }
+      }
     }
 
-    invariant every done, _ in unmatched { _rest.has(done) or has_line(matched, done) }
-    invariant every line in matched { is_paired(line, previous, current) }
+    invariant every done, _ in current { _rest.has(done) or has_line(matched, done) }
     invariant new_total(matched) + _rest.entry_list().sum(left => left.value.volume())
       == total(current)
-    invariant if accounts_for(previous, current) { old_total(matched) == total(previous) }
+    invariant if is_clear and accounts_for(previous, current) {
+      old_total(matched) == total(previous)
+    }
 
     matched.push(Line { tag, species: reading.species, reported: none, reading })
   }
@@ -130,19 +169,24 @@ pub fn restate(previous: Readings, current: Readings) -> Bridge {
   claim result.adds_up()
   claim result.is_sum_of(match_tags(previous, current).map(line => line.explain()))
   claim result.new_total == total(current)
-  claim if accounts_for(previous, current) { result.old_total == total(previous) }
+  claim if counts_once(previous, current) and accounts_for(previous, current) {
+    result.old_total == total(previous)
+  }
 
   bridge.combined(match_tags(previous, current).map(line => line.explain()))
 }
 
 // The flags, and the counts of them, in terms of what the two surveys say.
 pub proof fn flags_are_right(previous: Readings, current: Readings) {
-  require match_tags(previous, current) returns _
+  require counts_once(previous, current) and match_tags(previous, current) returns _
 
   spec matched = match_tags(previous, current)
 
   claim every line in matched {
-    line.is_missing() == (stood_in(previous, line.tag) and not current.has(line.tag))
+    line.is_missing()
+      == (stood_in(previous, line.tag)
+        and not current.has(line.tag)
+        and not retags.replaces(current, line.tag))
   }
 
   claim every line in matched {
@@ -155,7 +199,8 @@ pub proof fn flags_are_right(previous: Readings, current: Readings) {
 
 // It's standing, with less than it had before: as corrected, or else as published.
 spec fn has_shrunk(previous: Readings, current: Readings, tag: Tag) -> Bool {
-  match (previous.get(tag)?.finding, current.get(tag)?.correction, current.get(tag)?.finding) {
+  known_as: Tag = current.get(tag)?.former_tag else tag
+  match (previous.get(known_as)?.finding, current.get(tag)?.correction, current.get(tag)?.finding) {
     (_, some(fix), some(:standing(now))) => now < fix.volume
     (some(:standing(before)), none, some(:standing(now))) => now < before
     else => false

@@ -22,15 +22,43 @@ pub table Objection.message(self) -> Str {
 // Checks each of `found` in turn, as it joins a survey's `entries` or replaces one. Says why the
 // first that doesn't fit is refused. `history` has the plot's published surveys, oldest first.
 pub fn refusal(history: [Readings], entries: Readings, found: Readings) -> Text? {
-  // So the order of `found` makes no difference to whether it's refused.
-  claim (result is none) == (fits(history, found) and every tag, reading in found {
+  spec all_fit = fits(history, found) and every tag, reading in found {
     every other, theirs in entries { found.has(other) or are_apart(tag, reading, other, theirs) }
-  })
+  }
+
+  // So the order of `found` makes no difference to whether it's refused.
+  claim (result is none) == all_fit
 
   var others = entries.filter((tag, _) => not found.has(tag))
-  var replaced = Set.of(history.flat_map(past => retags.new_tags(past).keys()))
-  for former, _ in retags.new_tags(others) { replaced.add(former) }
+  var replaced = retags.replaced_tags(history, others)
   for tag, reading in found {
+    invariant every other: Tag {
+      others.get(other)
+        == if not found.has(other) {
+          entries.get(other)
+        } else if _rest.has(other) {
+          none
+        } else {
+          found.get(other)
+        }
+    }
+
+    invariant every other: Tag {
+      replaced.has(other) == (retags.was_replaced(history, other) or retags.replaces(others, other))
+    }
+
+    invariant every done, checked in found {
+      _rest.has(done)
+        or (fits_past(history, done, checked) and every other, theirs in others {
+          other == done or are_apart(done, checked, other, theirs)
+        })
+    }
+
+    prove if all_fit {
+      fits_past(history, tag, reading)
+        and every other, theirs in others { are_apart(tag, reading, other, theirs) }
+    }
+
     known_as = reading.earlier_tag(tag)
     if replaced.has(tag) { return retagged_as(history, others, tag) }
     if replaced.has(known_as) { return retagged_as(history, others, known_as) }
@@ -117,12 +145,20 @@ spec fn are_apart(tag: Tag, reading: Reading, other: Tag, theirs: Reading) -> Bo
     and if reading.former_tag is some(former) { former != other and theirs.former_tag != former }
 }
 
-// No tree is counted among a survey's new trees if it's retagged, or any earlier survey had its tag.
+// So `publish` never finds a tree twice in a survey whose entries all passed the check.
+pub proof fn entries_count_once(history: [Readings], current: Readings) {
+  require history.size > 0 and fits(history, current)
+  claim matching.counts_once(history[history.size - 1], current)
+}
+
+// No tree is counted among a survey's new trees if it's retagged, or any earlier survey had its
+// tag.
 pub proof fn no_tag_is_new_twice(history: [Readings], current: Readings) {
   require history.size > 0 and matching.match_tags(history[history.size - 1], current) returns _
   require fits(history, current)
   claim every line in matching.match_tags(history[history.size - 1], current) {
     line.explain().changes.new_trees == 0
-      or (line.reading?.former_tag is none and every earlier in history { not earlier.has(line.tag) })
+      or (line.reading?.former_tag is none
+        and every earlier in history { not earlier.has(line.tag) })
   }
 }

@@ -4,7 +4,7 @@ import time
 import server/backend { User }
 import ../share/bridge { Bridge }
 import ../share/lines { Line }
-import ../share/trees { Readings }
+import ../share/trees { Readings, Tag }
 import ./access
 import ./account
 import ./matching
@@ -122,8 +122,15 @@ export query tree(user: User, db: State, plot_id: Text, tag: Text) -> List<Sight
 }
 
 fn first_tags(history: [Survey]) -> FirstTags {
+  claim every tag: Tag { result.of(tag) == first_tag(history, tag) }
+
   var firsts = FirstTags()
-  for survey in history { firsts.follow(survey.readings) }
+  for i, survey in history {
+    invariant every tag: Tag { firsts.of(tag) == first_tag(history[..i], tag) }
+
+    firsts.follow(survey.readings)
+  }
+
   firsts
 }
 
@@ -159,7 +166,7 @@ spec fn summarize(summaries: [Summary], db: State, plot_id: Str) -> Bool {
 }
 
 spec fn is_sighting(seen: Sighting, db: State, plot_id: Str, tag: Str) -> Bool {
-  trees.read_tag(tag) == seen.line.tag
+  trees.read_tag(tag) is some(wanted)
     and db.survey(plot_id, seen.number)?.date == seen.date
     and seen.number >= 1
     and matching.is_paired(
@@ -170,7 +177,12 @@ spec fn is_sighting(seen: Sighting, db: State, plot_id: Str, tag: Str) -> Bool {
     and any history: List<Survey> {
       db.has_history(plot_id, history)
         and seen.number <= history.size
+        and first_tag(history, seen.line.tag) == first_tag(history, wanted)
         and seen.line.written_off
           == write_offs.latest(history[..seen.number - 1], seen.line.earlier_tag())
     }
+}
+
+spec fn first_tag(history: [Survey], tag: Tag) -> Tag {
+  retags.first_tag(history.map(survey => copy survey.readings), tag)
 }

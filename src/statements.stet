@@ -1,5 +1,6 @@
 // An owner's statement explains the change in all of their plots together.
 part proofs/periods
+part proofs/retagging
 
 import time
 import server/backend { User }
@@ -92,6 +93,7 @@ fn change_in(id: Str, name: Str, history: [Survey], from_year: Int?) -> PlotChan
   // Surveys are in the order of their dates, so those that were counted are the first ones.
   prove if is_sound(history) { begins_after(history, skipped, from_year) }
   readings = retags.under_first_tags(history.map(survey => copy survey.readings))
+  proof refiled_history_is_unbroken(readings, history.map(survey => copy survey.readings))
   PlotChange {
     id,
     name,
@@ -199,7 +201,9 @@ spec fn covers(change: PlotChange, history: [Survey], from_year: Int?) -> Bool {
     begins_after(history, skipped, from_year)
       and change.old_date == history.get(skipped - 1)?.date
       and change.new_date == history.last()?.date
-      and change.bridge == bridge_after(readings, skipped)
+      and (any kept: List<Readings> {
+        retags.keeps_first_tags(kept, readings) and change.bridge == bridge_after(kept, skipped)
+      })
       and change.bridge.old_total == total_after(readings, skipped)
       and change.bridge.new_total == total_after(readings, history.size)
       and change.bridge.adds_up()
@@ -215,7 +219,7 @@ spec fn begins_after(history: [Survey], skipped: Int, from_year: Int?) -> Bool {
 }
 
 spec fn is_sound(history: [Survey]) -> Bool {
-  is_by_date(history) and is_unbroken(history.map(survey => copy survey.readings))
+  is_by_date(history) and is_linked(history.map(survey => copy survey.readings))
 }
 
 spec fn is_by_date(history: [Survey]) -> Bool {
@@ -227,6 +231,18 @@ spec fn total_after(history: [Readings], count: Int) -> CubicMeters {
 }
 
 // Each survey accounts for every tree that stood in the one before it.
+spec fn is_linked(history: [Readings]) -> Bool {
+  every i in 1..history.size {
+    matching.accounts_for(history[i - 1], history[i])
+      and matching.counts_once(history[i - 1], history[i])
+  }
+}
+
+// The same, where each tree has one tag throughout.
 spec fn is_unbroken(history: [Readings]) -> Bool {
-  every i in 1..history.size { matching.accounts_for(history[i - 1], history[i]) }
+  every i in 1..history.size {
+    every tag, reading in history[i - 1] {
+      if reading.finding is :standing(_) { history[i].has(tag) }
+    }
+  }
 }

@@ -6,7 +6,8 @@ import ./state { Survey }
 
 // Says of each line's tree whether it had been written off, and how.
 pub fn mark(past: [Survey], take matched: List<Line>) -> List<Line> {
-  claim result == (old matched).map(line => Line { ..line, written_off: latest(past, line.earlier_tag()) })
+  claim result
+    == (old matched).map(line => Line { ..line, written_off: latest(past, line.earlier_tag()) })
 
   for edit line in matched { line.written_off = latest(past, line.earlier_tag()) }
   matched

@@ -126,56 +126,78 @@ pub proof fn earlier_tag_is_never_new(history: [Readings], skipped: Size, tag: T
 // ## A period of one survey
 
 // The statement and the report are worked out separately, and agree on all seven figures.
-pub proof fn one_survey_is_its_report(history: [Readings], previous: Readings) {
-  require history.size > 0 and is_unbroken(history)
+pub proof fn one_survey_is_its_report(kept: [Readings], history: [Readings], previous: Readings) {
+  require history.size > 0 and is_linked(history) and retags.keeps_first_tags(kept, history)
   require if history.size == 1 {
-    previous.size == 0
+    previous.size == 0 and matching.counts_once(previous, history[0])
   } else {
     identical(previous, history[history.size - 2])
   }
 
-  require bridge_after(history, history.size - 1) returns _
+  require bridge_after(kept, history.size - 1) returns _
   require matching.restate(previous, history[history.size - 1]) returns _
-  claim bridge_after(history, history.size - 1)
+  claim bridge_after(kept, history.size - 1)
     == matching.restate(previous, history[history.size - 1])
 
   last = history.size - 1
+  refiled_history_is_unbroken(kept, history)
   (tags, matched) =
-    (tags_in(history[max(0, last - 1)..]), matching.match_tags(previous, history[last]))
+    (tags_in(kept[max(0, last - 1)..]), matching.match_tags(previous, history[last]))
   prove matching.accounts_for(previous, history[last])
+    and matching.counts_once(previous, history[last])
   prove every line in matched {
-    tags.has(line.tag) and tree_after(history, last, line.tag).changes == line.explain().changes
+    history[last].has(line.tag) and tags.has(retags.first_tag(history, line.tag))
+  }
+
+  prove every line in matched {
+    tree_after(kept, last, retags.first_tag(history, line.tag)).changes == line.explain().changes
+  } by {
+    line_is_its_tree(kept, history, previous, line)
+  }
+
+  prove retags.is_refiled(kept[last], history[last], history)
+  prove every first, _ in kept[last] {
+    any line in matched { retags.first_tag(history, line.tag) == first }
   }
 
   prove every tag in tags {
-    tree_after(history, last, tag).changes == Changes {} or any line in matched { line.tag == tag }
+    tree_after(kept, last, tag).changes == Changes {}
+      or any line in matched { retags.first_tag(history, line.tag) == tag }
   }
 
-  tags_sum_to_lines(history, last, tags, matched)
+  tags_sum_to_lines(kept, history, last, tags, matched)
 }
 
 // Tags that have no line change nothing, and the order of the rest doesn't matter.
-proof fn tags_sum_to_lines(history: [Readings], skipped: Size, tags: [Tag], matched: [Line]) {
-  require skipped <= history.size
-  require tags.all_distinct(tag => tag) and matched.all_distinct(line => line.tag)
+proof fn tags_sum_to_lines(
+  kept: [Readings],
+  history: [Readings],
+  skipped: Size,
+  tags: [Tag],
+  matched: [Line],
+) {
+  require skipped <= kept.size and tags.all_distinct(tag => tag)
+  require matched.all_distinct(line => retags.first_tag(history, line.tag))
   require every line in matched {
-    tags.has(line.tag) and tree_after(history, skipped, line.tag).changes == line.explain().changes
+    tags.has(retags.first_tag(history, line.tag))
+      and tree_after(kept, skipped, retags.first_tag(history, line.tag)).changes
+        == line.explain().changes
   }
 
   require every tag in tags {
-    tree_after(history, skipped, tag).changes == Changes {}
-      or any line in matched { line.tag == tag }
+    tree_after(kept, skipped, tag).changes == Changes {}
+      or any line in matched { retags.first_tag(history, line.tag) == tag }
   }
 
   claim have_same_changes(
-    tags.map(tag => tree_after(history, skipped, tag)),
+    tags.map(tag => tree_after(kept, skipped, tag)),
     matched.map(line => line.explain()),
   )
 
   if tags.size == 0 { return }
-  match matched.find_where(line => line.tag == tags[0]) {
-    some(at) => tags_sum_to_lines(history, skipped, tags[1..], matched.without(at))
-    none => tags_sum_to_lines(history, skipped, tags[1..], matched)
+  match matched.find_where(line => retags.first_tag(history, line.tag) == tags[0]) {
+    some(at) => tags_sum_to_lines(kept, history, skipped, tags[1..], matched.without(at))
+    none => tags_sum_to_lines(kept, history, skipped, tags[1..], matched)
   }
 }
 
