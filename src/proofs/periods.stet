@@ -160,11 +160,6 @@ pub proof fn one_survey_is_its_report(kept: [Readings], history: [Readings], pre
     any line in matched { retags.first_tag(history, line.tag) == first }
   }
 
-  prove every tag in tags {
-    tree_after(kept, last, tag).changes == Changes {}
-      or any line in matched { retags.first_tag(history, line.tag) == tag }
-  }
-
   tags_sum_to_lines(kept, history, last, tags, matched)
 }
 

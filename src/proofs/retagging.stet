@@ -16,7 +16,6 @@ pub proof fn tag_means_one_tree(history: [Readings], i: Size, tag: Tag) {
 
   last = history.size - 1
   if i == last { return }
-  prove objections.fits(history[..last], history[last])
   tag_means_one_tree(history[..last], i, tag)
 }
 
@@ -26,8 +25,6 @@ pub proof fn no_tree_is_counted_twice(history: [Readings]) {
   claim retags.has_each_tree_once(history[history.size - 1], history)
 
   last = history.size - 1
-  prove objections.fits(history[..last], history[last])
-  prove every tag, _ in history[last] { not retags.was_replaced(history, tag) }
   prove every tag, _ in history[last] {
     every other, _ in history[last] {
       other == tag or retags.first_tag(history, other) != retags.first_tag(history, tag)
@@ -45,7 +42,8 @@ proof fn current_tags_differ(history: [Readings], one: Tag, other: Tag) {
 
   if history.size == 0 or one == other { return }
   last = history.size - 1
-  prove objections.fits(history[..last], history[last])
+
+  // The last survey took neither tag from its tree, so they had two different tags before it too.
   prove not retags.replaces(history[last], one) and not retags.replaces(history[last], other)
   current_tags_differ(
     history[..last],
@@ -75,7 +73,6 @@ pub proof fn earlier_tree_is_never_new(
   prove every i in skipped..history.size {
     if kept[i].has(first) { as_corrected(kept, i - 1, first) > 0 }
   } by {
-    prove was_used(history[..i], first)
     used_tree_had_a_volume(kept, history, i, first)
   }
 }
@@ -111,7 +108,6 @@ proof fn first_tag_was_used(history: [Readings], tag: Tag) {
 
   if history.size == 0 { return }
   last = history.size - 1
-  prove objections.fits(history[..last], history[last])
   first_tag_was_used(history[..last], history[last].get(tag)?.former_tag else tag)
 }
 
@@ -216,7 +212,6 @@ proof fn line_is_its_tree(kept: [Readings], history: [Readings], previous: Readi
   prove retags.is_refiled(kept[last], history[last], history)
   prove first == retags.first_tag(history[..last], line.earlier_tag())
   prove kept[last].get(first)?.finding == line.reading?.finding
-  prove kept[last].get(first)?.correction == line.reading?.correction
   if last > 0 {
     prove retags.is_refiled(kept[last - 1], previous, history[..last])
     prove every tag, reading in history[last] {
