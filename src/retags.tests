@@ -11,6 +11,7 @@ import ./people
 import ./plots
 import ./reports
 import ./review
+import ./statements
 
 with scenarios
 
@@ -242,5 +243,50 @@ test "every tree of a full plot can be retagged at once" {
     publish_survey(site.chief, id)
     expect site.ann.send(Server.reports.survey(site.ridge, 2)).bridge
       == Bridge { old_total: 2_000, changes: Changes { growth: 200 }, new_total: 2_200 }
+  })
+}
+
+// ## A whole plot
+
+test "200 trees that all live show no death and no new trees, though twenty tags are lost" {
+  play(() => {
+    site = new_forest()
+    var tags = List.filled_by(200, tree => "{tree}")
+    for number in 0..3 {
+      var rows = Text(heading)
+      for tree, edit tag in tags {
+        // Trees 0 to 9 lose their tags before the second survey, and 5 to 14 before the third.
+        is_lost = number > 0 and 0 <= tree - 5 * (number - 1) < 10
+        former = if is_lost { replace(edit tag, "{1_000 * number + tree}") } else { "" }
+        rows.add("\n{tag},{tree + 1}.{number},,{former}")
+      }
+
+      id = start_survey(site.crew, site.ridge, "{2010 + 5 * number}-06-01")
+      site.crew.send(Server.fieldwork.record_many(id, rows))
+      publish_survey(site.chief, id)
+    }
+
+    expect site.ann.send(Server.statements.of(none, 2015)).bridge
+      == Bridge { old_total: 20_100, changes: Changes { growth: 40 }, new_total: 20_140 }
+    expect site.ann.send(Server.reports.surveys(site.ridge))[1..].map(it => it.bridge.changes)
+      == [Changes { growth: 20 }, Changes { growth: 20 }]
+  })
+}
+
+test "a published retagging of the wrong tree is put right by corrections, under unused tags" {
+  play(() => {
+    (site, second) = two_trees()
+    record(site.crew, second, "18", :dead)
+    record(site.crew, second, "501", :standing(9), formerly: "17")
+    publish_survey(site.chief, second)
+    id = start_survey(site.crew, site.ridge, "2020-06-01")
+    record(site.crew, id, "501", :struck_off("It wasn't tree 17"))
+    expect record(site.crew, id, "17", :standing(5.6), corrected_to: 5.3) fails e
+      and e.message == "Tree 17 has been retagged as 501."
+    record(site.crew, id, "601", :standing(5.6), corrected_to: 5.3)
+    record(site.crew, id, "602", :standing(9.1), corrected_to: 9)
+    publish_survey(site.chief, id)
+    expect site.ann.send(Server.statements.of(none, 2015)).bridge.changes
+      == Changes { corrections: 9.3, growth: 0.4, death: -2 }
   })
 }
