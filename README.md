@@ -2,16 +2,18 @@
 
 A forest survey book that explains each change in an owner's timber volume as growth, death, harvest, new trees or corrected measurements.
 
-- The **survey crew** records each tagged tree, one at a time or from a spreadsheet. Tags are matched with the previous survey, missing and shrinking trees are flagged, and old mistakes are corrected with a reason.
+- The **survey crew** records each tagged tree, one at a time or from a spreadsheet. Tags are matched with the previous survey, missing and shrinking trees are flagged, and old mistakes are corrected with a reason. A tree that has lost its tag gets a new one, and keeps its history.
 - A **chief forester** keeps the plots and the accounts, and publishes a survey or sends it back.
 - An **owner** sees a chart from the old total to the new, for all of their plots or for one, and can follow it down to a single tree.
 
 ## Limits
 - The book can't know whether a mistake goes further back than the survey that was corrected. A figure that nobody corrected is taken as right.
 - Striking a tree off voids its earlier figures, right or wrong. So if it was wrongly struck off and is brought back, a period that includes the striking off shows its earlier growth as a correction. A tree that was wrongly dead or harvested keeps its growth.
+- A published retagging can't be undone. If it joined the wrong trees, the crew strikes that tree off, and enters the real ones as overlooked, under unused tags.
 - An import reads each volume from the second column, in cubic meters, and the species from the third. If the file starts with a heading row, whose first heading is “Tag”, nothing is recorded unless both of these hold, in any case of letters:
   - The second heading is “Vol” or “Volume” alone, or contains “vol” and ends in “(m³)” or “(m3)”.
   - The third is absent or blank, or contains “species”.
+- An import only retags trees if it has a heading row, with “Former tag” over its fourth column or a later one.
 - A column with no heading can't be checked. So in a file with no heading row, a diameter or cubic feet in the second column is taken for cubic meters. Whatever is in a third column with no heading is taken for the species.
 - An import only knows a row of totals by a few English words.
 - A typed volume is read in the browser's language, and refused if that makes it ambiguous. In German, 4,255 and 4.255 could each be thousands, so add a zero and type 4,2550. Two decimals, as in 4,25, need nothing more, and nor does an import.
@@ -27,7 +29,8 @@ Open http://127.0.0.1:8081 and sign in as that first chief forester. Invite an o
 The proofs stop at what the server saves and replies. They trust Stet's store and its sign-in, and say nothing of a call that panics.
 
 **For every mutation,** including any that's added later (src/state.stet):
-- No survey is published unless it accounts for every tree that stood in the previous one.
+- No survey is published unless it accounts for every tree that stood in the previous one, under its tag or a new one.
+- None is published with two entries for one former tag, with an entry for both a former tag and its new one, or with a new tag that the previous survey had. That holds because each publication checks it.
 - A published survey is never changed or removed, and a plot's surveys are numbered from 1 with no gap.
 - Only a chief forester changes a plot, or publishes, discards or sends back a survey. Only foresters change one that's under way.
 - A survey that's handed in keeps its entries and its date. Every change to one that's under way raises its revision.
@@ -40,14 +43,20 @@ The proofs stop at what the server saves and replies. They trust Stet's store an
 - A period of one survey has the same totals and changes as that survey's report.
 
 **For each tree** (share/lines.stet, src/matching.stet, src/objections.stet, src/write_offs.stet and src/proofs/periods.stet):
-- It's counted once, and only ever compared with the tree that had its tag.
+- It's counted once, and only ever compared with the tree that had its tag, or its former tag if it names one.
 - Its five changes, in a survey or over a period, are as NOTES.md gives them. So growth runs between corrected volumes, only a dead tree is a death, only a felled one is a harvest, and one that ends struck off is only a correction.
 - Over any run of surveys, a plot shows the same growth however wrong a tree's published volume was, once the next survey has given the right one. That includes a tree that was wrongly entered as dead or harvested, or wrongly struck off before the period, but not one that was wrongly struck off within it.
 - Over a period in which a tree was struck off, a plot shows the same growth whatever volumes were published for that tree before then.
 - A tree that was overlooked never counts as new, in a survey or over a period. Nor does one that's struck off in the period and brought back.
-- The check on the crew's entries refuses a tag that was written off, unless it comes back as a correction. It has no objection to an uncorrected finding for a standing tree, or to an unused tag on a new one.
+- The check on the crew's entries refuses a tag that was written off, unless it comes back as a correction. Apart from the rules on retagging, it has no objection to an uncorrected finding for a standing tree, or to an unused tag on a new one.
 - The sheet, a report and its history mark it as brought back just if its latest earlier entry was dead, harvested or struck off, and say which. The words that the page makes of that are only tested.
-- It's flagged as missing just if it stood last time and has no entry, and as shrinking just if it lowers growth.
+- It's flagged as missing just if it stood last time and has no entry under either tag, and as shrinking just if it lowers growth.
+
+**For retagging** (src/retags.stet, src/objections.stet and src/proofs/retagging.stet):
+- A period's figures are worked out from the surveys as they would be had each tree kept its first tag, so all that's said above of a period holds through any retagging. A report's seven figures are the same as they would be then.
+- The check on entries refuses a set of them just if one breaks a rule on retagging in NOTES.md, or fails the other checks under its former tag. So the order of an import's rows doesn't decide whether it passes. Which refusal is given, and its words, are only tested.
+- In surveys that passed that check, a tag only ever means one tree, no two entries of a survey are of one tree, and a tree that had any tag before a period isn't new in it. That a survey passes is checked as it's published.
+- A tree's history has no other tree's entries.
 
 **For who sees what** (src/access.stet and src/privacy.stet):
 - An owner can open their own plots, their own statement and those plots' published surveys, and nobody else's. A forester can open everyone's.
@@ -56,12 +65,12 @@ The proofs stop at what the server saves and replies. They trust Stet's store an
 **For working together** (src/fieldwork.stet and src/review.stet):
 - What's published is the revision that the chief forester's request names, and the sheet's figures are of the revision that it names.
 - An entry only replaces the one that its maker saw, and changes no other tree's in that survey. An import replaces none.
-- A typed entry is saved as it was entered, except that a blank species may be filled in for a tree that's brought back. That it's filled in, and with which species, is only tested.
+- A typed entry is saved as it was entered, except that its former tag is read as any tag is, and a blank species may be filled in for a tree that's brought back or retagged. That it's filled in, and with which species, is only tested.
 
 ## What's checked or only tested
-Each save is checked, though it isn't proved, for these: a plot has one survey under way, a plot with surveys isn't removed, only a chief forester sets someone else's name, and a published survey's date, tags and corrections fit the earlier ones. The proofs about statements rely on that check of dates.
+Each save is checked, though it isn't proved, for these: a plot has one survey under way, a plot with surveys isn't removed, only a chief forester sets someone else's name, and a published survey's date, tags and corrections fit the earlier ones. The proofs about statements rely on that check of dates. Each statement also checks that no survey has a tree twice under its first tag.
 
-The server won't start on an older release's data if a plot's surveys have a gap, are out of date order or have a tree missing. It doesn't look again at data from a release that had this same check.
+The server won't start on an older release's data if a plot's surveys have a gap, are out of date order or have a tree missing or counted twice. It doesn't look again at data from a release that had this same check. A release from before retagging can't open data that has a former tag, so going back to one takes a backup.
 
 The rest is only tested. That includes:
 - that a valid entry, import or publication is accepted, and that both ways of recording go through the check on entries
@@ -71,9 +80,9 @@ The rest is only tested. That includes:
 - accounts and roles, races, crashes, and all that the page draws or sends.
 
 ## The code
-share/ has what the server and the page both know about trees. src/ is the server, src/proofs/ has the proofs about periods, and src/scenes/ has the tests that use the page. site/src/ is the page, with a file for each screen.
+share/ has what the server and the page both know about trees. src/ is the server, src/proofs/ has the proofs about periods and retagging, and src/scenes/ has the tests that use the page. site/src/ is the page, with a file for each screen.
 
-Its tables, dialogs, menus, tabs, toasts, species suggestions and file button are Stet's. Three parts were left:
+Its tables, dialogs, menus, tabs, toasts, suggestions of species and tags, and file button are Stet's. Three parts were left:
 - data_table's grid, since crews work on phones, and a correction needs its volume and its reason entered together.
 - The upload queue, since an imported file is read in the page, to be checked before it's sent.
 - The searchable select for a plot's owner, since the browser's own select serves an office's few dozen.
