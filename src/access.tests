@@ -148,13 +148,15 @@ fn take_every_step(chief: TestClient, crew: TestClient, plot_id: Str, name: Str)
   first = start_survey(crew, plot_id, "2020-06-01")
 
   // A list of surveys has only figures, so a leak of it is known by a volume that's this owner's.
-  crew.send(Server.fieldwork.record_many(first, "1,1\n2,1{name.size}34.567\n3,1"))
+  crew.send(Server.fieldwork.record_many(first, "1,1\n2,1{name.size}34.567\n3,1\n4,1"))
   crew.send(Server.review.hand_in(seen_now(crew, first)))
   chief.send(Server.review.send_back(seen_now(chief, first), "Check for {name}"))
   _ = chief.send(Server.review.publish(seen_now(chief, first), "Remarks for {name}"))
   second = start_survey(chief, plot_id, "2025-06-01")
+  _ = chief.send(Server.fieldwork.set_date(second, Edit.of(day("2025-06-01"), day("2025-06-02"))))
   record(chief, second, "1", :dead, corrected_to: 2)
   record(chief, second, "2", :harvested)
+  record(chief, second, "5", :standing(1), formerly: "4")
 
   // Each kind of finding is both entered and replaced.
   struck_off = Finding.struck_off("Not in {name} wood")
