@@ -1,7 +1,7 @@
 # Notes
 
 ## Open questions
-None.
+- **Is “Rounding” the right way to keep a statement adding up?** Figures that are each rounded to the nearest tenth often don't: a tree that grows from 1.040 to 1.080 would read old 1.0, growth 0.0, new 1.1. The ticket on one decimal has no such case, and doesn't lift the rule that the listed changes lead exactly to the new total. So just where that happens, the statement also lists “Rounding +0.1”. The other ways are to show three decimals there, to move a figure off its nearest tenth, or to let the rule go for what's shown.
 
 ## Rules that must always hold
 Who may see and do what:
@@ -13,7 +13,8 @@ Who may see and do what:
 - A visitor who hasn't signed in sees nothing.
 
 The book:
-- Over any period, the old total plus the listed changes equals the new total exactly, and both totals are as published.
+- Over any period, the old total plus the listed changes equals the new total exactly, and both totals are as published. The figures that a statement shows add up too, with any “Rounding” that it lists.
+- Rounding is only for show, and changes no saved volume, report or download. An old or new total on a statement is the published total, to the nearest tenth.
 - Over any period, a corrected mistake never counts as growth: however wrong the figure was, the owner sees the same growth. The one exception is a tree that was wrongly struck off in the period, whose earlier growth shows as a correction.
 - Whatever volumes were published for a tree before it was struck off, the owner sees the same growth over a period that includes the striking off.
 - A tree that was overlooked never counts as a new one.
@@ -56,6 +57,13 @@ The book:
 - A report credits everyone who made an entry or ran an import, even if none of theirs was kept.
 - A click outside a dialog doesn't close it. Cancel and Escape do, and discard what was typed.
 - An owner's plots have different names. An invitation can't be withdrawn from someone who has a plot.
+
+A statement's figures:
+- The four figures at the top, the chart's amounts and “Plot by plot” always have one decimal, for any period and whoever opens it. Every other screen has three, and so does the download.
+- Each is rounded from its exact value to the nearest tenth, with halves going away from zero. So the plots' rows may not sum to the chart, nor the chart's causes to “Change in the forest”.
+- A change that rounds to zero is “0.0”, with no sign. A dash in the table means exactly zero.
+- The chart's bars and scale, and the table's sorting, go by the exact volumes.
+- If the rounded figures at the top, on the chart or in a plot's row don't lead to their new total, the difference is listed just before it, as “Rounding”. Each of those has its own. It has no bar, and the table only has that column if a row needs it.
 
 Retagging:
 - An entry may name a **former tag**, which is read like any tag. It's then the same tree, and is checked, flagged and counted just as it would be under that tag. So it counts once toward the 2,000, and a tree that was written off can come back under a new tag, with a correction.
