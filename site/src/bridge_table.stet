@@ -3,13 +3,14 @@ import fields
 import extra/data_table
 import ../../share/bridge { Bridge, Cause }
 import ./amounts { Change }
+import ./rounding { Precision }
 
 // A row leads to a plot, or with a `number`, to that survey of it.
 pub data Row { plot_id: Text, number: Int? = none, title: Text, note: Text, bridge: Bridge }
 
 pub Row is fields.Fields
 
-pub view BridgeTable(rows: List<Row>, label: Str, heading: Str) {
+pub view BridgeTable(rows: List<Row>, label: Str, heading: Str, precision: Precision = :liter) {
   live columns = columns_for(heading)
   live table = data_table.table(rows, row => "{row.plot_id} {row.number else 0}", @columns)
 
@@ -17,10 +18,10 @@ pub view BridgeTable(rows: List<Row>, label: Str, heading: Str) {
     view cell(row, field) {
       match field {
         "title" => <Title row={row}/>
-        "bridge.old_total" => "{amounts.plain(row.bridge.old_total)}"
-        "bridge.new_total" => <strong>{amounts.plain(row.bridge.new_total)}</strong>
+        "bridge.old_total" => "{amounts.plain(row.bridge.old_total, precision)}"
+        "bridge.new_total" => <strong>{amounts.plain(row.bridge.new_total, precision)}</strong>
         else => if Cause.from_name(field.cut_last('.').1 else "") is some(cause) {
-          <Change amount={row.bridge.changes.due_to(cause)}/>
+          <Change amount={row.bridge.changes.due_to(cause)} precision={precision}/>
         }
       }
     }

@@ -2,25 +2,26 @@
 import locale
 import ../../share/bridge { Bridge }
 import ./amounts
+import ./rounding { Precision }
 import ./waterfall { Bar }
 
-pub view Headline(whole: Bridge) {
+pub view Headline(whole: Bridge, precision: Precision = :liter) {
   live real_change = whole.new_total - whole.old_total - whole.changes.corrections
 
   <dl class="stats">
-    <div><dt>"Reported before"</dt><dd>"{amounts.plain(whole.old_total)} m³"</dd></div>
+    <div><dt>"Reported before"</dt><dd>"{amounts.plain(whole.old_total, precision)} m³"</dd></div>
     <div>
-      <dt>"Mistakes corrected"</dt><dd>"{amounts.signed(whole.changes.corrections)} m³"</dd>
+      <dt>"Mistakes corrected"</dt><dd>"{amounts.signed(whole.changes.corrections, precision)} m³"</dd>
     </div>
     <div>
-      <dt>"Change in the forest"</dt><dd>"{amounts.signed(@real_change)} m³"</dd>
+      <dt>"Change in the forest"</dt><dd>"{amounts.signed(@real_change, precision)} m³"</dd>
     </div>
-    <div><dt>"Standing timber"</dt><dd>"{amounts.plain(whole.new_total)} m³"</dd></div>
+    <div><dt>"Standing timber"</dt><dd>"{amounts.plain(whole.new_total, precision)} m³"</dd></div>
   </dl>
 }
 
 // `old_note` and `new_note` say when each total is from.
-pub view Chart(whole: Bridge, old_note: Str, new_note: Str) {
+pub view Chart(whole: Bridge, old_note: Str, new_note: Str, precision: Precision = :liter) {
   live chart = waterfall.lay_out(whole)
 
   <figure class="card chart" class.cut-short={@chart.floor > 0}>
@@ -33,9 +34,9 @@ pub view Chart(whole: Bridge, old_note: Str, new_note: Str) {
       <ol aria-label="From the old total to the new, in cubic meters">
         for i, bar in @chart.bars key i {
           match bar.cause {
-            some(cause) => <Step bar={bar} label={cause.label} note={cause.meaning}/>
-            none if i == 0 => <Step bar={bar} label="Old total" note={old_note}/>
-            none => <Step bar={bar} label="New total" note={new_note}/>
+            some(cause) => <Step bar={bar} label={cause.label} note={cause.meaning} precision={precision}/>
+            none if i == 0 => <Step bar={bar} label="Old total" note={old_note} precision={precision}/>
+            none => <Step bar={bar} label="New total" note={new_note} precision={precision}/>
           }
         }
       </ol>
@@ -49,7 +50,7 @@ pub view Chart(whole: Bridge, old_note: Str, new_note: Str) {
   </figure>
 }
 
-view Step(bar: Bar, label: Str, note: Str) {
+view Step(bar: Bar, label: Str, note: Str, precision: Precision) {
   <li
     class={if bar.cause is some(cause) { "cause-{cause.name}" } else { "total" }}
     style.--low="{min(bar.start, bar.end)}%"
@@ -61,9 +62,9 @@ view Step(bar: Bar, label: Str, note: Str) {
       <div class="bar" class.nothing={bar.amount == 0}></div>
       <span class="amount">
         if bar.cause is none {
-          "{amounts.plain(bar.amount)}"
+          "{amounts.plain(bar.amount, precision)}"
         } else {
-          "{amounts.signed(bar.amount)}"
+          "{amounts.signed(bar.amount, precision)}"
         }
       </span>
     </div>

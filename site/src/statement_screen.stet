@@ -4,6 +4,10 @@ import ../../src/statements { PlotChange, Statement }
 import ./bridge_table { BridgeTable }
 import ./chart { Chart, Headline }
 import ./layout { Shell }
+import ./rounding { Precision }
+
+// No crew can measure a forest to the liter, and nobody checks a single tree here.
+const precision = Precision.tenth
 
 view OwnerScreen(id: Text, edit from: Int? = none) at "/owners/{id}" in Shell {
   live statement = await Server.statements.of(id, @from)
@@ -34,7 +38,7 @@ pub view StatementView(title: Str, statement: Statement, edit from: Int?) {
   if statement.years.is_empty() {
     <p class="empty">"The chart will be here once a survey has been published."</p>
   } else {
-    <Headline whole={statement.bridge}/>
+    <Headline whole={statement.bridge} precision={precision}/>
     <Chart
       whole={statement.bridge}
       old_note={
@@ -45,6 +49,7 @@ pub view StatementView(title: Str, statement: Statement, edit from: Int?) {
         }
       }
       new_note="At each plot's latest survey."
+      precision={precision}
     />
     if @from is not none {
       <p class="muted">
@@ -59,7 +64,7 @@ pub view StatementView(title: Str, statement: Statement, edit from: Int?) {
   }
   <section>
     <h2>"Plot by plot"</h2>
-    <BridgeTable rows={rows_of(statement)} label="Plots" heading="Plot"/>
+    <BridgeTable rows={rows_of(statement)} label="Plots" heading="Plot" precision={precision}/>
   </section>
 }
 

@@ -44,8 +44,7 @@ test "an oak that was reported as harvested is brought back" {
 
     tab.visit("/")
     tab.type("Period", "2015")
-    expect tab.texts(css(".amount"))
-      == ["5.000", "0.000", "+0.600", "0.000", "0.000", "0.000", "5.600"]
+    expect tab.texts(css(".amount")) == ["5.0", "0.0", "+0.6", "0.0", "0.0", "0.0", "5.6"]
   })
 }
 

@@ -45,6 +45,6 @@ test "the crew goes from the list to a plot's surveys, and on to its owner's sta
     expect tab.texts(css(".total small")) == ["Jun 1, 2020", "Jun 1, 2025"]
     expect not tab.is_visible("Edit plot")
     tab.click("ann")
-    expect tab.is_visible("ann's timber") and tab.is_visible("27.475 m³")
+    expect tab.is_visible("ann's timber") and tab.is_visible("27.5 m³")
   })
 }

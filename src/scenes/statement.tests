@@ -11,16 +11,15 @@ test "an owner's chart leads from the old total to the new, once that's publishe
     site = surveyed_forest()
     id = open_second_survey(site)
     tab = site.ann.open_tab("/")
-    expect tab.texts(css(".amount"))
-      == ["0.000", "0.000", "0.000", "+30.000", "0.000", "0.000", "30.000"]
+    expect tab.texts(css(".amount")) == ["0.0", "0.0", "0.0", "+30.0", "0.0", "0.0", "30.0"]
     expect tab.has_text(css(".alert"), "the first survey of Ridge")
 
     publish_survey(site.chief, id)
-    figures: List<Text> = ["30.000", "+3.500", "+0.850", "+0.125", "−2.000", "−5.000", "27.475"]
+    figures: List<Text> = ["30.0", "+3.5", "+0.9", "+0.1", "−2.0", "−5.0", "27.5"]
     expect becomes_true(15s, () => tab.texts(css(".amount")) == figures)
     expect tab.texts(css(".name strong"))
       == ["Old total", "Corrections", "Growth", "New trees", "Death", "Harvest", "New total"]
-    expect tab.texts(css(".stats dd")) == ["30.000 m³", "+3.500 m³", "−6.025 m³", "27.475 m³"]
+    expect tab.texts(css(".stats dd")) == ["30.0 m³", "+3.5 m³", "−6.0 m³", "27.5 m³"]
     expect tab.texts(css("tbody td"))[1..] == figures
     expect tab.is_visible("Jun 1, 2020 to Jun 1, 2025") and tab.count(css(".alert")) == 0
 
@@ -34,9 +33,9 @@ test "an owner's chart leads from the old total to the new, once that's publishe
     expect harvest.contains("--low: 28.95") and harvest.contains("--size: 41.66")
 
     tab.type("Period", "2020")
-    from_2020: List<Text> = ["0.000", "+2.000", "+0.850", "+31.625", "−2.000", "−5.000", "27.475"]
+    from_2020: List<Text> = ["0.0", "+2.0", "+0.9", "+31.6", "−2.0", "−5.0", "27.5"]
     expect tab.texts(css(".amount")) == from_2020
-    expect tab.texts(css(".stats dd")) == ["0.000 m³", "+2.000 m³", "+25.475 m³", "27.475 m³"]
+    expect tab.texts(css(".stats dd")) == ["0.0 m³", "+2.0 m³", "+25.5 m³", "27.5 m³"]
     expect tab.texts(css("tbody td"))[1..] == from_2020
     tab.type("Period", "")
     expect tab.texts(css(".amount")) == figures
