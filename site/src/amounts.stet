@@ -1,10 +1,28 @@
 // How volumes are written. Every decimal of the precision is shown, so that figures line up.
+import browser
 import locale
+import messages { Decimals }
 import ../../share/trees { CubicMeters }
 import ./rounding { Precision }
 
+var browser_language = navigator.language
+
 pub fn plain(amount: CubicMeters, precision: Precision = :liter) -> Text {
-  locale.number(precision.round(amount), decimals: precision.decimals)
+  written(precision.round(amount), precision, decimals: precision.decimals)
+}
+
+// A mark on a chart's scale is never rounded, but is in the same language as the chart's amounts.
+pub fn on_scale(amount: CubicMeters, precision: Precision) -> Text { written(amount, precision) }
+
+// A statement's tenths are in the browser's language. `locale` can't do that, since it only follows
+// the browser among the kinds of English, which is the page's language.
+fn written(amount: CubicMeters, precision: Precision, decimals: Decimals? = none) -> Text {
+  if precision is :liter { return locale.number(amount, decimals: decimals) }
+
+  // A few browsers name their language with a tag that isn't valid.
+  format = NumberFormat(@browser_language, minimum_fraction_digits: decimals else 0)
+    catch _ { return locale.number(amount, decimals: decimals) }
+  format.format(F64(amount))
 }
 
 // A change that rounds to zero has no sign.

@@ -1,5 +1,4 @@
 // The chart that leads from an old total to a new one, and the figures that sum it up.
-import locale
 import ../../share/bridge { Bridge }
 import ./amounts
 import ./rounding { Precision }
@@ -28,7 +27,7 @@ pub view Chart(whole: Bridge, old_note: Str, new_note: Str, precision: Precision
     <div class="drawing">
       <div class="scale" aria-hidden="true">
         for i, tick in @chart.ticks key i {
-          <div style.bottom="{tick.place}%"><span>{locale.number(tick.amount)}</span></div>
+          <div style.bottom="{tick.place}%"><span>{amounts.on_scale(tick.amount, precision)}</span></div>
         }
       </div>
       <ol aria-label="From the old total to the new, in cubic meters">
@@ -44,7 +43,7 @@ pub view Chart(whole: Bridge, old_note: Str, new_note: Str, precision: Precision
     <figcaption class="muted">
       "Volumes are in cubic meters."
       if @chart.floor > 0 {
-        " The scale starts at {locale.number(@chart.floor)}, so that small changes show."
+        " The scale starts at {amounts.on_scale(@chart.floor, precision)}, so that small changes show."
       }
     </figcaption>
   </figure>

@@ -65,11 +65,13 @@ test "the one decimal is in the browser's language" {
   play(() => {
     _ = forest_of(thinned).ann.open_tab("/", browser: "german")
     tab = open_blank_tab("german")
-    tab.set_language("en-DE")
+    tab.set_language(each("de", "de-DE", "en-DE"))
     tab.visit("/")
     expect headline(tab) == "1.234,5 m³|0,0 m³|−4,1 m³|1.230,4 m³"
     expect chart(tab) == "1.234,5|0,0|+30,0|0,0|0,0|−34,1|1.230,4"
     expect rows(tab) == ["1.234,5|–|+30,0|–|–|−34,1|1.230,4"]
+    expect tab.texts(css(".scale span"))[..2] == ["1.210", "1.220"]
+    expect tab.has_text(css("figcaption"), "The scale starts at 1.210,")
   })
 }
 
