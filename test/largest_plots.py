@@ -72,6 +72,13 @@ def check():
     assert Decimal(bridge["old_total"]) == old_total, bridge
     assert Decimal(bridge["changes"]["growth"]) == growth, bridge
     assert Decimal(bridge["new_total"]) == old_total + growth, bridge
+
+    # The server draws a visit's first screen, which scenes leave out. It has no browser to ask.
+    visit = urllib.request.Request(f"{URL}/owners/{owner_id}", headers={"Accept": "text/html"})
+    browser.open(visit, timeout=30).read()
+    with open("server.log") as log:
+        assert "panic" not in log.read().lower(), "Drawing the statement panicked."
+
     for export, seconds in slowest.items():
         print(f"{export}: {seconds * 1000:.0f} ms at worst")
 

@@ -5,7 +5,10 @@ import messages { Decimals }
 import ../../share/trees { CubicMeters }
 import ./rounding { Precision }
 
-var browser_language = navigator.language
+// This is none while the server draws a visit's first screen, since it has no browser to ask.
+var browser_language: Text? = none
+
+task read_language { @browser_language = navigator.language }
 
 pub fn plain(amount: CubicMeters, precision: Precision = :liter) -> Text {
   written(precision.round(amount), precision, decimals: precision.decimals)
@@ -18,10 +21,13 @@ pub fn on_scale(amount: CubicMeters, precision: Precision) -> Text { written(amo
 // the browser among the kinds of English, which is the page's language.
 fn written(amount: CubicMeters, precision: Precision, decimals: Decimals? = none) -> Text {
   if precision is :liter { return locale.number(amount, decimals: decimals) }
+  language = @browser_language else return locale.number(amount, decimals: decimals)
 
   // A few browsers name their language with a tag that isn't valid.
-  format = NumberFormat(@browser_language, minimum_fraction_digits: decimals else 0)
-    catch _ { return locale.number(amount, decimals: decimals) }
+  format = NumberFormat(language, minimum_fraction_digits: decimals else 0) catch _ {
+    return locale.number(amount, decimals: decimals)
+  }
+
   format.format(F64(amount))
 }
 
