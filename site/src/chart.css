@@ -18,7 +18,7 @@ figcaption { font-size: 0.8125rem }
   color: var(--muted-foreground);
 }
 
-ol { display: grid; grid-template-columns: repeat(7, 1fr); margin: 0; padding: 0; list-style: none }
+ol { display: grid; grid: auto / auto-flow 1fr; margin: 0; padding: 0; list-style: none }
 li { display: flex; flex-direction: column; min-width: 0; margin: 0; text-align: center }
 .total { --cause: light-dark(#55605a, #98a39c) }
 .name { display: grid; gap: 0.125rem; padding: 0.75rem 0.5rem 0; line-height: 1.3 }
@@ -55,7 +55,7 @@ li:not(:last-child) .track::before {
   .chart { --height: 2.5rem; --upward: to right }
   .drawing { margin-top: 0; padding: 0 }
   .scale, .name small { display: none }
-  ol { grid-template-columns: 1fr }
+  ol { grid: auto-flow / 1fr }
   li { flex-direction: row; align-items: center; padding-right: 4.75rem; text-align: start }
   .name { width: 6rem; padding: 0; font-size: 0.875rem }
   .track { order: 0; flex: 1 }

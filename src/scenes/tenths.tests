@@ -148,3 +148,57 @@ test "the plots aren't rounded first" {
     expect rows(tab) == ["1.0|–|0.0|–|–|–|1.0", "1.0|–|0.0|–|–|–|1.0"]
   })
 }
+
+test "where the rounded figures don't lead to the new total, the difference is listed" {
+  play(() => {
+    site = forest_of([Tree { before: 1.04, after: :standing(1.08) }])
+    tab = site.ann.open_tab("/?from=2010")
+    expect chart(tab) == "0.0|0.0|0.0|+1.0|0.0|0.0|+0.1|1.1"
+    expect rows(tab) == ["0.0|–|0.0|+1.0|–|–|+0.1|1.1"]
+
+    // The figures at the top have just two changes, and those add up as they are.
+    expect headline(tab) == "0.0 m³|0.0 m³|+1.1 m³|1.1 m³"
+    tab.type("Period", "")
+    expect headline(tab) == "1.0 m³|0.0 m³|0.0 m³|+0.1 m³|1.1 m³"
+    expect chart(tab) == "1.0|0.0|0.0|0.0|0.0|0.0|+0.1|1.1"
+    expect rows(tab) == ["1.0|–|0.0|–|–|–|+0.1|1.1"]
+    expect tab.texts(css(".stats dt"))[3..] == ["Rounding", "Standing timber"]
+    expect tab.texts(css(".name strong"))[6..] == ["Rounding", "New total"]
+    expect tab.texts(css("thead th"))[7..] == ["Rounding", "New total"]
+    expect tab.count(css(".bar")) == 7
+
+    tab.click("Ridge")
+    expect chart(tab) == "1.040|0.000|+0.040|0.000|0.000|0.000|1.080"
+    expect not tab.has_text(css("main"), "Rounding")
+  })
+}
+
+test "each plot has its own rounding, and the column comes and goes with the period" {
+  play(() => {
+    site = forest_of([Tree { before: 1.05, after: :standing(1.1) }])
+    survey_twice(site, add_plot(site.chief, "Vale", site.ann_id), misread)
+    third = start_survey(site.crew, site.ridge, "2020-06-01")
+    record(site.crew, third, "1", :standing(1.3))
+    publish_survey(site.chief, third)
+    tab = site.ann.open_tab("/")
+    for _ in 0..2 {
+      expect rows(tab) == ["1.1|–|+0.2|–|–|–|1.3", "54.0|−48.6|+0.5|–|–|–|5.9"]
+      expect not tab.has_text(css("main"), "Rounding")
+      tab.type("Period", "2015")
+      expect rows(tab) == ["1.1|–|+0.3|–|–|–|−0.1|1.3", "54.0|−48.6|+0.5|–|–|–|–|5.9"]
+      expect chart(tab) == "55.1|−48.6|+0.8|0.0|0.0|0.0|−0.1|7.2"
+      tab.type("Period", "")
+    }
+  })
+}
+
+test "however wrong a corrected figure was, rounding shows the same growth" {
+  play(() => {
+    before: Volume = each(1.001, 1.04, 1.05, 10.449)
+    corrected_to: Volume? = if before == 1.04 { none } else { 1.04 }
+    site = forest_of([Tree { before, after: :standing(1.08), corrected_to }])
+    tab = site.ann.open_tab("/")
+    expect tab.texts(css(".cause-growth .amount")) == ["0.0"]
+    expect tab.texts(css(".stats dd"))[2] == "0.0 m³"
+  })
+}
