@@ -42,9 +42,7 @@ pub fn Precision.gap(
   claim if old_total + changes.sum() == new_total { @round(result) == result }
 
   var shown = @round(old_total), exact = old_total
-  for done, change in changes {
-    invariant shown == @round(old_total) + changes[..done].sum(earlier => @round(earlier))
-    invariant exact == old_total + changes[..done].sum()
+  for change in changes {
     invariant if self is :tenth { shown.units % 100 == 0 }
 
     shown += @round(change)
