@@ -4,7 +4,7 @@ A forest survey book that explains each change in an owner's timber volume as gr
 
 - The **survey crew** records each tagged tree, one at a time or from a spreadsheet. Tags are matched with the previous survey, missing and shrinking trees are flagged, and old mistakes are corrected with a reason. A tree that has lost its tag gets a new one, and keeps its history.
 - A **chief forester** keeps the plots and the accounts, and publishes a survey or sends it back.
-- An **owner** sees a chart from the old total to the new, for all of their plots or for one, and can follow it down to a single tree.
+- An **owner** sees a chart from the old total to the new, for all of their plots or for one, and can follow it down to a single tree. Their statement is rounded to a tenth of a cubic meter, and lists any difference that makes as “Rounding”. Every other screen is to the liter.
 
 ## Limits
 - The book can't know whether a mistake goes further back than the survey that was corrected. A figure that nobody corrected is taken as right.
@@ -26,7 +26,7 @@ Open http://127.0.0.1:8081 and sign in as that first chief forester. Invite an o
 `stet prove` checks the claims, and `stet test --scripts` runs the tests. They need Node 22.15 or later, Chromium and Python 3.
 
 ## What's proved
-The proofs stop at what the server saves and replies. They trust Stet's store and its sign-in, and say nothing of a call that panics.
+Apart from those on rounding, the proofs stop at what the server saves and replies. They trust Stet's store and its sign-in, and say nothing of a call that panics.
 
 **For every mutation,** including any that's added later (src/state.stet):
 - No survey is published unless it accounts for every tree that stood in the previous one, under its tag or a new one.
@@ -41,6 +41,11 @@ The proofs stop at what the server saves and replies. They trust Stet's store an
 - A statement has each of the owner's plots once, and no others. It covers each plot's surveys from the chosen year on, or else just its latest.
 - Each cause of a survey or a period is the sum of its trees', and each cause of an estate is the sum of its plots'.
 - A period of one survey has the same totals and changes as that survey's report.
+
+**For rounding a statement** (site/src/rounding.stet):
+- A volume goes to its nearest tenth, with halves going away from zero. One that's shown to the liter isn't changed.
+- A rounded old total, its rounded changes and the “Rounding” add up to the rounded new total just if the exact figures add up. With the five causes, that “Rounding” is then at most 0.3 m³ either way.
+- Which figures each screen passes to these rules, and how it writes and draws the answers, are only tested.
 
 **For each tree** (share/lines.stet, src/matching.stet, src/objections.stet, src/write_offs.stet and src/proofs/periods.stet):
 - It's counted once, and only ever compared with the tree that had its tag, or its former tag if it names one.
