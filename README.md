@@ -26,50 +26,54 @@ Open http://127.0.0.1:8081 and sign in as that first chief forester. Invite an o
 `stet prove` checks the claims, and `stet test --scripts` runs the tests. They need Node 22.15 or later, Chromium and Python 3.
 
 ## What's proved
-Apart from those on rounding, the proofs stop at what the server saves and replies. They trust Stet's store and its sign-in, and say nothing of a call that panics.
+The proofs cover what the server saves and replies, and the arithmetic of rounding. They trust Stet's store and its sign-in, and say nothing of a call that panics.
 
-**For every mutation,** including any that's added later (src/state.stet):
+They also take the crew's entries as given. A tree only counts as overlooked, corrected or retagged if its entry says so. Turning a file or a form into entries is only tested, and so is all that the page shows.
+
+A *report* explains one survey, and stays as it was published. A *statement* explains an owner's plots over a *period*, which runs up to each plot's latest survey.
+
+**For every change to saved data,** including any that's added later (src/state.stet):
 - No survey is published unless it accounts for every tree that stood in the previous one, under its tag or a new one.
-- None is published with two entries for one former tag, with an entry for both a former tag and its new one, or with a new tag that the previous survey had. That holds because each publication checks it.
+- None is published with a retagged tree entered twice, or given a tag that the previous survey had. Each publication checks this.
 - A published survey is never changed or removed, and a plot's surveys are numbered from 1 with no gap.
 - Only a chief forester changes a plot, or publishes, discards or sends back a survey. Only foresters change one that's under way.
 - A survey that's handed in keeps its entries and its date. Every change to one that's under way raises its revision.
 
 **For what an owner is sent** (src/reports.stet, src/statements.stet and src/plots.stet):
-- In every report and statement, the old total plus the five changes equals the new total exactly. Both totals are the sums of the standing trees, as published.
+- In every report and statement, the old total plus the five changes equals the new total exactly, before any rounding. Both totals are the sums of the standing trees, as published.
 - A report compares the survey that was asked for with the one before it. The list of plots has each one's latest published total.
 - A statement has each of the owner's plots once, and no others. It covers each plot's surveys from the chosen year on, or else just its latest.
-- Each cause of a survey or a period is the sum of its trees', and each cause of an estate is the sum of its plots'.
+- Each of a plot's five changes is the sum over its trees, and each of a statement's is the sum over its plots.
 - A period of one survey has the same totals and changes as that survey's report.
 
 **For rounding a statement** (site/src/rounding.stet):
 - A volume goes to its nearest tenth, with halves going away from zero. One that's shown to the liter isn't changed.
-- A rounded old total, its rounded changes and the “Rounding” add up to the rounded new total just if the exact figures add up. With the five causes, that “Rounding” is then at most 0.3 m³ either way.
-- Which figures each screen passes to these rules, and how it writes and draws the answers, are only tested.
+- “Rounding” makes up the difference between the rounded figures and their new total. It can't hide exact figures that don't add up.
+- On the chart or in a plot's row, it's at most 0.3 m³ either way.
 
 **For each tree** (share/lines.stet, src/matching.stet, src/objections.stet, src/write_offs.stet and src/proofs/periods.stet):
 - It's counted once, and only ever compared with the tree that had its tag, or its former tag if it names one.
 - Its five changes, in a survey or over a period, are as NOTES.md gives them. So growth runs between corrected volumes, only a dead tree is a death, only a felled one is a harvest, and one that ends struck off is only a correction.
-- Over any run of surveys, a plot shows the same growth however wrong a tree's published volume was, once the next survey has given the right one. That includes a tree that was wrongly entered as dead or harvested, or wrongly struck off before the period, but not one that was wrongly struck off within it.
-- Over a period in which a tree was struck off, a plot shows the same growth whatever volumes were published for that tree before then.
-- A tree that was overlooked never counts as new, in a survey or over a period. Nor does one that's struck off in the period and brought back.
-- The check on the crew's entries refuses a tag that was written off, unless it comes back as a correction. Apart from the rules on retagging, it has no objection to an uncorrected finding for a standing tree, or to an unused tag on a new one.
-- The sheet, a report and its history mark it as brought back just if its latest earlier entry was dead, harvested or struck off, and say which. The words that the page makes of that are only tested.
-- It's flagged as missing just if it stood last time and has no entry under either tag, and as shrinking just if it lowers growth.
+- A statement shows the same growth however wrong a tree's published volume was, as long as the very next survey gave the right one. That includes a tree that was wrongly entered as dead or harvested, but not one that was wrongly struck off within the period. The mistaken survey's own report, and its row on the plot's page, keep the growth that was published.
+- If a tree was struck off within the period, its volumes before then make no difference to a statement's growth.
+- A tree that's entered as overlooked never counts as new, in a report or a statement. Nor does one that's struck off in the period and brought back.
+- The check on the crew's entries refuses the tag of a tree that was dead, harvested or struck off, unless it comes back as a correction. Retagging aside, it accepts any finding with no correction for a tree that stood last time, and any unused tag for a new tree.
+- It's marked as brought back exactly when its last published entry before that survey was dead, harvested or struck off. The mark says which.
+- It's flagged as missing exactly when it stood last time and has no entry under either tag, and as shrinking exactly when it lowers the survey's growth.
 
 **For retagging** (src/retags.stet, src/objections.stet and src/proofs/retagging.stet):
-- A period's figures are worked out from the surveys as they would be had each tree kept its first tag, so all that's said above of a period holds through any retagging. A report's seven figures are the same as they would be then.
-- The check on entries refuses a set of them just if one breaks a rule on retagging in NOTES.md, or fails the other checks under its former tag. So the order of an import's rows doesn't decide whether it passes. Which refusal is given, and its words, are only tested.
+- Retagging moves no figure. A report's or a statement's totals and changes are what they would be had each tree kept its first tag.
+- The check on entries refuses them exactly when one breaks a rule on retagging in NOTES.md, or fails the other checks under its former tag. So the order of an import's rows doesn't decide whether it passes. Which refusal is given, and its words, are only tested.
 - In surveys that passed that check, a tag only ever means one tree, no two entries of a survey are of one tree, and a tree that had any tag before a period isn't new in it. That a survey passes is checked as it's published.
 - A tree's history has no other tree's entries.
 
 **For who sees what** (src/access.stet and src/privacy.stet):
 - An owner can open their own plots, their own statement and those plots' published surveys, and nobody else's. A forester can open everyone's.
-- Adding, changing or removing the saved row of a survey that's under way makes no difference to any reply or refusal that an owner gets from a query. That covers the eight queries in src/privacy.stet, which are all that an owner can reach today, and not how long they take.
+- An owner gets the same answers whether or not a survey is under way, and whatever is in it. That's proved of the eight queries that an owner can send today, but not of how long they take.
 
 **For working together** (src/fieldwork.stet and src/review.stet):
-- What's published is the revision that the chief forester's request names, and the sheet's figures are of the revision that it names.
-- An entry only replaces the one that its maker saw, and changes no other tree's in that survey. An import replaces none.
+- A survey is only published at the revision that the chief forester's request names, and a sheet's figures are those of its revision. That the page names the one that they saw is only tested.
+- An entry only replaces the one that its maker saw, and changes no other tree's in that survey. An import replaces none. That it records every row of its file isn't proved, and REVIEWS.md has a file that loses one.
 - A typed entry is saved as it was entered, except that its former tag is read as any tag is, and a blank species may be filled in for a tree that's brought back or retagged. That it's filled in, and with which species, is only tested.
 
 ## What's checked or only tested
