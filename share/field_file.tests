@@ -205,3 +205,57 @@ test "a former tag is read like a typed one" {
   expect read("{heading},Status\n501,5.4,,17,dead") fails e
     and e.message.starts_with("Tree 501 has both")
 }
+
+// ## A row is one line
+
+table Cell | text: Str {
+  empty    | ""
+  plain    | "Oak"
+  quoted   | `"Oak, red"`
+  doubled  | `"Oak, 5"" thick"`
+}
+
+// A line's last cell, with a quotation mark that has no partner on that line.
+table Unpaired | text: Str {
+  ditto        | `"`
+  opening      | `"Oak`
+  closing      | `red"`
+  reopening    | `"Oak""`
+}
+
+data TreeLine { cells: List<Cell>, unpaired: Unpaired?, follows_blank_line: Bool }
+
+test "each line of a file is a tree, or else it's refused at its first unpaired quotation mark" (
+  listed: List<TreeLine>,
+  has_headings: Bool,
+) {
+  if listed.is_empty() { return }
+  (separator, ending) = (each(",", ";", "\t", "|"), each("\n", "\r\n", "\r"))
+  var lines = List<Text>(), first_unpaired: Int? = none
+  if has_headings { lines.push("Tag{separator}Volume") }
+  for i, tree in listed {
+    if tree.follows_blank_line { lines.push("") }
+    var line = "{i}{separator}1"
+    for cell in tree.cells { line.add("{separator}{cell.text}") }
+    if tree.unpaired is some(cell) {
+      line.add("{separator}{cell.text}")
+      if first_unpaired is none { first_unpaired = lines.size + 1 }
+    }
+
+    lines.push(line)
+  }
+
+  file = lines.join(ending)
+  if first_unpaired is some(number) {
+    expect read(file) fails e
+      and e.message == "Line {number} can't be read. Check its quotation marks."
+  } else {
+    expect read(file).keys().map(tag => Text(tag)) == List.filled_by(listed.size, i => "{i}")
+  }
+}
+
+test "a quoted cell can't run on in any column, or from the heading row" {
+  (before, ending) = (each("", "1,", "1,2,", "1,2,Oak,", "Tag,Volume,Species,"), each("\n", "\r"))
+  expect read("{before}\"{ending}2,3,\"{ending}3,4") fails e
+    and e.message == "Line 1 can't be read. Check its quotation marks."
+}

@@ -173,12 +173,23 @@ export mutation record_many(user: User, edit db: State, id: Text, rows: Text) {
     if entry(old db, id, tag) is some(saved) { entry(db, id, tag) == saved }
   }
 
+  // Every tree that's read from the file has an entry afterwards, with the file's finding.
+  claim if succeeds {
+    field_file.read(rows) returns listed
+      and every tag, reading in listed { entry(db, id, tag)?.finding == reading.finding }
+  }
+
   var work = in_field(db, user, id)
   in_file = field_file.read(rows) catch problem { fail calls.invalid(problem.message) }
   previous: Readings = access.latest(db, user, work.plot_id)?.readings else Map()
   var found: Readings = Map()
   for tag, reading in in_file {
     invariant every added, _ in found { not work.survey.readings.has(added) }
+    invariant every done, listed in in_file {
+      _rest.has(done)
+        or found.get(done)?.finding == listed.finding
+        or (not found.has(done) and work.survey.readings.get(done)?.finding == listed.finding)
+    }
 
     if work.survey.readings.get(tag) is some(saved) {
       is_same_tree = reading.former_tag is none or reading.former_tag == saved.former_tag
@@ -196,6 +207,7 @@ export mutation record_many(user: User, edit db: State, id: Text, rows: Text) {
   }
 
   enter(db, user, edit work, found)
+  prove every tag, listed in in_file { work.survey.readings.get(tag)?.finding == listed.finding }
   save(edit db, work)
 }
 
