@@ -24,6 +24,7 @@ The book:
 - A survey can't be published with a tree counted twice, or while a tree that stood in the previous one is unaccounted for.
 - A published survey is never changed or removed. Its mistakes are corrected in the next one, with a reason.
 - A plot has one survey under way at a time, and its surveys are in the order of their dates.
+- An import that's accepted leaves an entry for every line that isn't blank or its heading row.
 - Nobody overwrites a colleague's entry, or publishes figures, that they haven't seen.
 
 ## Other rules
@@ -52,6 +53,7 @@ The book:
 - A survey's date is from 1900 to today, wherever on earth that's latest. It may be the same as the previous survey's.
 - Handing in takes a complete survey, and locks it until it's sent back. A chief forester may publish one that hasn't been handed in, or that they measured themselves.
 - An import's heading row is a first row that starts with the heading “Tag”, in any case. Other headings, such as “Tree,Volume”, are read as a tree, so that file is refused for its first row.
+- An import's row is one line, and one with only empty cells is blank. A file in which a quoted cell runs past the end of its line is refused: “Line 3 can't be read. Check its quotation marks.” That names the line where the first such cell opens, unless an earlier line can't be read either.
 - An import records all of its rows or none. It skips a row whose finding is already recorded, and is refused if one disagrees. A row also disagrees if it names a former tag that the entry doesn't have.
 - An import is refused if a row has a volume, and “dead” or “harvested” in a later column, other than its former tag's.
 - An import is refused if a row's tag is Total, Totals, Subtotal, Sub-total, Sum, Mean, Average or Count. Such a tag can still be typed.

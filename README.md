@@ -73,7 +73,8 @@ A *report* explains one survey, and stays as it was published. A *statement* exp
 
 **For working together** (src/fieldwork.stet and src/review.stet):
 - A survey is only published at the revision that the chief forester's request names, and a sheet's figures are those of its revision. That the page names the one that they saw is only tested.
-- An entry only replaces the one that its maker saw, and changes no other tree's in that survey. An import replaces none. That it records every row of its file isn't proved, and REVIEWS.md has a file that loses one.
+- An entry only replaces the one that its maker saw, and changes no other tree's in that survey. An import replaces none.
+- After an import is accepted, every tree that was read from its file has an entry, with the file's finding. That every line is read is only tested.
 - A typed entry is saved as it was entered, except that its former tag is read as any tag is, and a blank species may be filled in for a tree that's brought back or retagged. That it's filled in, and with which species, is only tested.
 
 ## What's checked or only tested

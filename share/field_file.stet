@@ -7,13 +7,8 @@ import ./trees { CubicMeters, Finding, Reading, Readings, Species, Tag, Volume }
 pub data Unreadable { message: Text }
 
 pub fn read(text: Str) -> Readings {
-  separator = separator_of(text)
-  rows = csv.rows(csv.repair(text, separator), separator) catch error {
-    fail Unreadable { message: "Line {error.line} can't be read. Check its quotation marks." }
-  }
-
   var found: Readings = Map(), former_column: Size? = none
-  for i, cells in rows {
+  for i, cells in rows_of(text) {
     if cells.all(cell => cell.is_blank()) { continue }
     if i == 0 and cell_at(cells, 0).equals_no_case_ascii("tag") {
       check_headings(cells)
@@ -30,6 +25,24 @@ pub fn read(text: Str) -> Readings {
 
   if found.size == 0 { fail Unreadable { message: "There are no trees in that." } }
   found
+}
+
+// A row is one line. CSV lets a quoted cell run on, but then two ditto marks would swallow the
+// trees between them.
+fn rows_of(text: Str) -> List<List<Text>> {
+  separator = separator_of(text)
+  repaired = csv.repair(text, separator)
+  var reader = csv.reader(repaired, separator), rows = List<List<Text>>()
+  while (reader.next() catch _ { fail misquoted(reader.line) }) {
+    if reader.row.any(cell => cell.has('\n') or cell.has('\r')) { fail misquoted(reader.line) }
+    rows.push(reader.row)
+  }
+
+  rows
+}
+
+fn misquoted(line: Size) -> Unreadable {
+  Unreadable { message: "Line {line} can't be read. Check its quotation marks." }
 }
 
 // A tag has no separator in it, so the file's is the one that ends its first tag. After a comma,
