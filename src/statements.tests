@@ -198,6 +198,49 @@ test "a tree that's struck off twice starts at its last return, once that's publ
   })
 }
 
+// ## Repeats
+
+fn harvested(corrected_to: Volume? = none) -> Entry { Entry { found: :harvested, corrected_to } }
+
+test "a harvested tree's volume is corrected by entering it again, and the last repeat decides" {
+  play(() => {
+    site = published([standing(50)], [harvested()], [harvested(corrected_to: 5)])
+    expect since(site, 2015) == (50, Changes { corrections: -45, harvest: -5 }, 0)
+    expect since(site, 2010) == (0, Changes { new_trees: 5, harvest: -5 }, 0)
+    expect since(site, none) == (0, Changes { corrections: 5, harvest: -5 }, 0)
+
+    publish_survey(site.chief, enter_survey(site, 2025, [harvested(corrected_to: 5.5)]))
+    expect since(site, 2015) == (50, Changes { corrections: -44.5, harvest: -5.5 }, 0)
+    expect since(site, 2020) == (0, Changes { corrections: 5.5, harvest: -5.5 }, 0)
+
+    // Each survey's own figures stay as they were published.
+    expect site.ann.send(Server.reports.surveys(site.ridge)).map(survey => survey.bridge.changes)
+      == [
+        Changes { new_trees: 50 },
+        Changes { harvest: -50 },
+        Changes { corrections: 5, harvest: -5 },
+        Changes { corrections: 5.5, harvest: -5.5 },
+      ]
+  })
+}
+
+test "a repeat may come after a survey that has no entry for the tree" {
+  play(() => {
+    site = every_five_years_from_2005([standing(5), standing(60), Entry { found: :dead }])
+    publish_survey(site.chief, enter_survey(site, 2020, []))
+    publish_survey(site.chief, enter_survey(site, 2025, [Entry { found: :dead, corrected_to: 6 }]))
+    expect since(site, 2010) == (5, Changes { growth: 1, death: -6 }, 0)
+    expect since(site, 2015) == (60, Changes { corrections: -54, death: -6 }, 0)
+  })
+}
+
+test "a harvest doesn't repeat a death" {
+  play(() => {
+    site = published([standing(5)], [Entry { found: :dead }], [harvested(corrected_to: 5.3)])
+    expect since(site, 2015) == (5, Changes { growth: 0.3, harvest: -5.3 }, 0)
+  })
+}
+
 // ## Retagged trees
 
 fn retagged(tag: Str, formerly: Tag, volume: Volume, corrected_to: Volume? = none) -> Entry {
