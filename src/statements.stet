@@ -6,7 +6,7 @@ import time
 import server/backend { User }
 import ../share/bridge { Bridge, Changes }
 import ../share/lines { Line }
-import ../share/trees { CubicMeters, Readings, Tag }
+import ../share/trees { CubicMeters, Reading, Readings, Tag }
 import ./access
 import ./matching
 import ./objections

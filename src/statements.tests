@@ -308,6 +308,24 @@ fn every_life(count: Int) -> List<List<Readings>> {
   lives
 }
 
+// Takes out each repeat of an entry in the period, and gives that entry its corrected volume.
+fn without_repeats(take life: List<Readings>, skipped: Size) -> List<Readings> {
+  var latest: Size? = none
+  for at in skipped..life.size {
+    entry = copy life[at].get("1") else continue
+    if latest is some(earlier)
+        and (life[earlier]["1"].finding, entry.finding) is (:dead, :dead)
+          | (:harvested, :harvested) {
+      life[earlier]["1"].correction = entry.correction
+      life[at].clear()
+    } else {
+      latest = at
+    }
+  }
+
+  life
+}
+
 // Rewrites the period's surveys of tree 1 as they should have been published.
 fn put_right(take life: List<Readings>, skipped: Size) -> List<Readings> {
   // Striking off takes the tree out of the old total, and it has no past until it's brought back.
@@ -348,7 +366,8 @@ test "whatever happened to a tree, a period reads as if its mistakes had never b
   count = each(0..=5)
   for life in every_life(count) {
     for skipped in 0..=count {
-      expect bridge_after(life, skipped) == sum_of_reports(put_right(life, skipped), skipped)
+      right = put_right(without_repeats(life, skipped), skipped)
+      expect bridge_after(life, skipped) == sum_of_reports(right, skipped)
     }
 
     if count > 0 {
@@ -374,6 +393,25 @@ test "whatever a tree had before it was struck off, the owner sees the same grow
     for skipped in 0..=struck {
       expect bridge_after(other, skipped).changes.growth
         == bridge_after(life, skipped).changes.growth
+    }
+  }
+}
+
+test "whatever a tree had before it was lost, a repeat keeps that out of the owner's growth" (
+  slip: Volume,
+) {
+  (loss, gap) = (each(Finding.dead, :harvested), each(0..=2))
+  lost: Readings = Map.of_pairs([("1", Reading { finding: loss })])
+  correction = Correction { volume: 6, reason: "Misread" }
+  repeat: Readings = Map.of_pairs([("1", Reading { finding: loss, correction })])
+  for past in every_life(3) {
+    if past[2].get("1")?.is_standing() != true { continue }
+    var right = past + [lost], wrong = right + List.filled(gap, Readings()) + [repeat]
+    right[2]["1"].finding = :standing(6)
+    wrong[2]["1"].finding = :standing(slip)
+    for skipped in 0..=3 {
+      expect bridge_after(wrong, skipped).changes.growth
+        == bridge_after(right, skipped).changes.growth
     }
   }
 }

@@ -123,6 +123,42 @@ pub proof fn earlier_tag_is_never_new(history: [Readings], skipped: Size, tag: T
   claim tree_after(history, skipped, tag).changes.new_trees == 0
 }
 
+// ## Repeats
+
+// The tree's entry in `history[later]` says dead or harvested, and so did its latest earlier one,
+// in `history[earlier]`.
+spec fn repeats(history: [Readings], tag: Tag, earlier: Int, later: Int) -> Bool {
+  0 <= earlier < later < history.size
+    and history[earlier].get(tag)?.finding is some(:dead | :harvested)
+    and history[later].get(tag)?.finding == history[earlier].get(tag)?.finding
+    and every i in earlier + 1..later { not history[i].has(tag) }
+}
+
+// Over a period that has both, a corrected volume gives the same figures whether it came in a
+// repeat, as in `history`, or with the entry that was repeated, as in `merged`.
+pub proof fn repeat_corrects_its_entry(
+  history: [Readings],
+  merged: [Readings],
+  skipped: Size,
+  tag: Tag,
+  earlier: Size,
+  later: Size,
+) {
+  require skipped <= earlier and repeats(history, tag, earlier, later)
+
+  // The check on entries lets no repeat in without one.
+  spec correction = history[later][tag].correction
+
+  require correction is not none
+  require merged.size == history.size and not merged[later].has(tag)
+  require merged[earlier].get(tag) == Reading { ..history[earlier][tag], correction }
+  require every i in 0..history.size {
+    i == earlier or i == later or merged[i].get(tag) == history[i].get(tag)
+  }
+
+  claim tree_after(history, skipped, tag) == tree_after(merged, skipped, tag)
+}
+
 // ## A period of one survey
 
 // The statement and the report are worked out separately, and agree on all seven figures.
