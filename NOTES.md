@@ -16,7 +16,8 @@ Who may see and do what:
 The book:
 - Over any period, the old total plus the listed changes equals the new total exactly, and both totals are as published. The figures that a statement shows add up too, with any “Rounding” that it lists.
 - Rounding is only for show, and changes no saved volume, report or download. An old or new total on a statement is the published total, to the nearest tenth.
-- Over any period, a corrected mistake never counts as growth: however wrong the figure was, the owner sees the same growth. The one exception is a tree that was wrongly struck off in the period, whose earlier growth shows as a correction.
+- Over any period, a corrected mistake never counts as growth: however wrong the figure was, the owner sees the same growth. There are two exceptions. A tree that was wrongly struck off in the period has its earlier growth shown as a correction. And one that was wrongly dead or harvested, and is next entered the same way, is taken for a repeat, so some of its growth shows under another cause.
+- A corrected volume for a dead or harvested tree gives the same figures whether it came with that entry or in a repeat, over any period that has both.
 - Whatever volumes were published for a tree before it was struck off, the owner sees the same growth over a period that includes the striking off.
 - A tree that was overlooked never counts as a new one.
 - Retagging moves no figure. Every total and change, in a survey or over any period, is what it would be had each tree kept its first tag.
@@ -35,6 +36,7 @@ The book:
 - The trees of a plot's first survey count as new trees, and the owner is told so. A first survey may have no trees, as for bare land.
 - A dead or harvested tree is lost at its previous volume, after any correction.
 - A tree that should never have been counted is struck off, which is a correction and not a death.
+- An entry is a **repeat** if it says dead and the tree's latest earlier entry did too, or if both say harvested. A period that has both counts as if the earlier entry had given the repeat's corrected volume, and the repeat weren't there. Of several repeats, the last decides. In any other period, in a report and on the plot's page, a repeat is a correction and a loss of that volume.
 - Over a period, each tree counts from its start to its last entry, going by the published surveys:
   - One that's in the old total starts at that volume as corrected, and the difference is a correction.
   - A new one starts at its first volume as corrected, which is its share of New trees.

@@ -8,7 +8,8 @@ A forest survey book that explains each change in an owner's timber volume as gr
 
 ## Limits
 - The book can't know whether a mistake goes further back than the survey that was corrected. A figure that nobody corrected is taken as right.
-- Striking a tree off voids its earlier figures, right or wrong. So if it was wrongly struck off and is brought back, a period that includes the striking off shows its earlier growth as a correction. A tree that was wrongly dead or harvested keeps its growth.
+- Striking a tree off voids its earlier figures, right or wrong. So if it was wrongly struck off and is brought back, a period that includes the striking off shows its earlier growth as a correction.
+- A dead or harvested tree's volume is corrected by a *repeat*, which enters it the same way again. A tree that was wrongly entered as harvested, and later really was, looks just the same. So does one that was wrongly dead and later died, or that's found standing after a repeat. Over a period that has both entries, some of its growth shows under Corrections or New trees. Any other tree that was wrongly dead or harvested keeps its growth.
 - A published retagging can't be undone. If it joined the wrong trees, the crew strikes that tree off, and enters the real ones as overlooked, under unused tags.
 - An import reads each volume from the second column, in cubic meters, and the species from the third. If the file starts with a heading row, whose first heading is “Tag”, nothing is recorded unless both of these hold, in any case of letters:
   - The second heading is “Vol” or “Volume” alone, or contains “vol” and ends in “(m³)” or “(m3)”.
@@ -54,7 +55,8 @@ A *report* explains one survey, and stays as it was published. A *statement* exp
 **For each tree** (share/lines.stet, src/matching.stet, src/objections.stet, src/write_offs.stet and src/proofs/periods.stet):
 - It's counted once, and only ever compared with the tree that had its tag, or its former tag if it names one.
 - Its five changes, in a survey or over a period, are as NOTES.md gives them. So growth runs between corrected volumes, only a dead tree is a death, only a felled one is a harvest, and one that ends struck off is only a correction.
-- A statement shows the same growth however wrong a tree's published volume was, as long as the very next survey gave the right one. That includes a tree that was wrongly entered as dead or harvested, but not one that was wrongly struck off within the period. The mistaken survey's own report, and its row on the plot's page, keep the growth that was published.
+- A statement shows the same growth however wrong a tree's published volume was, as long as the very next survey gave the right one. That includes a tree that was wrongly entered as dead or harvested. It leaves out one that was wrongly struck off within the period, and any mistake that changes which of the period's entries are repeats. The mistaken survey's own report, and its row on the plot's page, keep the growth that was published.
+- A corrected volume for a dead or harvested tree gives that tree the same figures whether it came with that entry or in a repeat, over any period that has both.
 - If a tree was struck off within the period, its volumes before then make no difference to a statement's growth.
 - A tree that's entered as overlooked never counts as new, in a report or a statement. Nor does one that's struck off in the period and brought back.
 - The check on the crew's entries refuses the tag of a tree that was dead, harvested or struck off, unless it comes back as a correction. Retagging aside, it accepts any finding with no correction for a tree that stood last time, and any unused tag for a new tree.

@@ -180,12 +180,42 @@ fn as_published(history: [Readings], i: Int, tag: Tag) -> CubicMeters {
   history.get(i)?.get(tag)?.volume() else 0
 }
 
-// What that share should have been, going by the next survey.
+// What that share should have been, going by the next survey's entry or its last repeat.
 fn as_corrected(history: [Readings], i: Int, tag: Tag) -> CubicMeters {
-  history.get(i + 1)?.get(tag)?.correction?.volume else as_published(history, i, tag)
+  history.get(last_repeat(history, i + 1, tag))?.get(tag)?.correction?.volume
+    else as_published(history, i, tag)
+}
+
+// A dead or harvested tree's volume is corrected by entering it the same way again. Returns the
+// last survey that does so for the entry in `history[at]`, or else `at`.
+fn last_repeat(history: [Readings], at: Int, tag: Tag) -> Int {
+  claim result == at or corrects_loss(history, tag, at, result)
+  claim every later in result + 1..history.size { not corrects_loss(history, tag, at, later) }
+
+  loss = history.get(at)?.get(tag)?.finding
+  if loss is not some(:dead | :harvested) { return at }
+  since = history[at..]
+  end = since.find_where(survey => survey.has(tag) and survey.get(tag)?.finding != loss)
+    else since.size
+  at + (since[..end].find_last_where(survey => survey.get(tag)?.correction is not none) else 0)
 }
 
 // ## For claims
+
+// The tree is dead or harvested in `history[at]`, and its entries up to `history[to]` all agree.
+spec fn stays_lost(history: [Readings], tag: Tag, at: Int, to: Int) -> Bool {
+  0 <= at <= to < history.size
+    and history[at].get(tag)?.finding is some(:dead | :harvested)
+    and every i in at..=to {
+      if history[i].has(tag) {
+        history[i].get(tag)?.finding == history[at].get(tag)?.finding
+      }
+    }
+}
+
+spec fn corrects_loss(history: [Readings], tag: Tag, at: Int, later: Int) -> Bool {
+  stays_lost(history, tag, at, later) and history[later].get(tag)?.correction is not none
+}
 
 // It's worked out from all that has been published of its own plot.
 spec fn is_from_book(change: PlotChange, db: State, from_year: Int?) -> Bool {

@@ -2,7 +2,8 @@
 part of statements
 
 // ## One tree
-// These follow the rules in NOTES.md, and call none of the code's helpers.
+// These follow the rules in NOTES.md, and call none of the code's helpers. The first two are for a
+// tree with no repeat, since `repeat_corrects_its_entry` takes those out one by one.
 
 // `first` and `last` are the first and last of the period's surveys that have this tag.
 spec fn spans(history: [Readings], skipped: Size, tag: Tag, first: Size, last: Size) -> Bool {
@@ -46,7 +47,8 @@ pub proof fn tree_runs_from_start_to_end(
 ) {
   require is_unbroken(history) and spans(history, skipped, tag, first, last)
   require is_struck_off(history[last], tag)
-    or every i in first..last { not is_struck_off(history[i], tag) }
+    or (has_no_repeat(history, tag, first)
+      and every i in first..last { not is_struck_off(history[i], tag) })
 
   spec changes = tree_after(history, skipped, tag).changes
   spec reported = said_to_have(history, skipped - 1, tag)
@@ -66,6 +68,7 @@ pub proof fn tree_runs_from_start_to_end(
   if fate is :struck_off(_) { return }
   prove last_striking_off(history[skipped..last], tag) is none
   prove history[skipped..].find_where(survey => survey.has(tag)) == first - skipped
+  entries_speak_for_themselves(history, tag, first)
 }
 
 // The tree was last struck off in `history[struck]`, and brought back in `history[back]`.
@@ -78,7 +81,7 @@ pub proof fn struck_off_tree_starts_again(
   last: Size,
 ) {
   require skipped <= struck and spans(history, struck + 1, tag, back, last)
-  require is_struck_off(history[struck], tag)
+  require is_struck_off(history[struck], tag) and has_no_repeat(history, tag, back)
   require every i in back..=last { not is_struck_off(history[i], tag) }
 
   spec changes = tree_after(history, skipped, tag).changes
@@ -94,6 +97,8 @@ pub proof fn struck_off_tree_starts_again(
     changes.growth == end - start.volume
       and changes.corrections == start.volume - said_to_have(history, skipped - 1, tag)
   }
+
+  entries_speak_for_themselves(history, tag, back)
 }
 
 pub proof fn unmentioned_tree_changes_nothing(history: [Readings], skipped: Size, tag: Tag) {
@@ -134,6 +139,23 @@ spec fn repeats(history: [Readings], tag: Tag, earlier: Int, later: Int) -> Bool
     and every i in earlier + 1..later { not history[i].has(tag) }
 }
 
+spec fn has_no_repeat(history: [Readings], tag: Tag, from: Size) -> Bool {
+  every earlier in from..history.size {
+    every later in from..history.size { not repeats(history, tag, earlier, later) }
+  }
+}
+
+proof fn entries_speak_for_themselves(history: [Readings], tag: Tag, from: Size) {
+  require has_no_repeat(history, tag, from)
+  claim every at in from..=history.size { last_repeat(history, at, tag) == at }
+
+  prove every at in from..history.size { last_repeat(history, at, tag) == at } by {
+    if history[at + 1..].find_where(survey => survey.has(tag)) is some(gap) {
+      prove not repeats(history, tag, at, at + 1 + gap)
+    }
+  }
+}
+
 // Over a period that has both, a corrected volume gives the same figures whether it came in a
 // repeat, as in `history`, or with the entry that was repeated, as in `merged`.
 pub proof fn repeat_corrects_its_entry(
@@ -157,6 +179,30 @@ pub proof fn repeat_corrects_its_entry(
   }
 
   claim tree_after(history, skipped, tag) == tree_after(merged, skipped, tag)
+
+  prove every i in -1..history.size {
+    as_published(history, i, tag) == as_published(merged, i, tag)
+  }
+
+  // Every entry but the repeat is read with the same correction in both books.
+  prove every i in -1..history.size {
+    i + 1 == later or as_corrected(history, i, tag) == as_corrected(merged, i, tag)
+  } by {
+    prove every to in 0..history.size {
+      i + 1 == later or stays_lost(history, tag, i + 1, to) == stays_lost(merged, tag, i + 1, to)
+    }
+  }
+
+  found = history[skipped..].find_last_where(survey => survey.has(tag)) else return
+  last = skipped + found
+  merged_last = if last == later { earlier } else { last }
+  prove merged[skipped..].find_last_where(survey => survey.has(tag)) == merged_last - skipped
+  prove as_corrected(history, last - 1, tag) == as_corrected(merged, merged_last - 1, tag)
+  struck = last_striking_off(history[skipped..last], tag)
+  prove struck == last_striking_off(merged[skipped..merged_last], tag)
+  from = if struck is some(at) { skipped + at + 1 } else { skipped }
+  prove history[from..].find_where(survey => survey.has(tag))
+    == merged[from..].find_where(survey => survey.has(tag))
 }
 
 // ## A period of one survey
@@ -307,7 +353,9 @@ spec fn differ_only_in_mistakes(one: [Readings], other: [Readings], skipped: Siz
 }
 
 // Their findings may differ if the next survey corrected them. But within the period, a tree that's
-// wrongly struck off loses its earlier growth to corrections, so they have to agree on that.
+// wrongly struck off loses its earlier growth to corrections, so they have to agree on that. They
+// also have to agree on what's repeated, since a wrong loss and then a real one looks like a
+// repeat.
 spec fn agree_once_corrected(
   one: [Readings],
   other: [Readings],
@@ -320,6 +368,9 @@ spec fn agree_once_corrected(
     and twin.correction == reading.correction
     and (twin.finding == reading.finding or one.get(i + 1)?.get(tag)?.correction is not none)
     and (i < skipped or (twin.finding is :struck_off(_)) == (reading.finding is :struck_off(_)))
+    and (i < skipped or every later in 0..one.size {
+      repeats(one, tag, i, later) == repeats(other, tag, i, later)
+    })
 }
 
 // However wrong the corrected or struck-off figures were, the owner sees the same growth, over any
@@ -365,8 +416,31 @@ proof fn tree_grows_alike(one: [Readings], other: [Readings], skipped: Size, tag
   }
 
   prove struck == last_striking_off(other[skipped..last], tag)
+  prove every at in from..one.size { last_repeat(one, at, tag) == last_repeat(other, at, tag) } by {
+    losses_last_alike(one, other, tag, at, last_repeat(one, at, tag))
+    losses_last_alike(other, one, tag, at, last_repeat(other, at, tag))
+  }
+
   prove every i in from - 1..one.size { as_corrected(one, i, tag) == as_corrected(other, i, tag) }
   prove one[from..].find_where(survey => survey.has(tag))
     == other[from..].find_where(survey => survey.has(tag))
   prove one[last][tag].finding == other[last][tag].finding
+}
+
+// Two books that agree on what's repeated agree on how long a tree stays lost.
+proof fn losses_last_alike(one: [Readings], other: [Readings], tag: Tag, at: Size, to: Size) {
+  decreases to
+  require one.size == other.size and every i in at..one.size {
+    every later in 0..one.size { repeats(one, tag, i, later) == repeats(other, tag, i, later) }
+  }
+
+  claim if at < to and stays_lost(one, tag, at, to) and one[to].has(tag) {
+    stays_lost(other, tag, at, to)
+  }
+
+  if not (at < to and stays_lost(one, tag, at, to) and one[to].has(tag)) { return }
+  found = one[at..to].find_last_where(survey => survey.has(tag)) else return
+  earlier = at + found
+  prove repeats(one, tag, earlier, to)
+  losses_last_alike(one, other, tag, at, earlier)
 }
