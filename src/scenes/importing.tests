@@ -1,8 +1,9 @@
 // An import loses nothing of a file without saying so.
-import test_tabs { css }
+import test_tabs { BrowserTab, css }
 import server/scenarios
+import ../../share/trees { Reading }
 import ../fieldwork
-import ../forest { new_forest, start_survey }
+import ../forest { new_forest, publish_survey, record, start_survey }
 import ../main { play }
 import ./report { table_rows }
 
@@ -34,5 +35,32 @@ test "ditto marks are refused at the line of the first, and a quoted species is 
     tab.type("Rows", "1,2,\"Oak, red\"\n2,3,Ash")
     tab.click("Record them")
     expect table_rows(tab) == ["1|Oak, red|New|–|–|+2.000|2.000||", "2|Ash|New|–|–|+3.000|3.000||"]
+  })
+}
+
+fn preview(tab: BrowserTab, rows: Str) -> Text {
+  tab.type("Rows", rows)
+  tab.texts(css("dialog p[role=status]")).join("|")
+}
+
+test "the preview names the columns that won't be imported, and the rest is still recorded" {
+  play(() => {
+    site = new_forest()
+    first = start_survey(site.crew, site.ridge, "2020-06-01")
+    record(site.crew, first, "1", :standing(6))
+    publish_survey(site.chief, first)
+    id = start_survey(site.crew, site.ridge, "2025-06-01")
+    tab = site.crew.open_tab("/surveys/{id}")
+    tab.click("Import")
+    counts = "1 matched · 0 new · 0 still missing"
+    expect preview(tab, "Tag,Volume,Species,Note,Former tag\n501,6.2,Oak,,1") == counts
+    expect preview(tab, "1,2,Oak,,forked top") == "{counts} Not imported: column 5"
+
+    headings = "Tag,Volume,Species,Corrected previous volume (m³),Reason"
+    expect preview(tab, "{headings}\n1,60,Oak,58,Slipped decimal")
+      == "{counts} Not imported: Corrected previous volume (m³), Reason"
+    tab.click("Record them")
+    expect site.crew.send(Server.fieldwork.sheet(id)).lines.map(line => copy line.reading)
+      == [Reading { finding: :standing(60), species: "Oak" }]
   })
 }
