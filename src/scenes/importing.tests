@@ -64,3 +64,37 @@ test "the preview names the columns that won't be imported, and the rest is stil
       == [Reading { finding: :standing(60), species: "Oak" }]
   })
 }
+
+// Each file has two trees, and two later columns that may have anything over them and in them.
+test "whatever is in a later column, it's either read as a former tag or named in the preview" {
+  headings: List<Str> = ["", " ", " Note", "Former tag"]
+  fillings: List<(Str, Str)> = [("", " "), ("7", ""), ("", "8")]
+  has_headings = each(true, false)
+  play(() => {
+    site = new_forest()
+    tab = site.crew.open_tab("/surveys/{start_survey(site.crew, site.ridge, "2025-06-01")}")
+    tab.click("Import")
+    kinds = headings.size * fillings.size
+    for choice in 0..kinds * kinds {
+      var top = "Tag,Volume,Species", first = "1,2,Oak", second = "2,dead,"
+      var dropped = List<Text>(), has_former_tags = false
+      for i, kind in [choice % kinds, choice / kinds] {
+        (heading, cells) = (headings[kind % headings.size], fillings[kind / headings.size])
+        top.add(",{heading}")
+        first.add(",{cells.0}")
+        if not (i == 1 and cells.1.is_empty()) { second.add(",{cells.1}") }
+        if has_headings and heading == "Former tag" and not has_former_tags {
+          has_former_tags = true
+        } else if not (cells.0.is_blank() and cells.1.is_blank()) {
+          is_named = has_headings and not heading.is_blank()
+          dropped.push(if is_named { heading.trim() } else { "column {i + 4}" })
+        }
+      }
+
+      shown =
+        preview(tab, if has_headings { "{top}\n{first}\n{second}" } else { "{first}\n{second}" })
+      notice: Text = if dropped.is_empty() { "" } else { " Not imported: {dropped.join(", ")}" }
+      expect shown.ends_with("0 still missing{notice}")
+    }
+  })
+}
