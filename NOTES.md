@@ -57,6 +57,7 @@ The book:
 - An import's heading row is a first row that starts with the heading “Tag”, in any case. Other headings, such as “Tree,Volume”, are read as a tree, so that file is refused for its first row.
 - An import's row is one line, and one with only empty cells is blank. A file in which a quoted cell runs past the end of its line is refused: “Line 3 can't be read. Check its quotation marks.” That names the line where the first such cell opens, unless an earlier line can't be read either.
 - An import records all of its rows or none. It skips a row whose finding is already recorded, and is refused if one disagrees. A row also disagrees if it names a former tag that the entry doesn't have.
+- The preview of a file that can be read adds “Not imported: Note, column 6”. That lists, in order, each column after the third that has something in any tree's row, other than the one that former tags are read from. One with no heading goes by its number. With none, it adds nothing, and it never stops an import.
 - An import is refused if a row has a volume, and “dead” or “harvested” in a later column, other than its former tag's.
 - An import is refused if a row's tag is Total, Totals, Subtotal, Sub-total, Sum, Mean, Average or Count. Such a tag can still be typed.
 - A report credits everyone who made an entry or ran an import, even if none of theirs was kept.

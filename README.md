@@ -14,7 +14,7 @@ A forest survey book that explains each change in an owner's timber volume as gr
 - An import reads each volume from the second column, in cubic meters, and the species from the third. If the file starts with a heading row, whose first heading is “Tag”, nothing is recorded unless both of these hold, in any case of letters:
   - The second heading is “Vol” or “Volume” alone, or contains “vol” and ends in “(m³)” or “(m3)”.
   - The third is absent or blank, or contains “species”.
-- An import only retags trees if it has a heading row, with “Former tag” over its fourth column or a later one.
+- An import only retags trees if it has a heading row, with “Former tag” over its fourth column or a later one. It reads no other later column, so it takes no corrections or notes. Its preview names the columns that it leaves out.
 - A column with no heading can't be checked. So in a file with no heading row, a diameter or cubic feet in the second column is taken for cubic meters. Whatever is in a third column with no heading is taken for the species.
 - An import only knows a row of totals by a few English words.
 - A typed volume is read in the browser's language, and refused if that makes it ambiguous. In German, 4,255 and 4.255 could each be thousands, so add a zero and type 4,2550. Two decimals, as in 4,25, need nothing more, and nor does an import.

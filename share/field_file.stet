@@ -6,12 +6,17 @@ import ./trees { CubicMeters, Finding, Reading, Readings, Species, Tag, Volume }
 
 pub data Unreadable { message: Text }
 
-pub fn read(text: Str) -> Readings {
+// `dropped` names each later column that has something for a tree, but isn't read.
+pub data Contents { readings: Readings, dropped: List<Text> }
+
+pub fn read(text: Str) -> Contents {
   var found: Readings = Map(), former_column: Size? = none
+  var headings = List<Text>(), dropped = Set<Size>()
   for i, cells in rows_of(text) {
     if cells.all(cell => cell.is_blank()) { continue }
     if i == 0 and cell_at(cells, 0).equals_no_case_ascii("tag") {
       check_headings(cells)
+      headings = cells
 
       // The first three columns can't have this heading.
       former_column = cells.find_where(cell => cell.trim().equals_no_case_ascii("former tag"))
@@ -21,10 +26,21 @@ pub fn read(text: Str) -> Readings {
     tag = tag_of(cell_at(cells, 0))
     if found.has(tag) { fail Unreadable { message: "Tree {tag} is listed twice." } }
     found[tag] = reading_of(tag, cells, former_column)
+    for column, cell in cells {
+      if column >= 3 and former_column != column and not cell.is_blank() { dropped.add(column) }
+    }
   }
 
   if found.size == 0 { fail Unreadable { message: "There are no trees in that." } }
-  found
+  Contents {
+    readings: found,
+    dropped: dropped.keys().sorted().map(column => name_of(headings, column)),
+  }
+}
+
+fn name_of(headings: [Text], column: Size) -> Text {
+  heading = cell_at(headings, column)
+  if heading.is_blank() { "column {column + 1}" } else { heading }
 }
 
 // A row is one line. CSV lets a quoted cell run on, but then two ditto marks would swallow the

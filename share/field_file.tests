@@ -6,12 +6,12 @@ test "rows are read however a spreadsheet writes them" {
       "1\t1,25\tAsh\n\n2\tdead",
       "1, 1.25, Ash\n2, dead",
     )
-  )
+  ).readings
   expect found.size == 2 and found.get("1") == Reading { finding: :standing(1.25), species: "Ash" }
   expect found.get("2") == Reading { finding: :dead }
 }
 
-expect read("1,Harvested").get("1") == Reading { finding: :harvested }
+expect read("1,Harvested").readings.get("1") == Reading { finding: :harvested }
 
 test "a row that could be misread stops the whole file" {
   expect read("1,2\n01,3") fails e and e.message == "Tree 1 is listed twice."
@@ -28,7 +28,8 @@ test "any volumes are read back" (volumes: List<Volume>) {
   (separator, mark) = each((",", "."), (";", ","), ("\t", ","))
   var text = ""
   for i, volume in volumes { text.add("{i}{separator}{volume}\n".replace(".", mark)) }
-  expect read(text).values() == volumes.map(volume => Reading { finding: :standing(volume) })
+  expect read(text).readings.values()
+    == volumes.map(volume => Reading { finding: :standing(volume) })
 }
 
 test "cubic meters and species are read under their usual headings, or under none" {
@@ -39,7 +40,7 @@ test "cubic meters and species are read under their usual headings, or under non
       "Tag,vol,\n1,1.2,Oak",
       "1,1.2,Oak",
     )
-  )
+  ).readings
   expect found.size == 1 and found.get("1") == Reading { finding: :standing(1.2), species: "Oak" }
 }
 
@@ -95,7 +96,7 @@ fn expect_as_headed(file: Str, columns: [Column], volume: Volume) {
   species: Species = if columns.size > 1 { "Oak" } else { "" }
   match (columns.get(0)?.holds, columns.get(1)?.holds) {
     (some(:cubic_meters), none | some(:species | :unsaid)) =>
-      expect read(file).values() == [Reading { finding: :standing(volume), species }]
+      expect read(file).readings.values() == [Reading { finding: :standing(volume), species }]
     (some(:cubic_meters), _) => expect read(file) fails e
       and e.message == "The third column has to be the species, with a heading such as “Species”."
     (some(:unsure_volume), _) => expect read(file) fails e
@@ -135,7 +136,7 @@ test "a tree with a volume is read as standing just if no column says it's gone"
   if remarks.any(remark => remark.is_loss) {
     expect read(row) fails e and e.message.starts_with("Tree 1 has both")
   } else {
-    expect read(row).get("1")?.finding == :standing(volume)
+    expect read(row).readings.get("1")?.finding == :standing(volume)
   }
 }
 
@@ -148,7 +149,7 @@ test "no row that sums up the others is read, wherever it is" (volumes: List<Vol
   var rows = List<Text>()
   for i, volume in volumes { rows.push("SUM-{i},{volume}") }
   rows.push("A,1")
-  expect read(rows.join("\n")).size == rows.size
+  expect read(rows.join("\n")).readings.size == rows.size
 
   label = each("Total", "TOTALS", "Subtotal", "Sub-total", "sum", "Mean", "Average", "Count")
   rows.insert(Int(place) % (rows.size + 1), " {label} ,1")
@@ -156,7 +157,7 @@ test "no row that sums up the others is read, wherever it is" (volumes: List<Vol
 }
 
 test "rows with decimal commas are read when only a later one has a species" {
-  expect read(each("1;2,5\n2;3,5;Oak", "1\t2,5\n2\t3,5\tOak")).values()
+  expect read(each("1;2,5\n2;3,5;Oak", "1\t2,5\n2\t3,5\tOak")).readings.values()
     == [Reading { finding: :standing(2.5) }, Reading { finding: :standing(3.5), species: "Oak" }]
 }
 
@@ -175,7 +176,7 @@ test "any trees are read back, whichever of them have a species" (listed: List<(
     })
   }
 
-  expect read(text).values() == expected
+  expect read(text).readings.values() == expected
 }
 
 test "former tags are read from a later column with that heading, and a blank cell gives none" {
@@ -185,13 +186,14 @@ test "former tags are read from a later column with that heading, and a blank ce
       "Tag;Volume;; former tag ;Notes\n501;5,4;; 17 ;9\n18;2,1;; ;9",
       "Tag\tVolume\tSpecies\tFormer tag\n501\t5.4\t\t17\n18\t2.1",
     )
-  )
+  ).readings
   expect found.values()
     == [Reading { finding: :standing(5.4), former_tag: "17" }, Reading { finding: :standing(2.1) }]
 }
 
 test "no other column gives a former tag" {
-  expect read(each("501,5.4,Oak,17", "Tag,Volume,Species,Old tag\n501,5.4,Oak,17")).values()
+  expect read(each("501,5.4,Oak,17", "Tag,Volume,Species,Old tag\n501,5.4,Oak,17")).readings
+      .values()
     == [Reading { finding: :standing(5.4), species: "Oak" }]
   expect read(each("Tag,Former tag\n501,17", "Tag,Volume,Former tag\n501,5.4,A17")) fails e
     and e.message.contains("column has to be the")
@@ -200,7 +202,7 @@ test "no other column gives a former tag" {
 test "a former tag is read like a typed one" {
   heading = "Tag,Volume,Species,Former tag"
   word = each("a7", "Total", "dead")
-  expect read("{heading}\n501,5.4,,{word}").get("501")?.former_tag == trees.read_tag(word)
+  expect read("{heading}\n501,5.4,,{word}").readings.get("501")?.former_tag == trees.read_tag(word)
   expect read("{heading}\n501,5.4,,1 7") fails e and e.message == "“1 7” isn't a tag."
   expect read("{heading},Status\n501,5.4,,17,dead") fails e
     and e.message.starts_with("Tree 501 has both")
@@ -250,7 +252,8 @@ test "each line of a file is a tree, or else it's refused at its first unpaired 
     expect read(file) fails e
       and e.message == "Line {number} can't be read. Check its quotation marks."
   } else {
-    expect read(file).keys().map(tag => Text(tag)) == List.filled_by(listed.size, i => "{i}")
+    expect read(file).readings.keys().map(tag => Text(tag))
+      == List.filled_by(listed.size, i => "{i}")
   }
 }
 
@@ -258,4 +261,9 @@ test "a quoted cell can't run on in any column, or from the heading row" {
   (before, ending) = (each("", "1,", "1,2,", "1,2,Oak,", "Tag,Volume,Species,"), each("\n", "\r"))
   expect read("{before}\"{ending}2,3,\"{ending}3,4") fails e
     and e.message == "Line 1 can't be read. Check its quotation marks."
+}
+
+test "dropped columns are listed in the file's order, whichever row fills them first" {
+  file = "Tag;Volume;Species;Height;;Note\n1;2;Oak;;;;9\n2;3;;;;forked\n3;dead;;20"
+  expect read(file).dropped == ["Height", "Note", "column 7"]
 }

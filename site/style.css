@@ -101,6 +101,7 @@ form > footer > .apart { margin-inline-end: auto }
 .correction { padding-inline-start: 0.75rem; border-inline-start: 3px solid var(--cause) }
 .retaggings { columns: 16rem; padding: 0; list-style: none }
 .rows-to-import { min-height: 8rem; max-height: 40vh; font-family: ui-monospace, monospace }
+.dropped { margin-block-start: 0.5rem; overflow-wrap: anywhere }
 .causes { --gap: 1rem }
 .life { max-width: 44rem }
 .life .stack { gap: 0.375rem }

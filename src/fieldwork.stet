@@ -176,11 +176,11 @@ export mutation record_many(user: User, edit db: State, id: Text, rows: Text) {
   // Every tree that's read from the file has an entry afterwards, with the file's finding.
   claim if succeeds {
     field_file.read(rows) returns listed
-      and every tag, reading in listed { entry(db, id, tag)?.finding == reading.finding }
+      and every tag, reading in listed.readings { entry(db, id, tag)?.finding == reading.finding }
   }
 
   var work = in_field(db, user, id)
-  in_file = field_file.read(rows) catch problem { fail calls.invalid(problem.message) }
+  in_file = field_file.read(rows).readings catch problem { fail calls.invalid(problem.message) }
   previous: Readings = access.latest(db, user, work.plot_id)?.readings else Map()
   var found: Readings = Map()
   for tag, reading in in_file {

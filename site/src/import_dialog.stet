@@ -42,15 +42,26 @@ pub view ImportDialog(sheet: Sheet, on.close) {
         </uploads.FileButton>
       </div>
       <p role="status">
-        if not @text.is_blank() { "{preview(sheet, @text)}" }
+        if not @text.is_blank() {
+          (summary, dropped) = preview(sheet, @text)
+          <span>{summary}</span>
+          if not dropped.is_empty() {
+            " "<span class="alert warning dropped">"Not imported: {dropped.join(", ")}"</span>
+          }
+        }
       </p>
       <Buttons accept="Record them" on.cancel={on.close()}/>
     </form>
   </dialog.AlertDialog>
 }
 
-fn preview(sheet: Sheet, text: Str) -> Text {
-  found: Readings = field_file.read(text) catch problem { return problem.message }
+// Returns what the rows would record or why they can't be read, and the columns that are left out.
+fn preview(sheet: Sheet, text: Str) -> (Text, List<Text>) {
+  file = field_file.read(text) catch problem { return (problem.message, []) }
+  (counts(sheet, file.readings), file.dropped)
+}
+
+fn counts(sheet: Sheet, found: Readings) -> Text {
   on_sheet = Set.of(sheet.lines.map(line => copy line.tag))
   replaced = Set.of(found.filter_map((_, reading) => copy reading.former_tag))
   matched = found.count((tag, reading) => on_sheet.has(tag) or reading.former_tag is not none)

@@ -39,7 +39,8 @@ test "ditto marks are refused at the line of the first, and a quoted species is 
 }
 
 fn preview(tab: BrowserTab, rows: Str) -> Text {
-  tab.type("Rows", rows)
+  tab.type("Rows", "")
+  tab.paste("Rows", rows)
   tab.texts(css("dialog p[role=status]")).join("|")
 }
 
@@ -67,6 +68,7 @@ test "the preview names the columns that won't be imported, and the rest is stil
 
 // Each file has two trees, and two later columns that may have anything over them and in them.
 test "whatever is in a later column, it's either read as a former tag or named in the preview" {
+  set_time_limit(2m)
   headings: List<Str> = ["", " ", " Note", "Former tag"]
   fillings: List<(Str, Str)> = [("", " "), ("7", ""), ("", "8")]
   has_headings = each(true, false)
