@@ -13,6 +13,7 @@ limits src/main.stet
 limits site
   may connect to self
   nobody may use dialog.Dialog  // A stray click closes it, and loses its typing. Use AlertDialog.
+  only site/src/amounts may use locale.number  // Every volume has to have the same marks.
 
 ui site/
 shared share/  // Both the server and the page may import these files, so anyone can read them.

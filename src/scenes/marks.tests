@@ -2,7 +2,9 @@
 import test_tabs { BrowserTab, css, open_blank_tab }
 import server/scenarios { TestClient }
 import ../fieldwork
-import ../forest { new_forest, publish_survey, start_survey }
+import ../forest {
+  Forest, new_forest, open_second_survey, publish_survey, record, start_survey, surveyed_forest,
+}
 import ../main { play }
 import ./report { table_rows }
 
@@ -40,5 +42,69 @@ test "a German owner and crew see the statement's marks on other screens, but no
     sheet.visit("/surveys/{start_survey(site.crew, site.ridge, "2020-06-01")}")
     sheet.type(css("#quick-tag"), "2")
     expect sheet.is_visible("Tree 2 had 5,312 m³ last time.")
+  })
+}
+
+// Swaps each point and comma that's between two digits. A date has none.
+fn with_german_marks(english: Str) -> Text {
+  var bytes = Text(english).into_bytes()
+  for i in 1..max(1, bytes.size - 1) {
+    if not (bytes[i - 1].is_digit() and bytes[i + 1].is_digit()) { continue }
+    if bytes[i] == '.' { bytes[i] = ',' } else if bytes[i] == ',' { bytes[i] = '.' }
+  }
+
+  bytes.utf8_lossy()
+}
+
+// All that each screen and dialog with a volume on it says.
+fn tour(tab: BrowserTab, site: Forest, open_survey: Str) -> List<Text> {
+  var seen = List<Text>()
+  plot = "/plots/{site.ridge}"
+  for path in [
+    "/",
+    "/owners/{site.ann_id}",
+    plot,
+    "{plot}/surveys/1",
+    "{plot}/surveys/2",
+    "{plot}/trees/2",
+    "/surveys/{open_survey}",
+  ] {
+    tab.visit(path)
+    seen.extend(tab.texts(css("main")))
+  }
+
+  for tag in ["1", "5"] {  // growing and shrinking
+    tab.type(css("#quick-tag"), tag)
+    seen.extend(tab.texts(css(".hint")))
+  }
+
+  for button in ["Publish", "Edit tree 2"] {
+    tab.click(button)
+    seen.extend(tab.texts(css("dialog[open]")))
+    tab.click("Cancel")
+  }
+
+  tab.click("What the owner will see")
+  seen.extend(tab.texts(css("main")))
+  seen
+}
+
+test "every screen says the same in German as in English, but for the marks in its volumes" {
+  set_time_limit(2m)
+  play(() => {
+    site = surveyed_forest()
+    second = open_second_survey(site)
+    record(site.crew, second, "20", :standing(1_500.25))
+    publish_survey(site.chief, second)
+    id = start_survey(site.crew, site.ridge, "2026-06-01")
+    record(site.crew, id, "2", :standing(1_003.4), corrected_to: 1_003.3)
+    site.crew.send(Server.fieldwork.record_many(id, "1,5\n5,17\n11,dead\n12,2.5\n20,1501"))
+
+    english = tour(tab_in("en-US", site.chief, "english"), site, id)
+    german = tour(tab_in("de", site.chief, "german"), site, id)
+    expect english.size == 12 and german.size == 12
+    for i, screen in english {
+      expect german[i] == with_german_marks(screen) and german[i] != screen
+    }
   })
 }
