@@ -1,8 +1,7 @@
 # Notes
 
 ## Open questions
-- **Is “Rounding” the right way to keep a statement adding up?** Figures that are each rounded to the nearest tenth often don't: a tree that grows from 1.040 to 1.080 would read old 1.0, growth 0.0, new 1.1. The ticket on one decimal has no such case, and doesn't lift the rule that the listed changes lead exactly to the new total. So just where that happens, the statement also lists “Rounding +0.1”. The other ways are to show three decimals there, to move a figure off its nearest tenth, or to let the rule go for what's shown.
-- **Should the other screens be in the browser's language too?** That ticket says that figures already are, but they only followed the browser among the kinds of English, so one that's set to German got “1,230.431”. Its first case asks for “1.230,4 m³”, and for reports to stay as they are. So only the statement's volumes follow the browser, and a German owner sees a decimal comma there and a decimal point on a plot's page.
+There are none.
 
 ## Rules that must always hold
 Who may see and do what:
@@ -30,6 +29,7 @@ The book:
 
 ## Other rules
 - A volume is in cubic meters, from 0.001 to 2,000, with up to three decimals. A plot has up to 2,000 trees in a survey.
+- Every volume that a screen shows has the marks of the browser's language, in sentences and on a chart's scale too. Dates are in the browser's kind of English. Refusals, the import and the download don't follow the browser, and nor does a saved volume in a box for typing, or in that box's notice that a colleague has changed it.
 - A typed volume that the browser's language makes ambiguous is refused.
 - A tag has up to 12 letters, digits and dashes, and needs no digit, so an import takes “Plot,12” for a tree. Its case doesn't matter, and nor do the leading zeros of one that's all digits.
 - A shrinking tree doesn't stop a survey from being published. The chief forester is warned, and the loss lowers growth unless the crew corrects the old figure.
@@ -66,7 +66,6 @@ The book:
 
 A statement's figures:
 - The four figures at the top, the chart's amounts and “Plot by plot” always have one decimal, for any period and whoever opens it. Every other screen has three, and so does the download.
-- They're in the browser's language, and so are the numbers on the chart's scale. Dates, and other screens' volumes, are in the browser's kind of English.
 - Each is rounded from its exact value to the nearest tenth, with halves going away from zero. So the plots' rows may not sum to the chart, nor the chart's causes to “Change in the forest”.
 - A change that rounds to zero is “0.0”, with no sign. A dash in the table means exactly zero.
 - The chart's bars and scale, and the table's sorting, go by the exact volumes.

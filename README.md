@@ -4,7 +4,7 @@ A forest survey book that explains each change in an owner's timber volume as gr
 
 - The **survey crew** records each tagged tree, one at a time or from a spreadsheet. Tags are matched with the previous survey, missing and shrinking trees are flagged, and old mistakes are corrected with a reason. A tree that has lost its tag gets a new one, and keeps its history.
 - A **chief forester** keeps the plots and the accounts, and publishes a survey or sends it back.
-- An **owner** sees a chart from the old total to the new, for all of their plots or for one, and can follow it down to a single tree. Their statement is rounded to a tenth of a cubic meter, and lists any difference that makes as “Rounding”. Every other screen is to the liter.
+- An **owner** sees a chart from the old total to the new, for all of their plots or for one, and can follow it down to a single tree. Their statement is rounded to a tenth of a cubic meter, and lists any difference that makes as “Rounding”. Every other screen is to the liter, and all of them write volumes in the browser's language.
 
 ## Limits
 - The book can't know whether a mistake goes further back than the survey that was corrected. A figure that nobody corrected is taken as right.

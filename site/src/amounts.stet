@@ -5,29 +5,29 @@ import messages { Decimals }
 import ../../share/trees { CubicMeters }
 import ./rounding { Precision }
 
-// This is none while the server draws a visit's first screen, since it has no browser to ask.
-var browser_language: Text? = none
+// The browser's formats are slow to make, so they're kept, by their least number of decimals. There
+// are none while the server draws a visit's first screen, since it has no browser to ask.
+var formats = Map<Decimals, NumberFormat>()
 
-task read_language { @browser_language = navigator.language }
-
-pub fn plain(amount: CubicMeters, precision: Precision = :liter) -> Text {
-  written(precision.round(amount), precision, decimals: precision.decimals)
+task read_language {
+  for decimals in [0, Precision.tenth.decimals, Precision.liter.decimals] {
+    // A few browsers name their language with a tag that isn't valid.
+    format = NumberFormat(navigator.language, minimum_fraction_digits: decimals) catch _ { return }
+    @formats[decimals] = format
+  }
 }
 
-// A mark on a chart's scale is never rounded, but is in the same language as the chart's amounts.
-pub fn on_scale(amount: CubicMeters, precision: Precision) -> Text { written(amount, precision) }
+pub fn plain(amount: CubicMeters, precision: Precision = :liter) -> Text {
+  written(precision.round(amount), decimals: precision.decimals)
+}
 
-// A statement's tenths are in the browser's language. `locale` can't do that, since it only follows
-// the browser among the kinds of English, which is the page's language.
-fn written(amount: CubicMeters, precision: Precision, decimals: Decimals? = none) -> Text {
-  if precision is :liter { return locale.number(amount, decimals: decimals) }
-  language = @browser_language else return locale.number(amount, decimals: decimals)
+// A mark on a chart's scale is never rounded, and has only the decimals that it needs.
+pub fn on_scale(amount: CubicMeters) -> Text { written(amount) }
 
-  // A few browsers name their language with a tag that isn't valid.
-  format = NumberFormat(language, minimum_fraction_digits: decimals else 0) catch _ {
-    return locale.number(amount, decimals: decimals)
-  }
-
+// Volumes are in the browser's language. `locale` can't do that, since it only follows the browser
+// among the kinds of English, which is the page's language.
+fn written(amount: CubicMeters, decimals: Decimals? = none) -> Text {
+  format = @formats.get(decimals else 0) else return locale.number(amount, decimals: decimals)
   format.format(F64(amount))
 }
 

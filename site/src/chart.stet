@@ -36,7 +36,7 @@ pub view Chart(whole: Bridge, old_note: Str, new_note: Str, precision: Precision
       <div class="scale" aria-hidden="true">
         for i, tick in @chart.ticks key i {
           <div style.bottom="{tick.place}%">
-            <span>{amounts.on_scale(tick.amount, precision)}</span>
+            <span>{amounts.on_scale(tick.amount)}</span>
           </div>
         }
       </div>
@@ -68,7 +68,7 @@ pub view Chart(whole: Bridge, old_note: Str, new_note: Str, precision: Precision
     <figcaption class="muted">
       "Volumes are in cubic meters."
       if @chart.floor > 0 {
-        " The scale starts at {amounts.on_scale(@chart.floor, precision)}, so that small changes show."
+        " The scale starts at {amounts.on_scale(@chart.floor)}, so that small changes show."
       }
     </figcaption>
   </figure>

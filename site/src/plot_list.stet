@@ -17,6 +17,7 @@ pub data PlotRow {
   owner: Text,
   surveyed: time.Date?,
   volume: CubicMeters?,
+  shown_volume: Text,  // Search would otherwise only know it with English marks.
 }
 
 pub PlotRow is fields.Fields
@@ -53,13 +54,14 @@ view PlotTable(listed: List<Overview>) {
     owner: plot.owner,
     surveyed: plot.surveyed,
     volume: plot.volume,
+    shown_volume: plot.volume.map(known => amounts.plain(known)) else "",
   })
 
   live columns = [
     data_table.column("name", "Plot", cell_class: "wrap", also_shows: ["location"]),
     data_table.column("owner", "Owned by", filter: true),
     data_table.column("surveyed", "Last surveyed"),
-    data_table.column("volume", "Timber (m³)"),
+    data_table.column("volume", "Timber (m³)", also_shows: ["shown_volume"]),
   ]
   live table = data_table.table(@rows, row => row.id, @columns, default_sort: "name")
 

@@ -1,11 +1,12 @@
 // Every screen writes its volumes with the marks of the browser's language.
 import test_tabs { BrowserTab, css, open_blank_tab }
-import server/scenarios { TestClient }
+import server/scenarios { TestClient, wait }
 import ../fieldwork
 import ../forest {
   Forest, new_forest, open_second_survey, publish_survey, record, start_survey, surveyed_forest,
 }
 import ../main { play }
+import ../plots { add_plot }
 import ./report { table_rows }
 
 with scenarios, test_tabs
@@ -42,6 +43,18 @@ test "a German owner and crew see the statement's marks on other screens, but no
     sheet.visit("/surveys/{start_survey(site.crew, site.ridge, "2020-06-01")}")
     sheet.type(css("#quick-tag"), "2")
     expect sheet.is_visible("Tree 2 had 5,312 m³ last time.")
+  })
+}
+
+test "a plot is still found by its volume as it's shown" {
+  play(() => {
+    site = surveyed_forest()
+    _ = add_plot(site.chief, "Vale", site.ann_id)
+    tab = tab_in("de", site.chief, "chief")
+    tab.visit("/")
+    tab.type(css("input[type=search]"), "30,000")
+    wait(2s)
+    expect tab.texts(css("tbody .row-link")) == ["Ridge"]
   })
 }
 
