@@ -1,6 +1,7 @@
 // Searching a survey's trees, on the sheet and in its report.
 import test_tabs { BrowserTab, css }
 import server/scenarios { wait }
+import ../../share/trees
 import ../fieldwork
 import ../forest { new_forest, publish_survey, start_survey }
 import ../main { play }
@@ -34,5 +35,38 @@ test "a tree is found by its tag or its former tag, with their leading zeros" {
     expect found(tab, "017") == ["501"] and found(tab, "0501") == ["501"]
     expect found(tab, "007 oak") == ["7"] and found(tab, "007 ash").is_empty()
     expect found(tab, "") == ["7", "501", "A-007"]
+  })
+}
+
+test "however a tag is spelled, Search finds its tree, the rows that have that text, and no others" {
+  set_time_limit(2m)
+
+  // Each row's tag, former tag and species. Most are a part of another's, or of a padded one.
+  rows: List<(Str, Str, Str)> = [
+    ("0", "", "Ash"),
+    ("7", "", "Ash"),
+    ("17", "", "Clone 007"),
+    ("70", "", "Ash"),
+    ("107", "700", "Ash"),
+    ("1007", "", "Ash"),
+    ("A-07", "1", "Ash"),
+  ]
+  is_published = each(false, true)
+  play(() => {
+    first = rows.map(((tag, former, _)) => "{if former.is_empty() { tag } else { former }},1")
+    second = rows.map(((tag, former, species)) => "{tag},2,{species},{former}")
+    tab = open_second(first.join("\n"), second.join("\n"), is_published)
+    for bare in ["0", "1", "7", "17", "70", "107", "700", "1007", "a-07", "a-7"] {
+      for typed in ["{bare}", "0{bare}", "00{bare}", bare.pad_start(12, '0')] {
+        meant = Text(trees.read_tag(typed) else never)
+        expected = rows.filter(((tag, former, species)) => {
+          tag == meant
+            or former == meant
+            or "{tag} {former} {species}".contains(typed.upper_ascii())
+        })
+
+        expect found(tab, typed) == expected.map(row => Text(row.0))
+      }
+    }
   })
 }
