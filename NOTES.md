@@ -32,6 +32,7 @@ The book:
 - Every volume that a screen shows has the marks of the browser's language, in sentences and on a chart's scale too. Dates are in the browser's kind of English. Refusals, the import and the download don't follow the browser, and nor does a saved volume in a box for typing, or in that box's notice that a colleague has changed it.
 - A typed volume that the browser's language makes ambiguous is refused.
 - A tag has up to 12 letters, digits and dashes, and needs no digit, so an import takes “Plot,12” for a tree. Its case doesn't matter, and nor do the leading zeros of one that's all digits.
+- Search, on the sheet and in a report, finds the rows that have each word that's typed. A word with leading zeros also finds the tree whose tag or former tag it is, so “007” finds trees 7 and A-007, but not 17 or 70.
 - A shrinking tree doesn't stop a survey from being published. The chief forester is warned, and the loss lowers growth unless the crew corrects the old figure.
 - The trees of a plot's first survey count as new trees, and the owner is told so. A first survey may have no trees, as for bare land.
 - A dead or harvested tree is lost at its previous volume, after any correction.

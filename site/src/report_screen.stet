@@ -1,20 +1,16 @@
 // One published survey.
 import icons { Icon }
 import locale
-import extra/data_table { DataTable }
 import ../../src/reports { Report }
 import ./amounts
 import ./chart { Chart, Headline }
 import ./layout { BackLink, Shell }
 import ./spreadsheet
-import ./tree_table { Corrections, Formerly, Retaggings, TreeCell }
+import ./tree_table { Corrections, Formerly, Retaggings, TreeCell, TreeTable }
 
 view ReportScreen(id: Text, number: Int) at "/plots/{id}/surveys/{number}" in Shell {
   live report = await Server.reports.survey(id, number)
   live lines = tree_table.in_tag_order(@report.lines)
-  live rows = @lines.map(line => tree_table.row_of(line))
-  live columns = tree_table.columns()
-  live table = data_table.table(@rows, row => row.tag, @columns)
 
   fn download() {
     name = "{@report.plot} {@report.date}.csv"
@@ -54,7 +50,7 @@ view ReportScreen(id: Text, number: Int) at "/plots/{id}/surveys/{number}" in Sh
   <Retaggings lines={@lines}/>
   <section>
     <h2>"Tree by tree, in m³"</h2>
-    <DataTable table={@table} label="Trees" empty="This survey found no trees.">
+    <TreeTable lines={@lines} empty="This survey found no trees.">
       view cell(row, field) {
         if field == "tag" {
           <a class="row-link tag" href="/plots/{id}/trees/{row.tag}" aria-label="Tree {row.tag}">
@@ -65,7 +61,7 @@ view ReportScreen(id: Text, number: Int) at "/plots/{id}/surveys/{number}" in Sh
           <TreeCell row={row} field={field}/>
         }
       }
-    </DataTable>
+    </TreeTable>
   </section>
 }
 

@@ -1,7 +1,6 @@
 // A survey that's under way, where the crew records its trees and a chief forester reviews them.
 import icons { Icon }
 import locale
-import extra/data_table { DataTable }
 import widgets/tabs
 import ../../share/lines { Line }
 import ../../share/trees { Tag }
@@ -16,7 +15,7 @@ import ./layout { BackLink, Shell }
 import ./quick_entry { QuickEntry }
 import ./retagging { NewTagDialog }
 import ./survey_card { ProgressBar, StageBadge }
-import ./tree_table { Corrections, Retaggings, TreeCell }
+import ./tree_table { Corrections, Retaggings, TreeCell, TreeTable }
 
 table Part | label: Str {
   trees    | "Trees"
@@ -109,11 +108,7 @@ view SheetScreen(id: Text) at "/surveys/{id}" in Shell {
 }
 
 view Trees(ordered: List<Line>, is_locked: Bool, on.open: Text) {
-  live rows = ordered.map(line => tree_table.row_of(line))
-  live columns = tree_table.columns() + [data_table.actions_column("Actions")]
-  live table = data_table.table(@rows, row => row.tag, @columns)
-
-  <DataTable table={@table} label="Trees" empty="No tree has been recorded yet.">
+  <TreeTable lines={ordered} empty="No tree has been recorded yet." has_actions>
     view cell(row, field) {
       if field != "actions" {
         <TreeCell row={row} field={field}/>
@@ -127,7 +122,7 @@ view Trees(ordered: List<Line>, is_locked: Bool, on.open: Text) {
         </button>
       }
     }
-  </DataTable>
+  </TreeTable>
 }
 
 view Preview(sheet: Sheet) {

@@ -1,16 +1,18 @@
 // The table of a survey's trees, which the crew's sheet and the published report share.
 import fields
 import locale
-import extra/data_table { Column, FilterOption }
+import extra/data_table { Column, DataTable, FilterOption, Query }
 import ../../share/lines { Line, WriteOff }
 import ../../share/trees { CubicMeters }
 import ./amounts { Change }
 import ./status { Status, StatusLabel }
 
-// `change` is what has really happened to the tree, and leaves out any correction.
+// `change` is what has really happened to the tree, and leaves out any correction. Search only
+// matches text, so `searched_as` has any word of the search that's a tag of this tree's with zeros.
 pub data TreeRow {
   tag: Text,
   former_tag: Text,
+  searched_as: Text,
   species: Text,
   status: Status,
   is_corrected: Bool,
@@ -23,11 +25,31 @@ pub data TreeRow {
 
 pub TreeRow is fields.Fields
 
-pub fn row_of(line: Line) -> TreeRow {
+pub view TreeTable(
+  lines: List<Line>,
+  empty: Str,
+  cell: view(TreeRow, Text),
+  has_actions: Bool = false,
+) {
+  var query = Query {}
+  live padded = @query.search_words().filter(word => word.starts_with("0"))
+  live rows = lines.map(line => row_of(line, @padded))
+  live all_columns = columns(has_actions)
+  live table =
+    data_table.table(@rows, row => row.tag, @all_columns, @query, on.query: @query = value)
+
+  <DataTable table={@table} label="Trees" empty={empty} cell={cell}/>
+}
+
+fn row_of(line: Line, padded: [Text]) -> TreeRow {
+  own = padded.filter(
+    word => trees.read_tag(word) == line.tag or trees.read_tag(word) == line.earlier_tag()
+  )
   explained = line.explain()
   TreeRow {
     tag: line.tag,
     former_tag: line.former_tag() else "",
+    searched_as: own.join(" "),
     species: line.species,
     status: status.of(line),
     is_corrected: line.reading?.mistake() is not none,
@@ -44,10 +66,10 @@ pub fn in_tag_order(take lines: List<Line>) -> List<Line> {
   lines
 }
 
-pub fn columns() -> List<Column> {
+fn columns(has_actions: Bool) -> List<Column> {
   statuses = Status.all.map(it => FilterOption { value: it.name, label: it.label })
-  [
-    data_table.column("tag", "Tag", also_shows: ["former_tag"]),
+  var all: List<Column> = [
+    data_table.column("tag", "Tag", also_shows: ["former_tag", "searched_as"]),
     data_table.column("species", "Species", filter: true),
     data_table.column("status", "Status", options: statuses, cell_class: "card-top"),
     data_table.column("is_corrected", "Corrected", filter: true, hidden: true),
@@ -57,6 +79,8 @@ pub fn columns() -> List<Column> {
     data_table.column("now", "Now", searchable: false),
     data_table.column("note", "Note", cell_class: "wrap"),
   ]
+  if has_actions { all.push(data_table.actions_column("Actions")) }
+  all
 }
 
 pub view TreeCell(row: TreeRow, field: Str) {

@@ -70,3 +70,18 @@ test "however a tag is spelled, Search finds its tree, the rows that have that t
     }
   })
 }
+
+test "what Search finds can be sorted and paged, and Reset brings the rest back" {
+  play(() => {
+    rows = List.filled_by(30, i => "{i + 1},{40 - i}").join("\n")
+    tab = open_second(rows, rows, is_published: true)
+    tab.click("Next page")
+    expect tab.texts(css("tbody .tag")) == ["26", "27", "28", "29", "30"]
+    expect found(tab, "0") == ["10", "20", "30"]
+    tab.click("Now")
+    expect tab.texts(css("tbody .tag")) == ["30", "20", "10"]
+    expect found(tab, "03") == ["3"]
+    tab.click("Reset")
+    expect tab.count(css("tbody .tag")) == 25
+  })
+}
