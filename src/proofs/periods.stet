@@ -441,6 +441,5 @@ proof fn losses_last_alike(one: [Readings], other: [Readings], tag: Tag, at: Siz
   if not (at < to and stays_lost(one, tag, at, to) and one[to].has(tag)) { return }
   found = one[at..to].find_last_where(survey => survey.has(tag)) else return
   earlier = at + found
-  prove repeats(one, tag, earlier, to)
   losses_last_alike(one, other, tag, at, earlier)
 }
