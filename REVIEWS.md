@@ -1,4 +1,5 @@
 # Reviews
+Both bugs below have since been fixed. Question 9 was answered by repeats, and question 10 by naming the dropped columns, as NOTES.md says. The owner has left the other questions as built.
 
 ## 2027-01-08, of 2fcc127
 One bug was found, in imports. None was found in the sums, the rounding or who sees what.

@@ -213,6 +213,7 @@ spec fn stays_lost(history: [Readings], tag: Tag, at: Int, to: Int) -> Bool {
     }
 }
 
+// Its entry in `history[later]` is that loss or a repeat of it, and gives a corrected volume.
 spec fn corrects_loss(history: [Readings], tag: Tag, at: Int, later: Int) -> Bool {
   stays_lost(history, tag, at, later) and history[later].get(tag)?.correction is not none
 }

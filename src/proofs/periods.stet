@@ -145,6 +145,7 @@ spec fn has_no_repeat(history: [Readings], tag: Tag, from: Size) -> Bool {
   }
 }
 
+// With no repeat, each entry is read with its own correction.
 proof fn entries_speak_for_themselves(history: [Readings], tag: Tag, from: Size) {
   require has_no_repeat(history, tag, from)
   claim every at in from..=history.size { last_repeat(history, at, tag) == at }
