@@ -2,7 +2,8 @@ import server/scenarios
 import ../share/bridge { Changes }
 import ../share/trees { Correction, Finding, Reading, Tag, Volume }
 import ./forest {
-  Forest, new_forest, open_second_survey, publish_survey, record, start_survey, surveyed_forest,
+  Entry, Forest, dead, enter_survey, forest_of, harvested, open_second_survey, publish_entries,
+  publish_survey, record, standing, start_survey, struck_off, surveyed_forest,
 }
 import ./main { play }
 import ./people { invited }
@@ -50,29 +51,6 @@ test "an owner can't ask for another's statement" {
 
 // ## Mistakes in a run of surveys
 
-data Entry { tag: Text = "1", found: Finding, corrected_to: Volume? = none, formerly: Tag? = none }
-
-fn enter_survey(site: Forest, year: Int, entries: [Entry]) -> Text {
-  id = start_survey(site.crew, site.ridge, "{year}-06-01")
-  for entry in entries {
-    record(site.crew, id, entry.tag, entry.found, entry.corrected_to, formerly: entry.formerly)
-  }
-
-  id
-}
-
-fn published(in_2010: [Entry], in_2015: [Entry], in_2020: [Entry]) -> Forest {
-  site = new_forest()
-  publish_survey(site.chief, enter_survey(site, 2010, in_2010))
-  publish_survey(site.chief, enter_survey(site, 2015, in_2015))
-  publish_survey(site.chief, enter_survey(site, 2020, in_2020))
-  site
-}
-
-fn standing(volume: Volume, corrected_to: Volume? = none, tag: Str = "1") -> Entry {
-  Entry { tag, found: :standing(volume), corrected_to }
-}
-
 // The old total, the changes and the new total that Ann is shown.
 fn since(site: Forest, year: Int?) -> (CubicMeters, Changes, CubicMeters) {
   statement = site.ann.send(Server.statements.of(none, year))
@@ -82,9 +60,7 @@ fn since(site: Forest, year: Int?) -> (CubicMeters, Changes, CubicMeters) {
 
 test "a slipped decimal point stops counting as growth once its correction is published" {
   play(() => {
-    site = new_forest()
-    publish_survey(site.chief, enter_survey(site, 2010, [standing(1)]))
-    publish_survey(site.chief, enter_survey(site, 2015, [standing(12)]))
+    site = forest_of([[standing(1)], [standing(12)]])
     id = enter_survey(site, 2020, [standing(1.4, corrected_to: 1.2)])
     expect since(site, 2015) == (1, Changes { growth: 11 }, 12)
 
@@ -100,15 +76,14 @@ test "a slipped decimal point stops counting as growth once its correction is pu
 
 test "a harvest that was put right isn't a harvest" {
   play(() => {
-    site =
-      published([standing(5)], [Entry { found: :harvested }], [standing(5.6, corrected_to: 5.3)])
+    site = forest_of([[standing(5)], [harvested()], [standing(5.6, corrected_to: 5.3)]])
     expect since(site, 2015) == (5, Changes { growth: 0.6 }, 5.6)
   })
 }
 
 test "a tree that ends struck off never grew, and was never new" {
   play(() => {
-    site = published([standing(5)], [standing(6)], [Entry { found: :struck_off("Outside") }])
+    site = forest_of([[standing(5)], [standing(6)], [struck_off()]])
     expect since(site, 2015) == (5, Changes { corrections: -5 }, 0)
     expect since(site, 2010) == (0, Changes {}, 0)
   })
@@ -116,14 +91,14 @@ test "a tree that ends struck off never grew, and was never new" {
 
 test "a tree grows to its corrected volume, and dies at that" {
   play(() => {
-    site = published([standing(2)], [standing(22)], [Entry { found: :dead, corrected_to: 2.2 }])
+    site = forest_of([[standing(2)], [standing(22)], [dead(corrected_to: 2.2)]])
     expect since(site, 2015) == (2, Changes { growth: 0.2, death: -2.2 }, 0)
   })
 }
 
 test "a new tree counts at its corrected volume, and an overlooked one stays a correction" {
   play(() => {
-    site = published(
+    site = forest_of([
       [standing(1)],
       [standing(1), standing(3, tag: "2")],
       [
@@ -131,27 +106,28 @@ test "a new tree counts at its corrected volume, and an overlooked one stays a c
         standing(0.5, corrected_to: 0.3, tag: "2"),
         standing(6.5, corrected_to: 6, tag: "3"),
       ],
-    )
+    ])
     expect since(site, 2015) == (1, Changes { corrections: 6, growth: 0.7, new_trees: 0.3 }, 8)
   })
 }
 
 test "of two corrections in a row, only one to the old total is listed" {
   play(() => {
-    site =
-      published([standing(1)], [standing(3.1, corrected_to: 3)], [standing(3.4, corrected_to: 3.2)])
+    site = forest_of([
+      [standing(1)],
+      [standing(3.1, corrected_to: 3)],
+      [standing(3.4, corrected_to: 3.2)],
+    ])
     expect since(site, 2015) == (1, Changes { corrections: 2, growth: 0.4 }, 3.4)
     expect since(site, 2010) == (0, Changes { new_trees: 3, growth: 0.4 }, 3.4)
   })
 }
 
-const struck_off = Entry { found: :struck_off("Outside") }
-
 test "a figure that was struck off doesn't return as growth when its tree is brought back" {
   cases: List<(Volume, CubicMeters)> = [(50, -44.7), (5, 0.3)]
   (slip, corrections) = cases[each(0..2)]
   play(() => {
-    site = published([standing(slip)], [struck_off], [standing(5.6, corrected_to: 5.3)])
+    site = forest_of([[standing(slip)], [struck_off()], [standing(5.6, corrected_to: 5.3)]])
     expect since(site, 2015) == (slip, Changes { corrections, growth: 0.3 }, 5.6)
     expect since(site, 2010) == (0, Changes { corrections: 5.3, growth: 0.3 }, 5.6)
     expect since(site, 2020) == since(site, 2010)
@@ -160,36 +136,28 @@ test "a figure that was struck off doesn't return as growth when its tree is bro
   })
 }
 
-fn every_five_years_from_2005(life: [Entry]) -> Forest {
-  site = new_forest()
-  for i, entry in life {
-    publish_survey(site.chief, enter_survey(site, 2005 + 5 * i, [entry]))
-  }
-
-  site
-}
-
 test "a tree that's brought back runs from its return to its last entry" {
   play(() => {
-    site = every_five_years_from_2005([
-      standing(4),
-      standing(40),
-      struck_off,
-      standing(5.6, corrected_to: 5.3),
-      Entry { found: :harvested, corrected_to: 5.5 },
-    ])
+    site = forest_of(
+      [
+        [standing(4)],
+        [standing(40)],
+        [struck_off()],
+        [standing(5.6, corrected_to: 5.3)],
+        [harvested(corrected_to: 5.5)],
+      ],
+      from: 2005,
+    )
     expect since(site, 2010) == (4, Changes { corrections: 1.3, growth: 0.2, harvest: -5.5 }, 0)
   })
 }
 
 test "a tree that's struck off twice starts at its last return, once that's published" {
   play(() => {
-    site = every_five_years_from_2005([
-      standing(9),
-      struck_off,
-      standing(20, corrected_to: 19),
-      struck_off,
-    ])
+    site = forest_of(
+      [[standing(9)], [struck_off()], [standing(20, corrected_to: 19)], [struck_off()]],
+      from: 2005,
+    )
     id = enter_survey(site, 2025, [standing(2.1, corrected_to: 2)])
     expect since(site, 2010) == (9, Changes { corrections: -9 }, 0)
 
@@ -200,16 +168,14 @@ test "a tree that's struck off twice starts at its last return, once that's publ
 
 // ## Repeats
 
-fn harvested(corrected_to: Volume? = none) -> Entry { Entry { found: :harvested, corrected_to } }
-
 test "a harvested tree's volume is corrected by entering it again, and the last repeat decides" {
   play(() => {
-    site = published([standing(50)], [harvested()], [harvested(corrected_to: 5)])
+    site = forest_of([[standing(50)], [harvested()], [harvested(corrected_to: 5)]])
     expect since(site, 2015) == (50, Changes { corrections: -45, harvest: -5 }, 0)
     expect since(site, 2010) == (0, Changes { new_trees: 5, harvest: -5 }, 0)
     expect since(site, none) == (0, Changes { corrections: 5, harvest: -5 }, 0)
 
-    publish_survey(site.chief, enter_survey(site, 2025, [harvested(corrected_to: 5.5)]))
+    publish_entries(site, 2025, [harvested(corrected_to: 5.5)])
     expect since(site, 2015) == (50, Changes { corrections: -44.5, harvest: -5.5 }, 0)
     expect since(site, 2020) == (0, Changes { corrections: 5.5, harvest: -5.5 }, 0)
 
@@ -226,9 +192,8 @@ test "a harvested tree's volume is corrected by entering it again, and the last 
 
 test "a repeat may come after a survey that has no entry for the tree" {
   play(() => {
-    site = every_five_years_from_2005([standing(5), standing(60), Entry { found: :dead }])
-    publish_survey(site.chief, enter_survey(site, 2020, []))
-    publish_survey(site.chief, enter_survey(site, 2025, [Entry { found: :dead, corrected_to: 6 }]))
+    site =
+      forest_of([[standing(5)], [standing(60)], [dead()], [], [dead(corrected_to: 6)]], from: 2005)
     expect since(site, 2010) == (5, Changes { growth: 1, death: -6 }, 0)
     expect since(site, 2015) == (60, Changes { corrections: -54, death: -6 }, 0)
   })
@@ -236,25 +201,21 @@ test "a repeat may come after a survey that has no entry for the tree" {
 
 test "a harvest doesn't repeat a death" {
   play(() => {
-    site = published([standing(5)], [Entry { found: :dead }], [harvested(corrected_to: 5.3)])
+    site = forest_of([[standing(5)], [dead()], [harvested(corrected_to: 5.3)]])
     expect since(site, 2015) == (5, Changes { growth: 0.3, harvest: -5.3 }, 0)
   })
 }
 
 // ## Retagged trees
 
-fn retagged(tag: Str, formerly: Tag, volume: Volume, corrected_to: Volume? = none) -> Entry {
-  Entry { tag, found: :standing(volume), corrected_to, formerly }
-}
-
 test "a period follows a tree through all of its tags" {
   play(() => {
-    site = published(
+    site = forest_of([
       [standing(5, tag: "17")],
-      [retagged("501", "17", 54)],
-      [retagged("902", "501", 5.9, corrected_to: 5.4)],
-    )
-    id = enter_survey(site, 2025, [Entry { tag: "902", found: :harvested }])
+      [standing(54, tag: "501", formerly: "17")],
+      [standing(5.9, corrected_to: 5.4, tag: "902", formerly: "501")],
+    ])
+    id = enter_survey(site, 2025, [harvested(tag: "902")])
     expect record(site.crew, id, "17", :standing(6), corrected_to: 5) fails e
       and e.message == "Tree 17 has been retagged as 902."
 
@@ -271,9 +232,7 @@ test "a tree that was written off comes back under a new tag, as a correction" {
     (Finding.struck_off("Outside"), Changes { corrections: 0.3, growth: 0.3 }),
   )
   play(() => {
-    site = new_forest()
-    publish_survey(site.chief, enter_survey(site, 2010, [standing(5, tag: "17")]))
-    publish_survey(site.chief, enter_survey(site, 2015, [Entry { tag: "17", found: loss }]))
+    site = forest_of([[standing(5, tag: "17")], [Entry { tag: "17", found: loss }]])
     id = start_survey(site.crew, site.ridge, "2020-06-01")
     why = "Tree 17 was written off in an earlier survey. If that was a mistake, correct it."
     expect record(site.crew, id, "501", :standing(5.6), formerly: "17") fails e and e.message == why

@@ -1,34 +1,20 @@
 // A statement shows its volumes to one decimal.
 import test_tabs { BrowserTab, css, open_blank_tab }
 import server/scenarios
-import ../../share/trees { Finding, Volume }
-import ../fieldwork
-import ../forest { Forest, new_forest, publish_survey, record, start_survey }
+import ../../share/trees { Volume }
+import ../forest {
+  Entry, Forest, dead, forest_of, harvested, new_forest, publish_entries, publish_rows, standing,
+}
 import ../main { play }
 import ../plots { add_plot }
 import ./report { table_rows }
 
 with scenarios, test_tabs
 
-// What a tree had in 2010, what was found in 2015, and any correction that was made then.
-data Tree { before: Volume, after: Finding, corrected_to: Volume? = none }
-
-fn survey_twice(site: Forest, plot_id: Str, trees: [Tree]) {
-  first = start_survey(site.crew, plot_id, "2010-06-01")
-  for i, tree in trees { record(site.crew, first, "{i + 1}", :standing(tree.before)) }
-  publish_survey(site.chief, first)
-  second = start_survey(site.crew, plot_id, "2015-06-01")
-  for i, tree in trees {
-    record(site.crew, second, "{i + 1}", tree.after, tree.corrected_to)
-  }
-
-  publish_survey(site.chief, second)
-}
-
-fn forest_of(trees: [Tree]) -> Forest {
-  site = new_forest()
-  survey_twice(site, site.ridge, trees)
-  site
+// Gives Ann a second plot, with surveys in the same years as Ridge's.
+fn add_vale(site: Forest, surveys: [List<Entry>]) {
+  vale = add_plot(site.chief, "Vale", site.ann_id)
+  for i, entries in surveys { publish_entries(site, 2010 + 5 * i, entries, plot_id: vale) }
 }
 
 fn headline(tab: BrowserTab) -> Text { tab.texts(css(".stats dd")).join("|") }
@@ -38,12 +24,12 @@ fn chart(tab: BrowserTab) -> Text { tab.texts(css(".amount")).join("|") }
 // The table's rows, without the plots' names.
 fn rows(tab: BrowserTab) -> List<Text> { table_rows(tab).map(row => Text(row.cut('|').1 else "")) }
 
-const thinned: List<Tree> = [
-  Tree { before: 1_200.412, after: :standing(1_230.431) },
-  Tree { before: 34.12, after: :harvested },
+const thinned: List<List<Entry>> = [
+  [standing(1_200.412), standing(34.12, tag: "2")],
+  [standing(1_230.431), harvested(tag: "2")],
 ]
 
-const misread: List<Tree> = [Tree { before: 54.01, after: :standing(5.91), corrected_to: 5.4 }]
+const misread: List<List<Entry>> = [[standing(54.01)], [standing(5.91, corrected_to: 5.4)]]
 
 test "a statement has one decimal for an owner and a forester, and a report keeps three" {
   play(() => {
@@ -77,8 +63,7 @@ test "the one decimal is in the browser's language" {
 
 test "halves go away from zero, in gains and in losses" {
   play(() => {
-    site =
-      forest_of([Tree { before: 5, after: :standing(5.25) }, Tree { before: 2.25, after: :dead }])
+    site = forest_of([[standing(5), standing(2.25, tag: "2")], [standing(5.25), dead(tag: "2")]])
     tab = site.ann.open_tab("/")
     expect headline(tab) == "7.3 m³|0.0 m³|−2.0 m³|5.3 m³"
     expect chart(tab) == "7.3|0.0|+0.3|0.0|−2.3|0.0|5.3"
@@ -88,7 +73,7 @@ test "halves go away from zero, in gains and in losses" {
 
 test "a change that rounds to zero has no sign, but isn't a dash and keeps its bar" {
   play(() => {
-    tab = forest_of([Tree { before: 5, after: :standing(4.98) }]).ann.open_tab("/")
+    tab = forest_of([[standing(5)], [standing(4.98)]]).ann.open_tab("/")
     expect headline(tab) == "5.0 m³|0.0 m³|0.0 m³|5.0 m³"
     expect chart(tab) == "5.0|0.0|0.0|0.0|0.0|0.0|5.0"
     expect rows(tab) == ["5.0|–|0.0|–|–|–|5.0"]
@@ -113,7 +98,7 @@ test "a correction is rounded too, over any period" {
 test "an estate and each of its plots are rounded" {
   play(() => {
     site = forest_of(thinned)
-    survey_twice(site, add_plot(site.chief, "Vale", site.ann_id), misread)
+    add_vale(site, misread)
     tab = site.ann.open_tab("/")
     expect headline(tab) == "1,288.5 m³|−48.6 m³|−3.6 m³|1,236.3 m³"
     expect chart(tab) == "1,288.5|−48.6|+30.5|0.0|0.0|−34.1|1,236.3"
@@ -124,11 +109,8 @@ test "an estate and each of its plots are rounded" {
 test "the trees aren't rounded first" {
   play(() => {
     site = new_forest()
-    for (date, volume) in [("2010-06-01", "1.000"), ("2015-06-01", "1.040")] {
-      id = start_survey(site.crew, site.ridge, date)
-      file = List.filled_by(100, i => "{i + 1},{volume}").join("\n")
-      site.crew.send(Server.fieldwork.record_many(id, file))
-      publish_survey(site.chief, id)
+    for (year, volume) in [(2010, "1.000"), (2015, "1.040")] {
+      publish_rows(site, year, List.filled_by(100, i => "{i + 1},{volume}").join("\n"))
     }
 
     tab = site.ann.open_tab("/")
@@ -140,9 +122,9 @@ test "the trees aren't rounded first" {
 
 test "the plots aren't rounded first" {
   play(() => {
-    trees = [Tree { before: 1, after: :standing(1.04) }]
-    site = forest_of(trees)
-    survey_twice(site, add_plot(site.chief, "Vale", site.ann_id), trees)
+    surveys: List<List<Entry>> = [[standing(1)], [standing(1.04)]]
+    site = forest_of(surveys)
+    add_vale(site, surveys)
     tab = site.ann.open_tab("/")
     expect chart(tab) == "2.0|0.0|+0.1|0.0|0.0|0.0|2.1"
     expect rows(tab) == ["1.0|–|0.0|–|–|–|1.0", "1.0|–|0.0|–|–|–|1.0"]
@@ -151,7 +133,7 @@ test "the plots aren't rounded first" {
 
 test "where the rounded figures don't lead to the new total, the difference is listed" {
   play(() => {
-    site = forest_of([Tree { before: 1.04, after: :standing(1.08) }])
+    site = forest_of([[standing(1.04)], [standing(1.08)]])
     tab = site.ann.open_tab("/?from=2010")
     expect chart(tab) == "0.0|0.0|0.0|+1.0|0.0|0.0|+0.1|1.1"
     expect rows(tab) == ["0.0|–|0.0|+1.0|–|–|+0.1|1.1"]
@@ -175,11 +157,9 @@ test "where the rounded figures don't lead to the new total, the difference is l
 
 test "each plot has its own rounding, and the column comes and goes with the period" {
   play(() => {
-    site = forest_of([Tree { before: 1.05, after: :standing(1.1) }])
-    survey_twice(site, add_plot(site.chief, "Vale", site.ann_id), misread)
-    third = start_survey(site.crew, site.ridge, "2020-06-01")
-    record(site.crew, third, "1", :standing(1.3))
-    publish_survey(site.chief, third)
+    site = forest_of([[standing(1.05)], [standing(1.1)]])
+    add_vale(site, misread)
+    publish_entries(site, 2020, [standing(1.3)])
     tab = site.ann.open_tab("/")
     for _ in 0..2 {
       expect rows(tab) == ["1.1|–|+0.2|–|–|–|1.3", "54.0|−48.6|+0.5|–|–|–|5.9"]
@@ -196,7 +176,7 @@ test "however wrong a corrected figure was, rounding shows the same growth" {
   play(() => {
     before: Volume = each(1.001, 1.04, 1.05, 10.449)
     corrected_to: Volume? = if before == 1.04 { none } else { 1.04 }
-    site = forest_of([Tree { before, after: :standing(1.08), corrected_to }])
+    site = forest_of([[standing(before)], [standing(1.08, corrected_to)]])
     tab = site.ann.open_tab("/")
     expect tab.texts(css(".cause-growth .amount")) == ["0.0"]
     expect tab.texts(css(".stats dd"))[2] == "0.0 m³"
