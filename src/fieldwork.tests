@@ -2,7 +2,7 @@ import tasks
 import server/scenarios { TestClient, kill }
 import ../share/trees { Correction, Finding, Species }
 import ./forest {
-  day, new_forest, open_second_survey, publish_survey, start_survey, surveyed_forest,
+  day, import_survey, new_forest, open_second_survey, publish_survey, start_survey, surveyed_forest,
 }
 import ./main { play }
 import ./people { invited }
@@ -184,9 +184,8 @@ test "a plot that's full can still be resurveyed, but takes no more trees" {
   play(() => {
     site = new_forest()
     for year in 2020..=2021 {
-      id = start_survey(site.crew, site.ridge, "{year}-06-01")
       rows = List.filled_by(2_000, i => "{i},{year - 21},Giant sequoia")
-      site.crew.send(Server.fieldwork.record_many(id, rows.join("\n")))
+      id = import_survey(site, year, rows.join("\n"))
       expect forest.record(site.crew, id, "EXTRA", :standing(1)) fails e
         and e.message.contains("up to 2,000 trees")
       expect site.crew.send(Server.fieldwork.sheet(id)).bridge.new_total.to_int(:down)

@@ -89,6 +89,9 @@ pub fn enter_survey(site: Forest, year: Int, entries: [Entry], plot_id: Text? = 
   id
 }
 
+// The heading row of a file that retags trees.
+pub const headings = "Tag,Volume,Species,Former tag"
+
 // The crew starts a survey and imports these rows. Returns its id.
 pub fn import_survey(site: Forest, year: Int, rows: Str) -> Text {
   id = start_survey(site.crew, site.ridge, "{year}-06-01")

@@ -2,7 +2,8 @@ import server/scenarios { anonymous }
 import ../share/bridge { Changes }
 import ../share/trees { Finding }
 import ./forest {
-  new_forest, open_second_survey, publish_survey, record, seen_now, start_survey, surveyed_forest,
+  forest_of, new_forest, open_second_survey, publish_survey, record, seen_now, standing,
+  start_survey, surveyed_forest,
 }
 import ./main { play }
 import ./people { invited }
@@ -60,11 +61,7 @@ test "a tree's history skips the surveys between its death and its return, even 
 
 test "a first survey may have no trees, and the next one's are then new" {
   play(() => {
-    site = new_forest()
-    publish_survey(site.chief, start_survey(site.crew, site.ridge, "2020-06-01"))
-    id = start_survey(site.crew, site.ridge, "2025-06-01")
-    record(site.crew, id, "A", :standing(1))
-    publish_survey(site.chief, id)
+    site = forest_of([[], [standing(1, tag: "A")]], from: 2020)
     expect site.ann.send(Server.reports.surveys(site.ridge)).map(it => it.bridge)
       == [Bridge {}, Bridge { changes: Changes { new_trees: 1 }, new_total: 1 }]
   })

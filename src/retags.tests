@@ -5,7 +5,10 @@ import ../share/bridge { Bridge, Changes }
 import ../share/lines { Tally }
 import ../share/trees { Correction, Finding, Reading }
 import ./fieldwork
-import ./forest { Forest, new_forest, publish_survey, record, start_survey, two_trees }
+import ./forest {
+  Forest, enter_survey, headings, import_survey, new_forest, publish_entries, publish_rows,
+  publish_survey, record, standing, start_survey, two_trees,
+}
 import ./main { play }
 import ./people
 import ./plots
@@ -62,13 +65,14 @@ test "a blank species is the last that the tree had, under any of its tags" {
     record(site.crew, id, "17", :standing(5), species: "")
     record(site.crew, id, "502", :standing(2), species: "Elm", formerly: "18")
     publish_survey(site.chief, id)
-    third = start_survey(site.crew, site.ridge, "2020-06-01")
-    record(site.crew, third, "501", :standing(5), species: "", formerly: "17")
-    record(site.crew, third, "502", :standing(2), species: "")
-    publish_survey(site.chief, third)
-    fourth = start_survey(site.crew, site.ridge, "2025-06-01")
-    record(site.crew, fourth, "901", :standing(5), species: "", formerly: "501")
-    record(site.crew, fourth, "902", :standing(2), species: "", formerly: "502")
+    publish_entries(site, 2020, [
+      standing(5, tag: "501", species: "", formerly: "17"),
+      standing(2, tag: "502", species: ""),
+    ])
+    fourth = enter_survey(site, 2025, [
+      standing(5, tag: "901", species: "", formerly: "501"),
+      standing(2, tag: "902", species: "", formerly: "502"),
+    ])
     expect site.crew.send(Server.fieldwork.sheet(fourth)).lines.map(line => copy line.species)
       == ["Oak", "Elm"]
   })
@@ -77,14 +81,13 @@ test "a blank species is the last that the tree had, under any of its tags" {
 // ## Refusals
 
 // Trees 17, 18 and 19 stood in 2010. The survey of 2015 so far has 18, and 501 for 17.
-fn part_done() -> (Forest, Text) {
+fn three_trees() -> (Forest, Text) {
   site = new_forest()
-  first = start_survey(site.crew, site.ridge, "2010-06-01")
-  site.crew.send(Server.fieldwork.record_many(first, "17,5\n18,2\n19,1"))
-  publish_survey(site.chief, first)
-  id = start_survey(site.crew, site.ridge, "2015-06-01")
-  record(site.crew, id, "18", :standing(2.1))
-  record(site.crew, id, "501", :standing(5.4), formerly: "17")
+  publish_rows(site, 2010, "17,5\n18,2\n19,1")
+  id = enter_survey(site, 2015, [
+    standing(2.1, tag: "18"),
+    standing(5.4, tag: "501", formerly: "17"),
+  ])
   (site, id)
 }
 
@@ -110,7 +113,7 @@ test "an entry that would confuse two trees is refused with the first reason, an
     ("502", "18", :dead, "Tree 18 already has an entry."),
   ]
   play(() => {
-    (site, id) = part_done()
+    (site, id) = three_trees()
     untouched = site.crew.send(Server.fieldwork.sheet(id))
     for (tag, formerly, finding, why) in refused {
       expect record(site.chief, id, tag, finding, formerly: formerly) fails e and e.message == why
@@ -126,7 +129,7 @@ test "an entry that would confuse two trees is refused with the first reason, an
 
 test "a retagged entry can be changed, and once it's cleared its tree can take another tag" {
   play(() => {
-    (site, id) = part_done()
+    (site, id) = three_trees()
     amend(site, id, "501", Reading { finding: :standing(5.5), former_tag: "17" })
     expect site.crew.send(Server.fieldwork.sheet(id)).bridge.changes == Changes { growth: 0.6 }
     expect amend(site, id, "501", Reading { finding: :dead, former_tag: "17" }) fails e
@@ -141,7 +144,7 @@ test "a retagged entry can be changed, and once it's cleared its tree can take a
 
 test "a replaced tag is refused in the name of its tree's latest, published or not" {
   play(() => {
-    (site, id) = part_done()
+    (site, id) = three_trees()
     record(site.crew, id, "19", :dead)
     publish_survey(site.chief, id)
     next = start_survey(site.crew, site.ridge, "2020-06-01")
@@ -179,8 +182,6 @@ test "of three people who enter one tree at once, under three tags, one succeeds
 
 // ## Importing
 
-const heading = "Tag,Volume,Species,Former tag"
-
 test "an import retags a tree, and then only disagrees if it names another former tag" {
   rows = "Tag,Volume,Species,Notes,FORMER TAG\n501,5.4,,nail gone,17\n18,2.1,,,"
   play(() => {
@@ -192,7 +193,7 @@ test "an import retags a tree, and then only disagrees if it names another forme
 
     for again in [rows, "501,5.4"] { site.crew.send(Server.fieldwork.record_many(id, again)) }
     for (tag, row) in [("501", "501,5.4,,18"), ("18", "18,2.1,,17")] {
-      expect site.crew.send(Server.fieldwork.record_many(id, "{heading}\n{row}")) fails e
+      expect site.crew.send(Server.fieldwork.record_many(id, "{headings}\n{row}")) fails e
         and e.message.starts_with("Tree {tag} already has a different entry.")
     }
 
@@ -213,7 +214,7 @@ test "an import that has a tree twice records nothing, whatever the order of its
     (site, id) = two_trees()
     untouched = site.crew.send(Server.fieldwork.sheet(id))
     for (rows, why) in refused {
-      expect site.crew.send(Server.fieldwork.record_many(id, "{heading}\n{rows}")) fails e
+      expect site.crew.send(Server.fieldwork.record_many(id, "{headings}\n{rows}")) fails e
         and e.message == why
       expect site.crew.send(Server.fieldwork.sheet(id)) == untouched
     }
@@ -229,13 +230,9 @@ test "every tree of a full plot can be retagged at once" {
   set_time_limit(2m)
   play(() => {
     site = new_forest()
-    first = start_survey(site.crew, site.ridge, "2010-06-01")
-    measured = List.filled_by(2_000, i => "{i + 1},1")
-    site.crew.send(Server.fieldwork.record_many(first, measured.join("\n")))
-    publish_survey(site.chief, first)
-    id = start_survey(site.crew, site.ridge, "2015-06-01")
+    publish_rows(site, 2010, List.filled_by(2_000, i => "{i + 1},1").join("\n"))
     retagged = List.filled_by(2_000, i => "{i + 2_001},1.1,,{i + 1}")
-    site.crew.send(Server.fieldwork.record_many(id, "{heading}\n{retagged.join("\n")}"))
+    id = import_survey(site, 2015, "{headings}\n{retagged.join("\n")}")
 
     // Without its former tag, it would be one tree too many.
     expect amend(site, id, "2001", Reading { finding: :standing(1.1) }) fails e
@@ -253,7 +250,7 @@ test "200 trees that all live show no death and no new trees, though twenty tags
     site = new_forest()
     var tags = List.filled_by(200, tree => "{tree}")
     for number in 0..3 {
-      var rows = Text(heading)
+      var rows = Text(headings)
       for tree, edit tag in tags {
         // Trees 0 to 9 lose their tags before the second survey, and 5 to 14 before the third.
         is_lost = number > 0 and 0 <= tree - 5 * (number - 1) < 10
@@ -261,9 +258,7 @@ test "200 trees that all live show no death and no new trees, though twenty tags
         rows.add("\n{tag},{tree + 1}.{number},,{former}")
       }
 
-      id = start_survey(site.crew, site.ridge, "{2010 + 5 * number}-06-01")
-      site.crew.send(Server.fieldwork.record_many(id, rows))
-      publish_survey(site.chief, id)
+      publish_rows(site, 2010 + 5 * number, rows)
     }
 
     expect site.ann.send(Server.statements.of(none, 2015)).bridge

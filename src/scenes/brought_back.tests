@@ -3,7 +3,10 @@ import csv
 import test_tabs { css }
 import server/scenarios
 import ../../share/trees { Finding }
-import ../forest { Forest, new_forest, publish_survey, record, start_survey }
+import ../forest {
+  Entry, dead, forest_of, harvested, new_forest, publish_entries, publish_survey, record, standing,
+  start_survey, struck_off,
+}
 import ../main { play }
 import ./report { table_rows }
 
@@ -11,14 +14,7 @@ with scenarios, test_tabs
 
 test "an oak that was reported as harvested is brought back" {
   play(() => {
-    site = new_forest()
-    first = start_survey(site.crew, site.ridge, "2010-06-01")
-    record(site.crew, first, "1", :standing(5))
-    publish_survey(site.chief, first)
-    second = start_survey(site.crew, site.ridge, "2015-06-01")
-    record(site.crew, second, "1", :harvested)
-    publish_survey(site.chief, second)
-
+    site = forest_of([[standing(5)], [harvested()]])
     id = start_survey(site.crew, site.ridge, "2020-06-01")
     sheet = site.crew.open_tab("/surveys/{id}")
     sheet.type(css("#quick-tag"), "1")
@@ -48,28 +44,19 @@ test "an oak that was reported as harvested is brought back" {
   })
 }
 
-// In 2010 tree 1 died and tree 2 was struck off. Both were oaks, and 2015 had neither.
-fn long_gone() -> Forest {
-  site = new_forest()
-  first = start_survey(site.crew, site.ridge, "2005-06-01")
-  for tag in ["1", "2"] { record(site.crew, first, tag, :standing(1)) }
-  publish_survey(site.chief, first)
-  second = start_survey(site.crew, site.ridge, "2010-06-01")
-  record(site.crew, second, "1", :dead)
-  record(site.crew, second, "2", :struck_off("Outside the plot"))
-  publish_survey(site.chief, second)
-  publish_survey(site.chief, start_survey(site.crew, site.ridge, "2015-06-01"))
-  site
-}
-
 test "a tree is brought back however long it was gone, and only an unknown one is overlooked" {
   play(() => {
-    site = long_gone()
-    id = start_survey(site.crew, site.ridge, "2020-06-01")
-    record(site.crew, id, "1", :standing(2.1), corrected_to: 2, species: "Ash")
-    record(site.crew, id, "2", :dead, corrected_to: 3, species: "")
-    record(site.crew, id, "3", :standing(1.1), corrected_to: 1, species: "")
-    publish_survey(site.chief, id)
+    gone_by_2015: List<List<Entry>> = [
+      [standing(1), standing(1, tag: "2")],
+      [dead(), struck_off(tag: "2")],
+      [],
+    ]
+    site = forest_of(gone_by_2015, from: 2005)
+    publish_entries(site, 2020, [
+      standing(2.1, corrected_to: 2, species: "Ash"),
+      Entry { tag: "2", found: :dead, corrected_to: 3, species: "" },
+      standing(1.1, corrected_to: 1, tag: "3", species: ""),
+    ])
     tab = site.ann.open_tab("/plots/{site.ridge}/surveys/4")
     expect table_rows(tab) == [
       "1|Ash|Brought back|–|+2.000|+0.100|2.100|",

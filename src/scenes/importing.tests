@@ -3,7 +3,7 @@ import test_tabs { BrowserTab, css }
 import server/scenarios
 import ../../share/trees { Reading }
 import ../fieldwork
-import ../forest { new_forest, publish_survey, record, start_survey }
+import ../forest { forest_of, new_forest, standing, start_survey }
 import ../main { play }
 import ./report { table_rows }
 
@@ -46,10 +46,7 @@ fn preview(tab: BrowserTab, rows: Str) -> Text {
 
 test "the preview names the columns that won't be imported, and the rest is still recorded" {
   play(() => {
-    site = new_forest()
-    first = start_survey(site.crew, site.ridge, "2020-06-01")
-    record(site.crew, first, "1", :standing(6))
-    publish_survey(site.chief, first)
+    site = forest_of([[standing(6)]], from: 2020)
     id = start_survey(site.crew, site.ridge, "2025-06-01")
     tab = site.crew.open_tab("/surveys/{id}")
     tab.click("Import")

@@ -3,7 +3,8 @@ import test_tabs { BrowserTab, css, open_blank_tab }
 import server/scenarios { TestClient, wait }
 import ../fieldwork
 import ../forest {
-  Forest, new_forest, open_second_survey, publish_survey, record, start_survey, surveyed_forest,
+  Forest, new_forest, open_second_survey, publish_rows, publish_survey, record, start_survey,
+  surveyed_forest,
 }
 import ../main { play }
 import ../plots { add_plot }
@@ -21,12 +22,8 @@ fn tab_in(language: Str, person: TestClient, browser: Str) -> BrowserTab {
 test "a German owner and crew see the statement's marks on other screens, but not in the download" {
   play(() => {
     site = new_forest()
-    for (year, rows) in [(2010, "1,1200.040\n2,5.212"), (2015, "1,1200.140\n2,5.312")] {
-      id = start_survey(site.crew, site.ridge, "{year}-06-01")
-      site.crew.send(Server.fieldwork.record_many(id, rows))
-      publish_survey(site.chief, id)
-    }
-
+    publish_rows(site, 2010, "1,1200.040\n2,5.212")
+    publish_rows(site, 2015, "1,1200.140\n2,5.312")
     tab = tab_in("de", site.ann, "owner")
     tab.visit("/")
     expect tab.is_visible("1.205,5 m³")

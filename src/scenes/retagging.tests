@@ -2,7 +2,7 @@
 import csv
 import test_tabs { css }
 import server/scenarios { becomes_true, wait }
-import ../forest { publish_survey, record, start_survey, two_trees }
+import ../forest { harvested, publish_entries, publish_survey, record, standing, two_trees }
 import ../main { play }
 import ./report { table_rows }
 
@@ -177,9 +177,8 @@ test "a dead tree that comes back under a new tag is said to be brought back" {
     (site, second) = two_trees()
     for tag in ["17", "18"] { record(site.crew, second, tag, :dead, species: "") }
     publish_survey(site.chief, second)
-    id = start_survey(site.crew, site.ridge, "2020-06-01")
-    record(site.crew, id, "501", :standing(5.6), corrected_to: 5.3, species: "", formerly: "17")
-    publish_survey(site.chief, id)
+    back = standing(5.6, corrected_to: 5.3, tag: "501", species: "", formerly: "17")
+    publish_entries(site, 2020, [back])
     tab = site.ann.open_tab("/plots/{site.ridge}/surveys/3")
     expect table_rows(tab) == ["501 formerly 17|Oak|Brought back|–|+5.300|+0.300|5.600|"]
     expect tab.texts(css(".corrections span"))
@@ -204,13 +203,11 @@ test "any of a tree's tags opens its whole history, which says where each change
     record(site.crew, second, "501", :standing(54), formerly: "17")
     record(site.crew, second, "18", :dead)
     publish_survey(site.chief, second)
-    third = start_survey(site.crew, site.ridge, "2020-06-01")
-    record(site.crew, third, "902", :standing(5.9), corrected_to: 5.4, formerly: "501")
-    record(site.crew, third, "903", :standing(2.2), corrected_to: 2.1, formerly: "18")
-    publish_survey(site.chief, third)
-    fourth = start_survey(site.crew, site.ridge, "2025-06-01")
-    for tag in ["902", "903"] { record(site.crew, fourth, tag, :harvested) }
-    publish_survey(site.chief, fourth)
+    publish_entries(site, 2020, [
+      standing(5.9, corrected_to: 5.4, tag: "902", formerly: "501"),
+      standing(2.2, corrected_to: 2.1, tag: "903", formerly: "18"),
+    ])
+    publish_entries(site, 2025, [harvested(tag: "902"), harvested(tag: "903")])
 
     tab = site.ann.open_tab("/")
     for tag in ["17", "501", "0902"] {

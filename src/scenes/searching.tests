@@ -2,20 +2,13 @@
 import test_tabs { BrowserTab, css }
 import server/scenarios { wait }
 import ../../share/trees
-import ../fieldwork
-import ../forest { new_forest, publish_survey, start_survey }
+import ../forest { Forest, headings, import_survey, new_forest, publish_rows, publish_survey }
 import ../main { play }
 
 with scenarios, test_tabs
 
-// Imports two surveys, and opens the second's sheet or its report.
-fn open_second(first_rows: Str, second_rows: Str, is_published: Bool) -> BrowserTab {
-  site = new_forest()
-  first = start_survey(site.crew, site.ridge, "2010-06-01")
-  site.crew.send(Server.fieldwork.record_many(first, first_rows))
-  publish_survey(site.chief, first)
-  id = start_survey(site.crew, site.ridge, "2015-06-01")
-  site.crew.send(Server.fieldwork.record_many(id, "Tag,Volume,Species,Former tag\n{second_rows}"))
+// Opens the sheet of Ridge's second survey, or publishes that and opens its report.
+fn sheet_or_report(site: Forest, id: Str, is_published: Bool) -> BrowserTab {
   if not is_published { return site.crew.open_tab("/surveys/{id}") }
   publish_survey(site.chief, id)
   site.ann.open_tab("/plots/{site.ridge}/surveys/2")
@@ -30,7 +23,10 @@ fn found(tab: BrowserTab, search: Str) -> List<Text> {
 test "a tree is found by its tag or its former tag, with their leading zeros" {
   is_published = each(false, true)
   play(() => {
-    tab = open_second("007,5,Oak\n017,3,Ash\nA-007,1,Yew", "7,6\n0501,4,,17\nA-007,2", is_published)
+    site = new_forest()
+    publish_rows(site, 2010, "007,5,Oak\n017,3,Ash\nA-007,1,Yew")
+    id = import_survey(site, 2015, "{headings}\n7,6\n0501,4,,17\nA-007,2")
+    tab = sheet_or_report(site, id, is_published)
     expect found(tab, "007") == ["7", "A-007"]
     expect found(tab, "017") == ["501"] and found(tab, "0501") == ["501"]
     expect found(tab, "007 oak") == ["7"] and found(tab, "007 ash").is_empty()
@@ -55,7 +51,10 @@ test "however a tag is spelled, Search finds its tree, the rows that have that t
   play(() => {
     first = rows.map(((tag, former, _)) => "{if former.is_empty() { tag } else { former }},1")
     second = rows.map(((tag, former, species)) => "{tag},2,{species},{former}")
-    tab = open_second(first.join("\n"), second.join("\n"), is_published)
+    site = new_forest()
+    publish_rows(site, 2010, first.join("\n"))
+    id = import_survey(site, 2015, "{headings}\n{second.join("\n")}")
+    tab = sheet_or_report(site, id, is_published)
     for bare in ["0", "1", "7", "17", "70", "107", "700", "1007", "a-07", "a-7"] {
       for typed in ["{bare}", "0{bare}", "00{bare}", bare.pad_start(12, '0')] {
         meant = Text(trees.read_tag(typed) else never)
@@ -74,7 +73,9 @@ test "however a tag is spelled, Search finds its tree, the rows that have that t
 test "what Search finds can be sorted and paged, and Reset brings the rest back" {
   play(() => {
     rows = List.filled_by(30, i => "{i + 1},{40 - i}").join("\n")
-    tab = open_second(rows, rows, is_published: true)
+    site = new_forest()
+    for year in [2010, 2015] { publish_rows(site, year, rows) }
+    tab = site.ann.open_tab("/plots/{site.ridge}/surveys/2")
     tab.click("Next page")
     expect tab.texts(css("tbody .tag")) == ["26", "27", "28", "29", "30"]
     expect found(tab, "0") == ["10", "20", "30"]

@@ -2,7 +2,9 @@
 import test_tabs { BrowserTab, css, open_blank_tab }
 import server/scenarios { becomes_true, wait }
 import ../fieldwork
-import ../forest { new_forest, publish_survey, record, start_survey, surveyed_forest }
+import ../forest {
+  dead, enter_survey, new_forest, publish_rows, record, start_survey, surveyed_forest,
+}
 import ../main { play }
 import ./report { table_rows }
 
@@ -181,12 +183,8 @@ test "an import refuses other units, and a third column that isn't the species" 
 test "a large plot's progress is drawn, and the missing trees that don't fit are counted" {
   play(() => {
     site = new_forest()
-    first = start_survey(site.crew, site.ridge, "2020-06-01")
-    site.crew.send(Server.fieldwork.record_many(first, List.filled_by(30, i => "{i},1").join("\n")))
-    publish_survey(site.chief, first)
-    second = start_survey(site.crew, site.ridge, "2025-06-01")
-    record(site.crew, second, "1", :dead)
-    tab = site.crew.open_tab("/surveys/{second}")
+    publish_rows(site, 2020, List.filled_by(30, i => "{i},1").join("\n"))
+    tab = site.crew.open_tab("/surveys/{enter_survey(site, 2025, [dead()])}")
     expect tab.count(css(".danger .tag")) == 24 and tab.is_visible("and 5 more")
     expect tab.attribute(css("progress"), "value") == "1"
     expect tab.attribute(css("progress"), "max") == "30"
