@@ -8,7 +8,7 @@ import ../forest {
   start_survey, struck_off,
 }
 import ../main { play }
-import ./report { table_rows }
+import ./screens { table_rows }
 
 with scenarios, test_tabs
 

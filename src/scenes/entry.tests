@@ -4,7 +4,7 @@ import server/scenarios { becomes_true, wait }
 import ../fieldwork
 import ../forest { open_second_survey, publish_survey, record, start_survey, surveyed_forest }
 import ../main { play }
-import ./report { table_rows }
+import ./screens { table_rows }
 
 with scenarios, test_tabs
 

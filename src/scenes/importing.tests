@@ -5,7 +5,7 @@ import ../../share/trees { Reading }
 import ../fieldwork
 import ../forest { forest_of, new_forest, standing, start_survey }
 import ../main { play }
-import ./report { table_rows }
+import ./screens { table_rows }
 
 with scenarios, test_tabs
 

@@ -1,6 +1,6 @@
 // Every screen writes its volumes with the marks of the browser's language.
-import test_tabs { BrowserTab, css, open_blank_tab }
-import server/scenarios { TestClient, wait }
+import test_tabs { BrowserTab, css }
+import server/scenarios { wait }
 import ../fieldwork
 import ../forest {
   Forest, new_forest, open_second_survey, publish_rows, publish_survey, record, start_survey,
@@ -8,24 +8,16 @@ import ../forest {
 }
 import ../main { play }
 import ../plots { add_plot }
-import ./report { table_rows }
+import ./screens { tab_in, table_rows }
 
 with scenarios, test_tabs
-
-fn tab_in(language: Str, person: TestClient, browser: Str) -> BrowserTab {
-  person.open_tab("/", browser: browser).close()
-  tab = open_blank_tab(browser)
-  tab.set_language(language)
-  tab
-}
 
 test "a German owner and crew see the statement's marks on other screens, but not in the download" {
   play(() => {
     site = new_forest()
     publish_rows(site, 2010, "1,1200.040\n2,5.212")
     publish_rows(site, 2015, "1,1200.140\n2,5.312")
-    tab = tab_in("de", site.ann, "owner")
-    tab.visit("/")
+    tab = tab_in("de", site.ann, "/")
     expect tab.is_visible("1.205,5 m³")
     tab.click("Ridge")
     expect tab.texts(css(".stats dd")) == ["1.205,252 m³", "0,000 m³", "+0,200 m³", "1.205,452 m³"]
@@ -36,8 +28,8 @@ test "a German owner and crew see the statement's marks on other screens, but no
     tab.click("Tree 2")
     expect tab.texts(css(".life strong")) == ["5,212 m³", "5,312 m³"]
 
-    sheet = tab_in("de", site.crew, "crew")
-    sheet.visit("/surveys/{start_survey(site.crew, site.ridge, "2020-06-01")}")
+    id = start_survey(site.crew, site.ridge, "2020-06-01")
+    sheet = tab_in("de", site.crew, "/surveys/{id}", browser: "crew")
     sheet.type(css("#quick-tag"), "2")
     expect sheet.is_visible("Tree 2 had 5,312 m³ last time.")
   })
@@ -47,8 +39,7 @@ test "a plot is still found by its volume as it's shown" {
   play(() => {
     site = surveyed_forest()
     _ = add_plot(site.chief, "Vale", site.ann_id)
-    tab = tab_in("de", site.chief, "chief")
-    tab.visit("/")
+    tab = tab_in("de", site.chief, "/")
     tab.type(css("input[type=search]"), "30,000")
     wait(2s)
     expect tab.texts(css("tbody .row-link")) == ["Ridge"]
@@ -110,8 +101,8 @@ test "every screen says the same in German as in English, but for the marks in i
     record(site.crew, id, "2", :standing(1_003.4), corrected_to: 1_003.3)
     site.crew.send(Server.fieldwork.record_many(id, "1,5\n5,17\n11,dead\n12,2.5\n20,1501"))
 
-    english = tour(tab_in("en-US", site.chief, "english"), site, id)
-    german = tour(tab_in("de", site.chief, "german"), site, id)
+    english = tour(tab_in("en-US", site.chief, "/", browser: "english"), site, id)
+    german = tour(tab_in("de", site.chief, "/", browser: "german"), site, id)
     expect english.size == 12 and german.size == 12
     for i, screen in english {
       expect german[i] == with_german_marks(screen) and german[i] != screen

@@ -3,7 +3,7 @@ import test_tabs { css }
 import server/scenarios
 import ../forest { new_forest, open_second_survey, publish_survey, surveyed_forest }
 import ../main { play }
-import ./report { table_rows }
+import ./screens { table_rows }
 
 with scenarios, test_tabs
 

@@ -1,23 +1,16 @@
 // A published survey, as its owner reads it.
 import calls { Edit }
 import csv
-import test_tabs { BrowserTab, css }
+import test_tabs { css }
 import server/scenarios
 import ../../share/trees { Correction, Reading }
 import ../fieldwork
 import ../forest { open_second_survey, publish_survey, surveyed_forest }
 import ../main { play }
 import ../people { invited }
+import ./screens { table_rows }
 
 with scenarios, test_tabs
-
-// Each row of the screen's table, with bars between its cells.
-pub fn table_rows(tab: BrowserTab) -> List<Text> {
-  width = tab.count(css("thead th"))
-  var rows = List<Text>()
-  for cells in tab.texts(css("tbody td")).chunks(width) { rows.push(cells.join("|")) }
-  rows
-}
 
 test "a report explains every tree, and gives the reason for each correction" {
   play(() => {

@@ -4,7 +4,7 @@ import test_tabs { css }
 import server/scenarios { becomes_true, wait }
 import ../forest { harvested, publish_entries, publish_survey, record, standing, two_trees }
 import ../main { play }
-import ./report { table_rows }
+import ./screens { table_rows }
 
 with scenarios, test_tabs
 

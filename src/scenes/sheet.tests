@@ -1,12 +1,12 @@
 // The crew at work on a survey.
-import test_tabs { BrowserTab, css, open_blank_tab }
+import test_tabs { BrowserTab, css }
 import server/scenarios { becomes_true, wait }
 import ../fieldwork
 import ../forest {
   dead, enter_survey, new_forest, publish_rows, record, start_survey, surveyed_forest,
 }
 import ../main { play }
-import ./report { table_rows }
+import ./screens { tab_in, table_rows }
 
 with scenarios, test_tabs
 
@@ -47,10 +47,7 @@ test "a volume that a German browser makes ambiguous is refused, until it has a 
   play(() => {
     site = new_forest()
     id = start_survey(site.crew, site.ridge, "2025-06-01")
-    _ = site.crew.open_tab("/", browser: "german")
-    tab = open_blank_tab("german")
-    tab.set_language("de")
-    tab.visit("/surveys/{id}")
+    tab = tab_in("de", site.crew, "/surveys/{id}")
     for volume in ["4,255", "4.255"] {
       measure(tab, "1", volume)
       expect tab.count(css(".field-error")) == 1

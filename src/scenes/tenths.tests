@@ -1,5 +1,5 @@
 // A statement shows its volumes to one decimal.
-import test_tabs { BrowserTab, css, open_blank_tab }
+import test_tabs { BrowserTab, css }
 import server/scenarios
 import ../../share/trees { Volume }
 import ../forest {
@@ -7,7 +7,7 @@ import ../forest {
 }
 import ../main { play }
 import ../plots { add_plot }
-import ./report { table_rows }
+import ./screens { tab_in, table_rows }
 
 with scenarios, test_tabs
 
@@ -49,10 +49,7 @@ test "a statement has one decimal for an owner and a forester, and a report keep
 
 test "the one decimal is in the browser's language" {
   play(() => {
-    _ = forest_of(thinned).ann.open_tab("/", browser: "german")
-    tab = open_blank_tab("german")
-    tab.set_language(each("de", "de-DE", "en-DE"))
-    tab.visit("/")
+    tab = tab_in(each("de", "de-DE", "en-DE"), forest_of(thinned).ann, "/")
     expect headline(tab) == "1.234,5 m³|0,0 m³|−4,1 m³|1.230,4 m³"
     expect chart(tab) == "1.234,5|0,0|+30,0|0,0|0,0|−34,1|1.230,4"
     expect rows(tab) == ["1.234,5|–|+30,0|–|–|−34,1|1.230,4"]
