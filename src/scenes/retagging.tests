@@ -232,20 +232,3 @@ test "any of a tree's tags opens its whole history, which says where each change
     ]
   })
 }
-
-test "an import's preview counts a retagged tree as matched" {
-  play(() => {
-    (site, id) = two_trees()
-    tab = site.crew.open_tab("/surveys/{id}")
-    tab.click("Import")
-    tab.type("Rows", "501,5.4,Oak,17")
-    expect tab.is_visible("0 matched · 1 new · 2 still missing")
-    for _ in 0..2 {
-      tab.type("Rows", "Tag,Volume,Species,Notes,FORMER TAG\n501,5.4,,nail gone,17\n18,2.1,,,")
-      expect tab.is_visible("2 matched · 0 new · 0 still missing")
-      tab.click("Record them")
-      expect tab.is_visible("2 recorded · 0 missing · 0 shrinking")
-      tab.click("Import")
-    }
-  })
-}

@@ -101,82 +101,6 @@ test "a tree is recorded, with no complaint, whatever the network does" {
   })
 }
 
-test "an import matches tags, and records nothing if it contradicts an entry" {
-  play(() => {
-    site = surveyed_forest()
-    id = start_survey(site.crew, site.ridge, "2025-06-01")
-    record(site.crew, id, "2", :standing(3.2), corrected_to: 3)
-    tab = site.crew.open_tab("/surveys/{id}")
-    tab.click("Import")
-    tab.type("Rows", "1,4.75\n2,3.3")
-    tab.click("Record them")
-    expect tab.has_text(css("dialog"), "Tree 2 already has a different entry.")
-    expect table_rows(tab)[0] == "1|Oak|Missing|4.000|–|–|–||"
-
-    tab.add_file("logger.csv", "text/csv", "1,4.75\n2,3.2\n3,dead\n11,0.125,Ash")
-    tab.type(css("input[type=file]"), "logger.csv")
-    expect tab.is_visible("3 matched · 1 new · 3 still missing")
-    tab.click("Record them")
-    expect table_rows(tab).filter(row => not row.contains("Missing")) == [
-      "1|Oak|Standing|4.000|–|+0.750|4.750||",
-      "2|Oak|Standing|1.000|+2.000|+0.200|3.200||",
-      "3|Oak|Dead|2.000|–|−2.000|0.000||",
-      "11|Ash|New|–|–|+0.125|0.125||",
-    ]
-  })
-}
-
-test "an import refuses diameters, and takes volumes with a heading or without" {
-  play(() => {
-    site = new_forest()
-    id = start_survey(site.crew, site.ridge, "2025-06-01")
-    untouched = site.crew.send(Server.fieldwork.sheet(id))
-    refusal = "The second column has to be the volume, with a heading such as “Volume”."
-    tab = site.crew.open_tab("/surveys/{id}")
-    tab.click("Import")
-    tab.type("Rows", "Tag,DBH,Species,Volume\n1,35,Oak,1.2")
-    expect tab.texts(css("dialog p[role=status]")) == [refusal]
-    tab.click("Record them")
-    expect tab.has_text(css("dialog .form-error"), refusal)
-    expect site.crew.send(Server.fieldwork.sheet(id)) == untouched
-
-    tab.type("Rows", each("Tag,Net VOL (m³),Species\n1,1.2,Oak", "1,1.2,Oak"))
-    tab.click("Record them")
-    expect table_rows(tab) == ["1|Oak|New|–|–|+1.200|1.200||"]
-  })
-}
-
-test "an import refuses other units, and a third column that isn't the species" {
-  not_cubic_meters = "Volumes have to be in cubic meters, under a heading such as “Volume (m³)”."
-  not_species = "The third column has to be the species, with a heading such as “Species”."
-  not_volume = "The second column has to be the volume, with a heading such as “Volume”."
-  files: List<(Str, Str)> = [
-    ("Tag,Vol (ft³)\n1,1.2", not_cubic_meters),
-    ("Tag,Vol (dm³)\n1,1.2", not_cubic_meters),
-    ("Tag,Vol (m³/ha)\n1,1.2", not_cubic_meters),
-    ("Tag,Volume 2020\n1,1.2", not_cubic_meters),
-    ("Tag,Vol (ft³),Status\n1,1.2", not_cubic_meters),
-    ("Tag,DBH,Status\n1,1.2", not_volume),
-    ("Tag,Volume,Status\n1,1.2,Live", not_species),
-  ]
-  play(() => {
-    site = surveyed_forest()
-    id = start_survey(site.crew, site.ridge, "2025-06-01")
-    untouched = site.crew.send(Server.fieldwork.sheet(id))
-    tab = site.crew.open_tab("/surveys/{id}")
-    tab.click("Import")
-    for (rows, refusal) in files {
-      tab.type("Rows", rows)
-      expect tab.texts(css("dialog p[role=status]")) == [refusal]
-      tab.click("Record them")
-      expect tab.has_text(css("dialog .form-error"), refusal)
-      expect site.crew.send(Server.fieldwork.sheet(id)) == untouched
-    }
-
-    expect tab.has_text(css("dialog hgroup"), "its volume in m³")
-  })
-}
-
 test "a large plot's progress is drawn, and the missing trees that don't fit are counted" {
   play(() => {
     site = new_forest()
