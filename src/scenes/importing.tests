@@ -4,7 +4,8 @@ import server/scenarios
 import ../../share/trees { Reading }
 import ../fieldwork
 import ../forest {
-  Forest, forest_of, new_forest, record, standing, start_survey, surveyed_forest, two_trees,
+  Forest, enter_survey, forest_of, import_survey, new_forest, publish_rows, publish_survey, record,
+  standing, start_survey, surveyed_forest, two_trees,
 }
 import ../main { play }
 import ./screens { table_rows }
@@ -71,6 +72,21 @@ test "an import's preview counts a retagged tree as matched" {
       expect tab.is_visible("2 recorded · 0 missing · 0 shrinking")
       tab.click("Import")
     }
+  })
+}
+
+test "a blank species is the previous survey's, or for a retagged tree the last that it had" {
+  play(() => {
+    site = new_forest()
+    publish_rows(site, 2010, "1,5,Oak\n2,3,Ash\n3,2,Yew\n4,1,Elm")
+    cleared = [standing(5.5, species: ""), standing(3.5, tag: "2", species: "")]
+    second = enter_survey(site, 2015, cleared)
+    site.crew.send(Server.fieldwork.record_many(second, "3,2.5\n4,1.5"))
+    publish_survey(site.chief, second)
+
+    id = import_survey(site, 2020, "{forest.headings}\n1,6\n502,4,,2\n3,dead\n4,2,Wych elm")
+    expect site.crew.send(Server.fieldwork.sheet(id)).lines.map(it => "{it.tag}:{it.species}")
+      == ["1:", "502:Ash", "3:Yew", "4:Wych elm"]
   })
 }
 
@@ -145,12 +161,36 @@ test "the preview names the columns that won't be imported, and the rest is stil
     expect preview(tab, "Tag,Volume,Species,Note,Former tag\n501,6.2,Oak,,1") == counts
     expect preview(tab, "1,2,Oak,,forked top") == "{counts} Not imported: column 5"
 
-    headings = "Tag,Volume,Species,Corrected previous volume (m³),Reason"
-    expect preview(tab, "{headings}\n1,60,Oak,58,Slipped decimal")
+    top = "Tag,Volume,Species,Corrected previous volume (m³),Reason"
+    expect preview(tab, "{top}\n1,60,Oak,58,Slipped decimal")
       == "{counts} Not imported: Corrected previous volume (m³), Reason"
     tab.click("Record them")
     expect site.crew.send(Server.fieldwork.sheet(id)).lines.map(line => copy line.reading)
       == [Reading { finding: :standing(60), species: "Oak" }]
+  })
+}
+
+test "one file can have padded tags, a retagging, short rows and columns that are left out" {
+  rows = """
+    Tag,Volume,Species,Height,Former tag,,Reason
+    007,1200.14,,20
+    0501,5.312,,,017,x,slip
+    A-007,dead
+    70,2.9
+    """
+  play(() => {
+    site = new_forest()
+    publish_rows(site, 2010, "007,1200.04,Oak\n017,5.212,Ash\nA-007,1,Yew\n70,3,Elm")
+    tab = open_import(site, start_survey(site.crew, site.ridge, "2015-06-01"))
+    expect preview(tab, rows)
+      == "4 matched · 0 new · 0 still missing Not imported: Height, column 6, Reason"
+    tab.click("Record them")
+    expect table_rows(tab) == [
+      "7|Oak|Standing|1,200.040|–|+0.100|1,200.140||",
+      "70|Elm|Shrinking|3.000|–|−0.100|2.900||",
+      "501 formerly 17|Ash|Standing|5.212|–|+0.100|5.312||",
+      "A-007|Yew|Dead|1.000|–|−1.000|0.000||",
+    ]
   })
 }
 

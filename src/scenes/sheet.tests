@@ -3,7 +3,8 @@ import test_tabs { BrowserTab, css }
 import server/scenarios { becomes_true, wait }
 import ../fieldwork
 import ../forest {
-  dead, enter_survey, new_forest, publish_rows, record, start_survey, surveyed_forest,
+  dead, enter_survey, new_forest, open_second_survey, publish_rows, record, start_survey,
+  surveyed_forest,
 }
 import ../main { play }
 import ./screens { tab_in, table_rows }
@@ -86,6 +87,74 @@ test "tags are matched as they're typed, and a colleague's entries come in" {
       == ["Standing", "Missing", "Dead", "Harvested", "Shrinking", "Missing"]
     tab.type(css("#quick-tag"), "1")
     expect tab.is_disabled("Record") and tab.is_disabled("Dead")
+  })
+}
+
+test "a bad tag or a long species is refused, with the reason" {
+  play(() => {
+    site = new_forest()
+    id = start_survey(site.crew, site.ridge, "2025-06-01")
+    tab = site.crew.open_tab("/surveys/{id}")
+    measure(tab, "1234567890123", "1")
+    expect tab.is_visible("Enter a tag of up to 12 letters, digits and dashes.")
+    tab.type("Species of the new tree", "x".repeat(61))
+    measure(tab, "1", "1")
+    expect tab.is_visible("Keep the species to 60 characters.")
+    expect site.crew.send(Server.fieldwork.sheet(id)).lines.is_empty()
+
+    tab.type("Species of the new tree", "x".repeat(60))
+    measure(tab, "1", "1")
+    expect table_rows(tab) == ["1|{"x".repeat(60)}|New|–|–|+1.000|1.000||"]
+  })
+}
+
+test "the hint says what's known of a typed tag, and offers what can be done about it" {
+  hints: List<(Str, List<Text>)> = [
+    ("3", ["Tree 3 (Oak) is recorded as dead.", "Change its entry"]),
+    ("4", ["Tree 4 (Oak) is recorded as harvested.", "Change its entry"]),
+    ("10", ["Tree 10 (Oak) is recorded as struck off.", "Change its entry"]),
+    (
+      "99",
+      ["No tree with that tag was standing last time.", "Was it overlooked?", "Was it retagged?"],
+    ),
+  ]
+  play(() => {
+    site = surveyed_forest()
+    tab = site.crew.open_tab("/surveys/{open_second_survey(site)}")
+    for (tag, hint) in hints {
+      tab.type(css("#quick-tag"), tag)
+      expect tab.texts(css(".hint span, .hint button")) == hint
+    }
+
+    tab.type(css("#quick-tag"), "a b")
+    expect tab.texts(css(".hint")) == ["Type a tag and its volume, and press Enter."]
+  })
+}
+
+test "a hint's link opens the tree's entry without what was typed, and clears the form" {
+  links: List<(Str, Str)> = [
+    ("1", "Was that a mistake?"),
+    ("99", "Was it overlooked?"),
+    ("99", "Was it retagged?"),
+  ]
+  play(() => {
+    site = surveyed_forest()
+    tab = site.crew.open_tab("/surveys/{start_survey(site.crew, site.ridge, "2025-06-01")}")
+    for (tag, link) in links {
+      tab.type(css("#quick-tag"), tag)
+      tab.type("Volume (m³)", "7")
+      tab.click(link)
+      expect tab.texts(css("dialog h2")) == ["Tree {tag}"]
+      expect tab.is_visible("The previous survey reported 4.000 m³.") == (tag == "1")
+      expect tab.value("Volume now (m³)") == ""
+      tab.click("Cancel")
+      expect tab.value(css("#quick-tag")) == "" and tab.value("Volume (m³)") == ""
+    }
+
+    measure(tab, "1", "4.5")
+    tab.type(css("#quick-tag"), "1")
+    tab.click("Change its entry")
+    expect tab.value("Volume now (m³)") == "4.500"
   })
 }
 

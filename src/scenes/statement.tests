@@ -1,7 +1,10 @@
 // An owner's first screen.
 import test_tabs { css }
 import server/scenarios { becomes_true }
-import ../forest { new_forest, open_second_survey, publish_survey, surveyed_forest }
+import ../forest {
+  Entry, forest_of, harvested, new_forest, open_second_survey, publish_survey, standing,
+  surveyed_forest,
+}
 import ../main { play }
 
 with scenarios, test_tabs
@@ -52,6 +55,34 @@ test "a run of surveys says which mistakes it leaves out, to an owner and to a f
       tab.type("Period", "2020")
       expect tab.is_visible(sentence)
     }
+  })
+}
+
+test "a retagged tree's harvest is repeated with a correction, and each period explains it" {
+  // The old total, corrections, growth, new trees, death, harvest and the new total.
+  periods: List<(Str, List<Text>)> = [
+    ("2005", ["0.0", "0.0", "+1.0", "+5.0", "0.0", "−6.0", "0.0"]),
+    ("2010", ["5.0", "0.0", "+1.0", "0.0", "0.0", "−6.0", "0.0"]),
+    ("2015", ["60.0", "−54.0", "0.0", "0.0", "0.0", "−6.0", "0.0"]),
+    ("2020", ["0.0", "+6.0", "0.0", "0.0", "0.0", "−6.0", "0.0"]),
+  ]
+  life: List<List<Entry>> = [
+    [standing(5, tag: "17")],
+    [standing(60, tag: "501", formerly: "17")],
+    [harvested(tag: "501")],
+    [harvested(corrected_to: 6, tag: "501")],
+  ]
+  play(() => {
+    site = forest_of(life, from: 2005)
+    tab = site.ann.open_tab("/")
+    for (year, figures) in periods {
+      tab.type("Period", year)
+      expect tab.texts(css(".amount")) == figures
+    }
+
+    tab.visit("/plots/{site.ridge}/surveys/4")
+    expect tab.texts(css(".corrections span"))
+      == ["Tree 501 had been reported as harvested, but had 6.000 m³"]
   })
 }
 
