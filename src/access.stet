@@ -1,8 +1,10 @@
 // Who may see and do what. Queries and mutations get their rows from these functions, and don't
 // test the user themselves.
 import calls
+import time
 import server/backend { User }
 import server/private_rows { Private }
+import ../share/trees { Readings }
 import ./roles { Role }
 import ./state { OpenSurvey, Plot, State, Survey }
 
@@ -96,13 +98,23 @@ pub fn published(db: State, user: User, plot_id: Str, number: Int) -> Survey {
   fail calls.not_found("That survey can't be found.")
 }
 
-// A plot's published surveys, oldest first.
-pub fn history(db: State, user: User, plot_id: Str) -> List<Survey> {
+// A plot's `history` is what each of its published surveys found, oldest first. `dates` has their
+// dates, in the same order.
+pub data Timeline { history: List<Readings>, dates: List<time.Date> }
+
+pub fn timeline(db: State, user: User, plot_id: Str) -> Timeline {
   claim succeeds == is_visible(db, user, plot_id)
-  claim if succeeds and db.is_valid() { db.has_history(plot_id, result) }
+  claim if succeeds { result.dates.size == result.history.size }
+  claim if succeeds and db.is_valid() {
+    db.has_history(plot_id, result.history) and db.has_dates(plot_id, result.dates)
+  }
 
   _ = plot(db, user, plot_id)
-  db.published_rows(plot_id).map(((_, row)) => copy read_published(db, user, row) else never)
+  rows = db.published_rows(plot_id)
+  Timeline {
+    history: rows.map(((_, row)) => copy read_published(db, user, row)?.readings else never),
+    dates: rows.map(((_, row)) => read_published(db, user, row)?.date else never),
+  }
 }
 
 pub fn latest(db: State, user: User, plot_id: Str) -> Survey? {

@@ -7,12 +7,12 @@ import ../share/bridge { Bridge }
 import ../share/field_file
 import ../share/lines { Line }
 import ../share/trees { Reading, Readings, Tag }
-import ./access { Fieldwork }
+import ./access { Fieldwork, Timeline }
 import ./account
 import ./matching
 import ./objections
 import ./roles { Role }
-import ./state { OpenSurvey, State, Survey }
+import ./state { OpenSurvey, State }
 import ./write_offs
 
 pub type Stage = state.Stage
@@ -42,19 +42,19 @@ export query sheet(user: User, db: State, id: Text) -> Sheet {
       and db.under_way(id) is some(saved)
       and result.revision == saved.revision
       and result.bridge == matching.restate(db.latest_readings(result.plot_id), saved.readings)
-      and any past: List<Survey> {
-        db.has_history(result.plot_id, past)
+      and any history: List<Readings> {
+        db.has_history(result.plot_id, history)
           and result.lines == write_offs.mark(
-            past,
+            history,
             matching.match_tags(db.latest_readings(result.plot_id), saved.readings),
           )
       }
   }
 
   Fieldwork { plot_id, survey, .. } = access.fieldwork(db, user, id)
-  (plot, previous) = (access.plot(db, user, plot_id), access.latest(db, user, plot_id))
-  before: Readings = previous?.readings else Map()
-  history = access.history(db, user, plot_id)
+  plot = access.plot(db, user, plot_id)
+  Timeline { history, dates } = access.timeline(db, user, plot_id)
+  before: Readings = history.last() else Map()
   Sheet {
     id,
     revision: survey.revision,
@@ -62,7 +62,7 @@ export query sheet(user: User, db: State, id: Text) -> Sheet {
     plot: plot.name,
     owner: account.name_of(db, plot.owner_id),
     date: survey.date,
-    previous_date: previous?.date,
+    previous_date: dates.last(),
     stage: survey.stage,
     lines: write_offs.mark(history, matching.match_tags(before, survey.readings)),
     bridge: matching.restate(before, survey.readings),
@@ -214,9 +214,8 @@ export mutation record_many(user: User, edit db: State, id: Text, rows: Text) {
 fn enter(db: State, user: User, edit work: Fieldwork, found: Readings) {
   // Nothing is entered if the plot's earlier surveys object to it, as they do to a retired tag.
   claim if succeeds and db.is_valid() {
-    any past: List<Survey> {
-      db.has_history(work.plot_id, past)
-        and objections.fits(past.map(survey => copy survey.readings), found)
+    any history: List<Readings> {
+      db.has_history(work.plot_id, history) and objections.fits(history, found)
     }
   }
 
@@ -234,14 +233,13 @@ fn enter(db: State, user: User, edit work: Fieldwork, found: Readings) {
     }
   }
 
-  published = access.history(db, user, work.plot_id)
-  history: List<Readings> = published.map(past => copy past.readings)
+  history = access.timeline(db, user, work.plot_id).history
   if objections.refusal(history, work.survey.readings, found) is some(why) {
     fail calls.invalid(why)
   }
 
   for tag, reading in found {
-    work.survey.readings[tag] = write_offs.with_species(published, tag, reading)
+    work.survey.readings[tag] = write_offs.with_species(history, tag, reading)
   }
 
   // Missing trees count too, so that new ones can't take up the room that those need.
@@ -277,7 +275,7 @@ spec fn as_read(entered: Reading?) -> Reading? {
 }
 
 spec fn is_written_off(db: State, plot_id: Str, tag: Tag) -> Bool {
-  any past: List<Survey> {
-    db.has_history(plot_id, past) and write_offs.latest(past, tag) is not none
+  any history: List<Readings> {
+    db.has_history(plot_id, history) and write_offs.latest(history, tag) is not none
   }
 }

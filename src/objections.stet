@@ -49,13 +49,13 @@ pub fn refusal(history: [Readings], entries: Readings, found: Readings) -> Text?
 
     invariant every done, checked in found {
       _rest.has(done)
-        or (fits_past(history, done, checked) and every other, theirs in others {
+        or (fits_history(history, done, checked) and every other, theirs in others {
           other == done or are_apart(done, checked, other, theirs)
         })
     }
 
     prove if all_fit {
-      fits_past(history, tag, reading)
+      fits_history(history, tag, reading)
         and every other, theirs in others { are_apart(tag, reading, other, theirs) }
     }
 
@@ -63,8 +63,11 @@ pub fn refusal(history: [Readings], entries: Readings, found: Readings) -> Text?
     if replaced.has(tag) { return retagged_as(history, others, tag) }
     if replaced.has(known_as) { return retagged_as(history, others, known_as) }
     if reading.former_tag is some(former) {
-      if history.any(past => past.has(tag)) { return "Tag {tag} has been used before." }
-      if not history.any(past => past.has(former)) { return "No earlier survey has tree {former}." }
+      if history.any(earlier => earlier.has(tag)) { return "Tag {tag} has been used before." }
+      if not history.any(earlier => earlier.has(former)) {
+        return "No earlier survey has tree {former}."
+      }
+
       if others.has(former) { return "Tree {former} already has an entry." }
       if not reading.is_standing() { return "Only a standing tree can be retagged." }
       replaced.add(former)
@@ -123,18 +126,18 @@ pub fn find(history: [Readings], tag: Tag, reading: Reading) -> Objection? {
 // Each of a survey's entries fits the earlier surveys, and the other entries.
 pub spec fn fits(history: [Readings], survey: Readings) -> Bool {
   every tag, reading in survey {
-    fits_past(history, tag, reading)
+    fits_history(history, tag, reading)
       and every other, theirs in survey { other == tag or are_apart(tag, reading, other, theirs) }
   }
 }
 
-spec fn fits_past(history: [Readings], tag: Tag, reading: Reading) -> Bool {
+spec fn fits_history(history: [Readings], tag: Tag, reading: Reading) -> Bool {
   not retags.was_replaced(history, tag)
     and find(history, reading.earlier_tag(tag), reading) is none
     and if reading.former_tag is some(former) {
       not retags.was_replaced(history, former)
-        and (every past in history { not past.has(tag) })
-        and (any past in history { past.has(former) })
+        and (every earlier in history { not earlier.has(tag) })
+        and (any earlier in history { earlier.has(former) })
         and reading.finding is :standing(_)
     }
 }

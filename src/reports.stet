@@ -5,11 +5,11 @@ import server/backend { User }
 import ../share/bridge { Bridge }
 import ../share/lines { Line }
 import ../share/trees { Readings, Tag }
-import ./access
+import ./access { Timeline }
 import ./account
 import ./matching
-import ./retags { FirstTags }
-import ./state { State, Survey }
+import ./retags
+import ./state { State }
 import ./write_offs
 
 pub data Report {
@@ -38,13 +38,12 @@ export query survey(user: User, db: State, plot_id: Text, number: Int) -> Report
   }
 
   (plot, current) = (access.plot(db, user, plot_id), access.published(db, user, plot_id, number))
-  history = access.history(db, user, plot_id)
-  previous: read Survey? = history.get(number - 2)
-  before: Readings = previous?.readings else Map()
+  Timeline { history, dates } = access.timeline(db, user, plot_id)
+  before: Readings = history.get(number - 2) else Map()
   Report {
     plot: plot.name,
     date: current.date,
-    previous_date: previous?.date,
+    previous_date: dates.get(number - 2),
     crew: current.crew_ids.map(id => account.name_of(db, id)),
     publisher: account.name_of(db, current.publisher_id),
     published_at: current.published_at,
@@ -52,7 +51,7 @@ export query survey(user: User, db: State, plot_id: Text, number: Int) -> Report
     bridge: matching.restate(before, current.readings),
     lines: write_offs.mark(history[..number - 1], matching.match_tags(before, current.readings)),
     is_corrected_later: history.get(number) is some(later)
-      and later.readings.any((_, it) => it.mistake() is not none),
+      and later.any((_, it) => it.mistake() is not none),
   }
 }
 
@@ -65,8 +64,9 @@ export query surveys(user: User, db: State, plot_id: Text) -> List<Summary> {
     result.size == db.published.count_in(:under(plot_id)) and summarize(result, db, plot_id)
   }
 
+  Timeline { history, dates } = access.timeline(db, user, plot_id)
   var summaries = List<Summary>(), before: Readings = Map()
-  for i, current in access.history(db, user, plot_id) {
+  for i, current in history {
     invariant summaries.size == i
     invariant if db.is_valid() {
       identical(before, db.readings(plot_id, i)) and summarize(summaries, db, plot_id)
@@ -74,12 +74,12 @@ export query surveys(user: User, db: State, plot_id: Text) -> List<Summary> {
 
     summaries.push(Summary {
       number: i + 1,
-      date: current.date,
-      tree_count: current.readings.count((_, reading) => reading.is_standing()),
-      bridge: matching.restate(before, current.readings),
+      date: dates[i],
+      tree_count: current.count((_, reading) => reading.is_standing()),
+      bridge: matching.restate(before, current),
     })
 
-    before = current.readings
+    before = current
   }
 
   summaries
@@ -94,8 +94,8 @@ export query tree(user: User, db: State, plot_id: Text, tag: Text) -> List<Sight
     every seen in result { is_sighting(seen, db, plot_id, tag) }
   }
 
-  history = access.history(db, user, plot_id)
-  firsts = first_tags(history)
+  Timeline { history, dates } = access.timeline(db, user, plot_id)
+  firsts = retags.first_tags(history)
   wanted = trees.read_tag(tag).map(known => firsts.of(known))
   var sightings = List<Sighting>(), before: Readings = Map()
   for i, current in history {
@@ -104,14 +104,14 @@ export query tree(user: User, db: State, plot_id: Text, tag: Text) -> List<Sight
         and every seen in sightings { is_sighting(seen, db, plot_id, tag) }
     }
 
-    if matching.match_tags(before, current.readings).first_where(it => wanted == firsts.of(it.tag))
+    if matching.match_tags(before, current).first_where(it => wanted == firsts.of(it.tag))
         is some(matched) {
       written_off = write_offs.latest(history[..i], matched.earlier_tag())
       line = Line { ..matched, written_off }
-      sightings.push(Sighting { number: i + 1, date: current.date, line })
+      sightings.push(Sighting { number: i + 1, date: dates[i], line })
     }
 
-    before = current.readings
+    before = current
   }
 
   if sightings.is_empty() {
@@ -119,19 +119,6 @@ export query tree(user: User, db: State, plot_id: Text, tag: Text) -> List<Sight
   }
 
   sightings
-}
-
-fn first_tags(history: [Survey]) -> FirstTags {
-  claim every tag: Tag { result.of(tag) == first_tag(history, tag) }
-
-  var firsts = FirstTags()
-  for i, survey in history {
-    invariant every tag: Tag { firsts.of(tag) == first_tag(history[..i], tag) }
-
-    firsts.follow(survey.readings)
-  }
-
-  firsts
 }
 
 // ## For claims
@@ -150,7 +137,7 @@ spec fn explains(whole: Bridge, db: State, plot_id: Str, number: Int) -> Bool {
 spec fn are_lines_of(shown: List<Line>, db: State, plot_id: Str, number: Int) -> Bool {
   if number < 1 { return false }
   matched = matching.match_tags(db.readings(plot_id, number - 1), db.readings(plot_id, number))
-  any history: List<Survey> {
+  any history: List<Readings> {
     db.has_history(plot_id, history)
       and number <= history.size
       and shown == write_offs.mark(history[..number - 1], matched)
@@ -174,15 +161,11 @@ spec fn is_sighting(seen: Sighting, db: State, plot_id: Str, tag: Str) -> Bool {
       db.readings(plot_id, seen.number - 1),
       db.readings(plot_id, seen.number),
     )
-    and any history: List<Survey> {
+    and any history: List<Readings> {
       db.has_history(plot_id, history)
         and seen.number <= history.size
-        and first_tag(history, seen.line.tag) == first_tag(history, wanted)
+        and retags.first_tag(history, seen.line.tag) == retags.first_tag(history, wanted)
         and seen.line.written_off
           == write_offs.latest(history[..seen.number - 1], seen.line.earlier_tag())
     }
-}
-
-spec fn first_tag(history: [Survey], tag: Tag) -> Tag {
-  retags.first_tag(history.map(survey => copy survey.readings), tag)
 }

@@ -40,9 +40,9 @@ fn add_former_tags(edit tags: Set<Tag>, survey: Readings) {
 }
 
 // The tag that a tree has after these surveys, which are oldest first.
-pub fn latest_tag(surveys: [Readings], tag: Tag) -> Tag {
+pub fn latest_tag(history: [Readings], tag: Tag) -> Tag {
   var latest = copy tag
-  for survey in surveys { latest = new_tags(survey).get(latest) else latest }
+  for survey in history { latest = new_tags(survey).get(latest) else latest }
   latest
 }
 
@@ -93,6 +93,20 @@ pub fn FirstTags.follow(edit self, survey: Readings) {
 
     @by_new_tag[tag] = first
   }
+}
+
+// Follows all of a plot's surveys.
+pub fn first_tags(history: [Readings]) -> FirstTags {
+  claim every tag: Tag { result.of(tag) == first_tag(history, tag) }
+
+  var firsts = FirstTags()
+  for i, survey in history {
+    invariant every tag: Tag { firsts.of(tag) == first_tag(history[..i], tag) }
+
+    firsts.follow(survey)
+  }
+
+  firsts
 }
 
 // A plot's surveys, oldest first, as they would be had each tree kept its first tag.
@@ -154,9 +168,9 @@ fn refiled(survey: Readings, firsts: FirstTags) -> Readings {
 // ## For claims
 
 // The tag that a tree started with, if it has `tag` at the end of these surveys.
-pub spec fn first_tag(surveys: [Readings], tag: Tag) -> Tag {
-  last = surveys.last() else return tag
-  first_tag(surveys[..surveys.size - 1], last.get(tag)?.former_tag else tag)
+pub spec fn first_tag(history: [Readings], tag: Tag) -> Tag {
+  last = history.last() else return tag
+  first_tag(history[..history.size - 1], last.get(tag)?.former_tag else tag)
 }
 
 // `kept` is `history` as it would be had each tree kept its first tag.
@@ -189,6 +203,6 @@ pub spec fn replaces(survey: Readings, tag: Tag) -> Bool {
   any _, reading in survey { reading.former_tag == tag }
 }
 
-pub spec fn was_replaced(surveys: [Readings], tag: Tag) -> Bool {
-  any survey in surveys { replaces(survey, tag) }
+pub spec fn was_replaced(history: [Readings], tag: Tag) -> Bool {
+  any survey in history { replaces(survey, tag) }
 }

@@ -224,10 +224,10 @@ fn counts_once(previous: Private<Survey>?, next: Private<Survey>?) -> Bool {
 
 fn State.fits_history(self, row: Private<Survey>) -> Bool {
   survey = unsealed(row)
-  history = @published.all().under(row.owner).values().map(earlier => copy unsealed(earlier))
-  past_readings = history.map(earlier => copy earlier.readings)
-  history.all(earlier => earlier.date <= survey.date)
-    and objections.refusal(past_readings, Map(), survey.readings) is none
+  earlier = @published.all().under(row.owner).values()
+  history = earlier.map(it => copy unsealed(it).readings)
+  earlier.all(it => unsealed(it).date <= survey.date)
+    and objections.refusal(history, Map(), survey.readings) is none
 }
 
 // The rules may look inside any survey, since they show it to nobody.
@@ -288,13 +288,21 @@ pub spec fn State.survey(self, plot_id: Str, number: Int) -> Survey? {
   unsealed(try @published.row((plot_id, number)))
 }
 
-// `surveys` are all that have been published of this plot, oldest first.
-pub spec fn State.has_history(self, plot_id: Str, surveys: [Survey]) -> Bool {
-  surveys.size == @published.count_in(:under(plot_id))
-    and (every i in 0..surveys.size { identical(@survey(plot_id, i + 1), some(surveys[i])) })
+// `history` is what all of this plot's published surveys found, oldest first.
+pub spec fn State.has_history(self, plot_id: Str, history: [Readings]) -> Bool {
+  history.size == @published.count_in(:under(plot_id))
+    and (every i in 0..history.size {
+      identical(@survey(plot_id, i + 1)?.readings, some(history[i]))
+    })
     and every number: Int {
-      if @survey(plot_id, number) is not none { 1 <= number <= surveys.size }
+      if @survey(plot_id, number) is not none { 1 <= number <= history.size }
     }
+}
+
+// `dates` are those surveys' dates.
+pub spec fn State.has_dates(self, plot_id: Str, dates: [time.Date]) -> Bool {
+  dates.size == @published.count_in(:under(plot_id))
+    and every i in 0..dates.size { @survey(plot_id, i + 1)?.date == dates[i] }
 }
 
 pub spec fn State.latest(self, plot_id: Str) -> Survey? {

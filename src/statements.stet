@@ -7,11 +7,11 @@ import server/backend { User }
 import ../share/bridge { Bridge, Changes }
 import ../share/lines { Line }
 import ../share/trees { CubicMeters, Reading, Readings, Tag }
-import ./access
+import ./access { Timeline }
 import ./matching
 import ./objections
 import ./retags
-import ./state { State, Survey }
+import ./state { State }
 
 // The old total is from the survey of `old_date`, and the new one from that of `new_date`.
 pub data PlotChange {
@@ -67,39 +67,46 @@ export query of(user: User, db: State, owner_id: Text?, from_year: Int?) -> Stat
       }
     }
 
-    history = access.history(db, user, id)
-    for survey in history { years.add(survey.date.year) }
-    proof saved_history_is_sound(db, id, history)
-    plots.push(change_in(id, plot.name, history, from_year))
+    Timeline { history, dates } = access.timeline(db, user, id)
+    for date in dates { years.add(date.year) }
+    proof saved_history_follows_on(db, id, history, dates)
+    plots.push(change_in(id, plot.name, history, dates, from_year))
   }
 
   whole = bridge.combined(plots.map(plot => plot.bridge))
   Statement { owner: estate.owner, years: years.keys().sorted().reversed(), plots, bridge: whole }
 }
 
-fn change_in(id: Str, name: Str, history: [Survey], from_year: Int?) -> PlotChange {
+fn change_in(
+  id: Str,
+  name: Str,
+  take history: List<Readings>,
+  dates: [time.Date],
+  from_year: Int?,
+) -> PlotChange {
+  require dates.size == history.size
   claim result.id == id
-  claim if is_sound(history) {
-    covers(result, history, from_year) and result.bridge.adds_up()
+  claim if are_in_order(dates) and is_linked(old history) {
+    covers(result, old history, dates, from_year) and result.bridge.adds_up()
   }
 
   skipped = match from_year {
-    some(year) => history.count(survey => survey.date.year < year)
-    none => max(0, history.size - 1)
+    some(year) => dates.count(date => date.year < year)
+    none => max(0, dates.size - 1)
   }
 
-  proof if from_year is some(year) { earlier_years_come_first(history, year) }
+  proof if from_year is some(year) { earlier_years_come_first(dates, year) }
 
   // Surveys are in the order of their dates, so those that were counted are the first ones.
-  prove if is_sound(history) { begins_after(history, skipped, from_year) }
-  readings = retags.under_first_tags(history.map(survey => copy survey.readings))
-  proof refiled_history_is_unbroken(readings, history.map(survey => copy survey.readings))
+  prove if are_in_order(dates) { begins_after(dates, skipped, from_year) }
+  kept = retags.under_first_tags(history)
+  proof refiled_history_is_unbroken(kept, old history)
   PlotChange {
     id,
     name,
-    old_date: history.get(skipped - 1)?.date,
-    new_date: history.last()?.date,
-    bridge: bridge_after(readings, skipped),
+    old_date: dates.get(skipped - 1),
+    new_date: dates.last(),
+    bridge: bridge_after(kept, skipped),
   }
 }
 
@@ -220,41 +227,44 @@ spec fn corrects_loss(history: [Readings], tag: Tag, at: Int, later: Int) -> Boo
 
 // It's worked out from all that has been published of its own plot.
 spec fn is_from_book(change: PlotChange, db: State, from_year: Int?) -> Bool {
-  any history: List<Survey> {
-    db.has_history(change.id, history) and covers(change, history, from_year)
+  any history: List<Readings> {
+    any dates: List<time.Date> {
+      db.has_history(change.id, history)
+        and db.has_dates(change.id, dates)
+        and covers(change, history, dates, from_year)
+    }
   }
 }
 
 // It leads from the last survey before the period to the latest, at their published totals.
-spec fn covers(change: PlotChange, history: [Survey], from_year: Int?) -> Bool {
-  readings = history.map(survey => copy survey.readings)
+spec fn covers(
+  change: PlotChange,
+  history: [Readings],
+  dates: [time.Date],
+  from_year: Int?,
+) -> Bool {
   any skipped in 0..=history.size {
-    begins_after(history, skipped, from_year)
-      and change.old_date == history.get(skipped - 1)?.date
-      and change.new_date == history.last()?.date
+    begins_after(dates, skipped, from_year)
+      and change.old_date == dates.get(skipped - 1)
+      and change.new_date == dates.last()
       and (any kept: List<Readings> {
-        retags.keeps_first_tags(kept, readings) and change.bridge == bridge_after(kept, skipped)
+        retags.keeps_first_tags(kept, history) and change.bridge == bridge_after(kept, skipped)
       })
-      and change.bridge.old_total == total_after(readings, skipped)
-      and change.bridge.new_total == total_after(readings, history.size)
+      and change.bridge.old_total == total_after(history, skipped)
+      and change.bridge.new_total == total_after(history, history.size)
       and change.bridge.adds_up()
   }
 }
 
 // The period has every survey from that year on and no other, or with no year, just the latest.
-spec fn begins_after(history: [Survey], skipped: Int, from_year: Int?) -> Bool {
-  every i, survey in history {
-    (i >= skipped)
-      == if from_year is some(year) { survey.date.year >= year } else { i == history.size - 1 }
+spec fn begins_after(dates: [time.Date], skipped: Int, from_year: Int?) -> Bool {
+  every i, date in dates {
+    (i >= skipped) == if from_year is some(year) { date.year >= year } else { i == dates.size - 1 }
   }
 }
 
-spec fn is_sound(history: [Survey]) -> Bool {
-  is_by_date(history) and is_linked(history.map(survey => copy survey.readings))
-}
-
-spec fn is_by_date(history: [Survey]) -> Bool {
-  every i in 1..history.size { history[i - 1].date <= history[i].date }
+spec fn are_in_order(dates: [time.Date]) -> Bool {
+  every i in 1..dates.size { dates[i - 1] <= dates[i] }
 }
 
 spec fn total_after(history: [Readings], count: Int) -> CubicMeters {

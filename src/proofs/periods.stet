@@ -289,16 +289,22 @@ spec fn have_same_changes(one: [Bridge], other: [Bridge]) -> Bool {
 
 // ## From the saved surveys to a period
 
-proof fn saved_history_is_sound(db: State, plot_id: Str, history: [Survey]) {
-  claim if db.is_valid() and db.has_history(plot_id, history) { is_sound(history) }
+proof fn saved_history_follows_on(
+  db: State,
+  plot_id: Str,
+  history: [Readings],
+  dates: [time.Date],
+) {
+  claim if db.is_valid() and db.has_history(plot_id, history) { is_linked(history) }
+  claim if db.is_valid() and db.has_dates(plot_id, dates) { are_in_order(dates) }
 }
 
-proof fn earlier_years_come_first(history: [Survey], year: Int) {
-  claim if is_by_date(history) {
-    begins_after(history, history.count(survey => survey.date.year < year), year)
+proof fn earlier_years_come_first(dates: [time.Date], year: Int) {
+  claim if are_in_order(dates) {
+    begins_after(dates, dates.count(date => date.year < year), year)
   }
 
-  if history.size > 0 { earlier_years_come_first(history[..history.size - 1], year) }
+  if dates.size > 0 { earlier_years_come_first(dates[..dates.size - 1], year) }
 }
 
 // ## Totals
