@@ -1,5 +1,5 @@
 // What's proved about a period, beyond the claims on `bridge_after`.
-part of statements
+part of periods
 
 // ## One tree
 // These follow the rules in NOTES.md, and call none of the code's helpers. The first two are for a
@@ -285,26 +285,6 @@ spec fn have_same_changes(one: [Bridge], other: [Bridge]) -> Bool {
     and one.sum(part => part.changes.new_trees) == other.sum(part => part.changes.new_trees)
     and one.sum(part => part.changes.death) == other.sum(part => part.changes.death)
     and one.sum(part => part.changes.harvest) == other.sum(part => part.changes.harvest)
-}
-
-// ## From the saved surveys to a period
-
-proof fn saved_history_follows_on(
-  db: State,
-  plot_id: Str,
-  history: [Readings],
-  dates: [time.Date],
-) {
-  claim if db.is_valid() and db.has_history(plot_id, history) { is_linked(history) }
-  claim if db.is_valid() and db.has_dates(plot_id, dates) { are_in_order(dates) }
-}
-
-proof fn earlier_years_come_first(dates: [time.Date], year: Int) {
-  claim if are_in_order(dates) {
-    begins_after(dates, dates.count(date => date.year < year), year)
-  }
-
-  if dates.size > 0 { earlier_years_come_first(dates[..dates.size - 1], year) }
 }
 
 // ## Totals

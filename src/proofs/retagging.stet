@@ -1,6 +1,6 @@
 // What's proved about retagging. `history` is a plot's published surveys, and `kept` is what they
 // would be had each tree kept its first tag.
-part of statements
+part of periods
 
 // ## A tag means one tree
 
@@ -112,7 +112,7 @@ proof fn first_tag_was_used(history: [Readings], tag: Tag) {
 }
 
 // ## Retagging moves no figure
-// A period's figures are worked out from `kept`, as `covers` says.
+// A period's figures are worked out from `kept`, as `statements.covers` says.
 
 // A report's aren't, but all seven are the same as if they were.
 pub proof fn retagging_moves_no_figure(kept: [Readings], history: [Readings]) {
@@ -159,7 +159,7 @@ proof fn plain_tags_are_first(history: [Readings]) {
   if history.size > 0 { plain_tags_are_first(history[..history.size - 1]) }
 }
 
-proof fn refiled_history_is_unbroken(kept: [Readings], history: [Readings]) {
+pub proof fn refiled_history_is_unbroken(kept: [Readings], history: [Readings]) {
   require retags.keeps_first_tags(kept, history)
   claim if is_linked(history) { is_unbroken(kept) }
 
