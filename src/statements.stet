@@ -4,7 +4,7 @@ import server/backend { User }
 import ../share/bridge { Bridge }
 import ../share/trees { Readings }
 import ./access { Timeline }
-import ./periods { bridge_after, is_linked, total_after }
+import ./periods { bridge_after, follows_each_tree, total_after }
 import ./retags
 import ./state { State }
 
@@ -81,7 +81,7 @@ fn change_in(
 ) -> PlotChange {
   require dates.size == history.size
   claim result.id == id
-  claim if are_in_order(dates) and is_linked(old history) {
+  claim if are_in_order(dates) and follows_each_tree(old history) {
     covers(result, old history, dates, from_year) and result.bridge.adds_up()
   }
 
@@ -95,7 +95,7 @@ fn change_in(
   // Surveys are in the order of their dates, so those that were counted are the first ones.
   prove if are_in_order(dates) { begins_after(dates, skipped, from_year) }
   kept = retags.under_first_tags(history)
-  proof periods.refiled_history_is_unbroken(kept, old history)
+  proof periods.refiled_history_follows_each_tag(kept, old history)
   PlotChange {
     id,
     name,
@@ -155,7 +155,7 @@ proof fn saved_history_follows_on(
   history: [Readings],
   dates: [time.Date],
 ) {
-  claim if db.is_valid() and db.has_history(plot_id, history) { is_linked(history) }
+  claim if db.is_valid() and db.has_history(plot_id, history) { follows_each_tree(history) }
   claim if db.is_valid() and db.has_dates(plot_id, dates) { are_in_order(dates) }
 }
 

@@ -45,7 +45,7 @@ pub proof fn tree_runs_from_start_to_end(
   first: Size,
   last: Size,
 ) {
-  require is_unbroken(history) and spans(history, skipped, tag, first, last)
+  require follows_each_tag(history) and spans(history, skipped, tag, first, last)
   require is_struck_off(history[last], tag)
     or (has_no_repeat(history, tag, first)
       and every i in first..last { not is_struck_off(history[i], tag) })
@@ -66,8 +66,7 @@ pub proof fn tree_runs_from_start_to_end(
 
   // Without these steps, the claims take a long search.
   if fate is :struck_off(_) { return }
-  prove last_striking_off(history[skipped..last], tag) is none
-  prove history[skipped..].find_where(survey => survey.has(tag)) == first - skipped
+  prove span_after(history, skipped, tag) == Span { first, last, was_struck_off: false }
   entries_speak_for_themselves(history, tag, first)
 }
 
@@ -98,6 +97,7 @@ pub proof fn struck_off_tree_starts_again(
       and changes.corrections == start.volume - said_to_have(history, skipped - 1, tag)
   }
 
+  prove span_after(history, skipped, tag) == Span { first: back, last, was_struck_off: true }
   entries_speak_for_themselves(history, tag, back)
 }
 
@@ -118,7 +118,9 @@ pub proof fn overlooked_tree_is_never_new(
   claim tree_after(history, skipped, tag).changes.new_trees == 0
 }
 
-// Nor is one whose tag was used before the period, if there was no objection to its readings.
+// Nor is one whose tag was used before the period, if there was no objection to its readings in the
+// period. `earlier_tree_is_never_new` follows retaggings too, but only covers a plot in which every
+// entry of every survey passed the check. A start doesn't test that of an older release's data.
 pub proof fn earlier_tag_is_never_new(history: [Readings], skipped: Size, tag: Tag, earlier: Size) {
   require earlier < skipped <= history.size and history[earlier].has(tag)
   require every i in skipped..history.size {
@@ -143,6 +145,11 @@ spec fn has_no_repeat(history: [Readings], tag: Tag, from: Size) -> Bool {
   every earlier in from..history.size {
     every later in from..history.size { not repeats(history, tag, earlier, later) }
   }
+}
+
+// The volume that a period takes the tree to have had in `history[i]`, for proof steps.
+spec fn as_counted(history: [Readings], i: Int, tag: Tag) -> CubicMeters {
+  as_corrected(history, i, tag, by: last_repeat(history, i + 1, tag))
 }
 
 // With no repeat, each entry is read with its own correction.
@@ -187,30 +194,24 @@ pub proof fn repeat_corrects_its_entry(
 
   // Every entry but the repeat is read with the same correction in both books.
   prove every i in -1..history.size {
-    i + 1 == later or as_corrected(history, i, tag) == as_corrected(merged, i, tag)
+    i + 1 == later or as_counted(history, i, tag) == as_counted(merged, i, tag)
   } by {
     prove every to in 0..history.size {
       i + 1 == later or stays_lost(history, tag, i + 1, to) == stays_lost(merged, tag, i + 1, to)
     }
   }
 
-  found = history[skipped..].find_last_where(survey => survey.has(tag)) else return
-  last = skipped + found
-  merged_last = if last == later { earlier } else { last }
-  prove merged[skipped..].find_last_where(survey => survey.has(tag)) == merged_last - skipped
-  prove as_corrected(history, last - 1, tag) == as_corrected(merged, merged_last - 1, tag)
-  struck = last_striking_off(history[skipped..last], tag)
-  prove struck == last_striking_off(merged[skipped..merged_last], tag)
-  from = if struck is some(at) { skipped + at + 1 } else { skipped }
-  prove history[from..].find_where(survey => survey.has(tag))
-    == merged[from..].find_where(survey => survey.has(tag))
+  span = span_after(history, skipped, tag) else return
+  merged_last = if span.last == later { earlier } else { span.last }
+  prove span_after(merged, skipped, tag) == Span { ..span, last: merged_last }
+  prove as_counted(history, span.last - 1, tag) == as_counted(merged, merged_last - 1, tag)
 }
 
 // ## A period of one survey
 
 // The statement and the report are worked out separately, and agree on all seven figures.
 pub proof fn one_survey_is_its_report(kept: [Readings], history: [Readings], previous: Readings) {
-  require history.size > 0 and is_linked(history) and retags.keeps_first_tags(kept, history)
+  require history.size > 0 and follows_each_tree(history) and retags.keeps_first_tags(kept, history)
   require if history.size == 1 {
     previous.size == 0 and matching.counts_once(previous, history[0])
   } else {
@@ -223,7 +224,7 @@ pub proof fn one_survey_is_its_report(kept: [Readings], history: [Readings], pre
     == matching.restate(previous, history[history.size - 1])
 
   last = history.size - 1
-  refiled_history_is_unbroken(kept, history)
+  refiled_history_follows_each_tag(kept, history)
   (tags, matched) =
     (tags_in(kept[max(0, last - 1)..]), matching.match_tags(previous, history[last]))
   prove matching.accounts_for(previous, history[last])
@@ -386,31 +387,27 @@ proof fn tree_grows_alike(one: [Readings], other: [Readings], skipped: Size, tag
   claim changes_after(one, skipped, tag).growth == changes_after(other, skipped, tag).growth
 
   prove every i in 0..one.size { one[i].has(tag) == other[i].has(tag) }
-  prove one[skipped..].find_last_where(survey => survey.has(tag))
-    == other[skipped..].find_last_where(survey => survey.has(tag))
 
-  found = one[skipped..].find_last_where(survey => survey.has(tag)) else return
-  last = skipped + found
+  Span { first, last, .. } = span_after(one, skipped, tag) else return
+  prove span_after(other, skipped, tag)?.last == last
   prove is_struck_off(one[last], tag) == is_struck_off(other[last], tag)
   if is_struck_off(one[last], tag) { return }
 
   // The two books agree from where they last struck the tree off, and only that part counts.
-  struck = last_striking_off(one[skipped..last], tag)
-  from = if struck is some(at) { skipped + at + 1 } else { skipped }
-  prove every i in from..one.size { not is_struck_off(one[i], tag) }
-  prove every i in max(0, from - 1)..one.size {
+  prove every i in first..one.size { not is_struck_off(one[i], tag) }
+  prove every i in max(0, first - 1)..one.size {
     if one[i].has(tag) { agree_once_corrected(one, other, skipped, i, tag) }
   }
 
-  prove struck == last_striking_off(other[skipped..last], tag)
-  prove every at in from..one.size { last_repeat(one, at, tag) == last_repeat(other, at, tag) } by {
+  prove span_after(one, skipped, tag) == span_after(other, skipped, tag)
+  prove every at in first..one.size {
+    last_repeat(one, at, tag) == last_repeat(other, at, tag)
+  } by {
     losses_last_alike(one, other, tag, at, last_repeat(one, at, tag))
     losses_last_alike(other, one, tag, at, last_repeat(other, at, tag))
   }
 
-  prove every i in from - 1..one.size { as_corrected(one, i, tag) == as_corrected(other, i, tag) }
-  prove one[from..].find_where(survey => survey.has(tag))
-    == other[from..].find_where(survey => survey.has(tag))
+  prove every i in first - 1..one.size { as_counted(one, i, tag) == as_counted(other, i, tag) }
   prove one[last][tag].finding == other[last][tag].finding
 }
 

@@ -71,7 +71,7 @@ pub proof fn earlier_tree_is_never_new(
 
   first_tag_was_used(history[..earlier + 1], tag)
   prove every i in skipped..history.size {
-    if kept[i].has(first) { as_corrected(kept, i - 1, first) > 0 }
+    if kept[i].has(first) { as_counted(kept, i - 1, first) > 0 }
   } by {
     used_tree_had_a_volume(kept, history, i, first)
   }
@@ -84,13 +84,13 @@ spec fn was_used(history: [Readings], tag: Tag) -> Bool {
 proof fn used_tree_had_a_volume(kept: [Readings], history: [Readings], i: Size, first: Tag) {
   require was_checked(history) and retags.keeps_first_tags(kept, history)
   require 0 < i < history.size and was_used(history[..i], first)
-  claim if kept[i].has(first) { as_corrected(kept, i - 1, first) > 0 }
+  claim if kept[i].has(first) { as_counted(kept, i - 1, first) > 0 }
 
   prove objections.fits(history[..i], history[i])
   prove retags.is_refiled(kept[i], history[i], history[..i + 1])
   prove retags.is_refiled(kept[i - 1], history[i - 1], history[..i])
   prove every tag, reading in history[i] {
-    retags.first_tag(history[..i + 1], tag) != first or as_corrected(kept, i - 1, first) > 0
+    retags.first_tag(history[..i + 1], tag) != first or as_counted(kept, i - 1, first) > 0
   } by {
     first_tag_was_used(history[..i], reading.earlier_tag(tag))
     prove retags.first_tag(history[..i + 1], tag)
@@ -116,7 +116,9 @@ proof fn first_tag_was_used(history: [Readings], tag: Tag) {
 
 // A report's aren't, but all seven are the same as if they were.
 pub proof fn retagging_moves_no_figure(kept: [Readings], history: [Readings]) {
-  require history.size >= 2 and is_linked(history) and retags.keeps_first_tags(kept, history)
+  require history.size >= 2
+    and follows_each_tree(history)
+    and retags.keeps_first_tags(kept, history)
 
   spec last = history.size - 1
 
@@ -127,7 +129,7 @@ pub proof fn retagging_moves_no_figure(kept: [Readings], history: [Readings]) {
   claim matching.restate(history[last - 1], history[last])
     == matching.restate(kept[last - 1], kept[last])
 
-  refiled_history_is_unbroken(kept, history)
+  refiled_history_follows_each_tag(kept, history)
   prove has_no_former_tags(kept)
   plain_history_is_kept(kept)
   one_survey_is_its_report(kept, history, history[last - 1])
@@ -142,8 +144,8 @@ spec fn has_no_former_tags(history: [Readings]) -> Bool {
 
 // Where nothing was retagged, there's nothing to change.
 proof fn plain_history_is_kept(history: [Readings]) {
-  require has_no_former_tags(history) and is_unbroken(history)
-  claim retags.keeps_first_tags(history, history) and is_linked(history)
+  require has_no_former_tags(history) and follows_each_tag(history)
+  claim retags.keeps_first_tags(history, history) and follows_each_tree(history)
 
   prove every i in 0..history.size {
     retags.is_refiled(history[i], history[i], history[..i + 1])
@@ -159,11 +161,11 @@ proof fn plain_tags_are_first(history: [Readings]) {
   if history.size > 0 { plain_tags_are_first(history[..history.size - 1]) }
 }
 
-pub proof fn refiled_history_is_unbroken(kept: [Readings], history: [Readings]) {
+pub proof fn refiled_history_follows_each_tag(kept: [Readings], history: [Readings]) {
   require retags.keeps_first_tags(kept, history)
-  claim if is_linked(history) { is_unbroken(kept) }
+  claim if follows_each_tree(history) { follows_each_tag(kept) }
 
-  if not is_linked(history) { return }
+  if not follows_each_tree(history) { return }
   prove every i in 1..history.size {
     every first, reading in kept[i - 1] {
       if reading.finding is :standing(_) { kept[i].has(first) }
@@ -194,7 +196,7 @@ proof fn standing_trees_carry_on(before: Readings, after: Readings, history: [Re
 
 // A line of the latest survey's report has the changes that its tree has under its first tag.
 proof fn line_is_its_tree(kept: [Readings], history: [Readings], previous: Readings, line: Line) {
-  require history.size > 0 and is_linked(history) and retags.keeps_first_tags(kept, history)
+  require history.size > 0 and follows_each_tree(history) and retags.keeps_first_tags(kept, history)
   require if history.size == 1 {
     previous.size == 0
   } else {
