@@ -9,6 +9,7 @@ import ../share/lines { Line }
 import ../share/trees { Reading, Readings, Tag }
 import ./access { Fieldwork, Timeline }
 import ./account
+import ./blank_species
 import ./matching
 import ./objections
 import ./roles { Role }
@@ -127,7 +128,7 @@ export mutation record(
   // It only replaces the entry that its caller saw, and leaves every other tree's alone.
   claim if succeeds {
     trees.read_tag(tag) is some(own)
-      and write_offs.is_as_entered(result, as_read(change.over(entry(old db, id, own))))
+      and blank_species.is_as_entered(result, as_read(change.over(entry(old db, id, own))))
   }
 
   claim if succeeds {
@@ -182,33 +183,23 @@ export mutation record_many(user: User, edit db: State, id: Text, rows: Text) {
   var work = in_field(db, user, id)
   in_file = field_file.read(rows).readings catch problem { fail calls.invalid(problem.message) }
   previous: Readings = access.latest(db, user, work.plot_id)?.readings else Map()
-  var found: Readings = Map()
-  for tag, reading in in_file {
-    invariant every added, _ in found { not work.survey.readings.has(added) }
-    invariant every done, listed in in_file {
-      _rest.has(done)
-        or found.get(done)?.finding == listed.finding
-        or (not found.has(done) and work.survey.readings.get(done)?.finding == listed.finding)
-    }
-
-    if work.survey.readings.get(tag) is some(saved) {
-      is_same_tree = reading.former_tag is none or reading.former_tag == saved.former_tag
-      if is_same_tree and saved.finding == reading.finding { continue }
-      fail calls.invalid("Tree {tag} already has a different entry. Clear that, or remove its row.")
-    }
-
-    species = if reading.species.is_empty() {
-      previous.get(tag)?.species else ""
-    } else {
-      reading.species
-    }
-
-    found[tag] = Reading { ..reading, species }
-  }
-
+  found = blank_species.fill_from_previous(previous, not_yet_entered(work.survey.readings, in_file))
   enter(db, user, edit work, found)
   prove every tag, listed in in_file { work.survey.readings.get(tag)?.finding == listed.finding }
   save(edit db, work)
+}
+
+// The trees of a file that have no entry. It's refused if any of the others disagrees with theirs.
+fn not_yet_entered(entries: Readings, in_file: Readings) -> Readings {
+  for tag, listed in in_file {
+    saved = entries.get(tag) else continue
+    is_same_tree = listed.former_tag is none or listed.former_tag == saved.former_tag
+    if not (is_same_tree and saved.finding == listed.finding) {
+      fail calls.invalid("Tree {tag} already has a different entry. Clear that, or remove its row.")
+    }
+  }
+
+  in_file.filter((tag, _) => not entries.has(tag))
 }
 
 fn enter(db: State, user: User, edit work: Fieldwork, found: Readings) {
@@ -226,7 +217,7 @@ fn enter(db: State, user: User, edit work: Fieldwork, found: Readings) {
 
   claim if succeeds {
     every tag, reading in found {
-      write_offs.is_as_entered(work.survey.readings.get(tag), reading)
+      blank_species.is_as_entered(work.survey.readings.get(tag), reading)
         and if db.is_valid() and reading.former_tag is none {
           work.survey.readings.get(tag) == reading or is_written_off(db, work.plot_id, tag)
         }
@@ -239,7 +230,7 @@ fn enter(db: State, user: User, edit work: Fieldwork, found: Readings) {
   }
 
   for tag, reading in found {
-    work.survey.readings[tag] = write_offs.with_species(history, tag, reading)
+    work.survey.readings[tag] = blank_species.fill_from_history(history, tag, reading)
   }
 
   // Missing trees count too, so that new ones can't take up the room that those need.
