@@ -9,38 +9,61 @@ pub data Unreadable { message: Text }
 // `dropped` names each later column that has something for a tree, but isn't read.
 pub data Contents { readings: Readings, dropped: List<Text> }
 
+const tag_column = 0
+const volume_column = 1
+const species_column = 2
+const first_later_column = 3
+
+// A file with no heading row has no names, and no column of former tags.
+data Headings { names: List<Text> = [], former_column: Size? = none }
+
 pub fn read(text: Str) -> Contents {
-  var found: Readings = Map(), former_column: Size? = none
-  var headings = List<Text>(), dropped = Set<Size>()
-  for i, cells in rows_of(text) {
-    if cells.all(cell => cell.is_blank()) { continue }
-    if i == 0 and cell_at(cells, 0).equals_no_case_ascii("tag") {
-      check_headings(cells)
-      headings = cells
-
-      // The first three columns can't have this heading.
-      former_column = cells.find_where(cell => cell.trim().equals_no_case_ascii("former tag"))
-      continue
-    }
-
-    tag = tag_of(cell_at(cells, 0))
-    if found.has(tag) { fail Unreadable { message: "Tree {tag} is listed twice." } }
-    found[tag] = reading_of(tag, cells, former_column)
-    for column, cell in cells {
-      if column >= 3 and former_column != column and not cell.is_blank() { dropped.add(column) }
-    }
-  }
-
-  if found.size == 0 { fail Unreadable { message: "There are no trees in that." } }
-  Contents {
-    readings: found,
-    dropped: dropped.keys().sorted().map(column => name_of(headings, column)),
-  }
+  var rows = rows_of(text)
+  headings = take_headings(edit rows)
+  rows.retain(cells => not cells.all(cell => cell.is_blank()))
+  if rows.is_empty() { fail Unreadable { message: "There are no trees in that." } }
+  Contents { readings: readings_of(rows, headings), dropped: dropped_columns(rows, headings) }
 }
 
-fn name_of(headings: [Text], column: Size) -> Text {
-  heading = cell_at(headings, column)
-  if heading.is_blank() { "column {column + 1}" } else { heading }
+// Removes the heading row, if the file starts with one.
+fn take_headings(edit rows: List<List<Text>>) -> Headings {
+  if not (rows.first() is some(top) and cell_at(top, tag_column).equals_no_case_ascii("tag")) {
+    return Headings {}
+  }
+
+  names = rows.remove(0)
+  check_headings(names)
+
+  // Only a later column can have this heading, now that the others have been checked.
+  former_column = names.find_where(name => name.trim().equals_no_case_ascii("former tag"))
+  Headings { names, former_column }
+}
+
+fn readings_of(rows: [List<Text>], headings: Headings) -> Readings {
+  var found: Readings = Map()
+  for cells in rows {
+    tag = tag_of(cell_at(cells, tag_column))
+    if found.has(tag) { fail Unreadable { message: "Tree {tag} is listed twice." } }
+    found[tag] = reading_of(tag, cells, headings.former_column)
+  }
+
+  found
+}
+
+fn dropped_columns(rows: [List<Text>], headings: Headings) -> List<Text> {
+  var filled = Set<Size>()
+  for cells in rows {
+    for column in first_later_column..cells.size {
+      if headings.former_column != column and not cells[column].is_blank() { filled.add(column) }
+    }
+  }
+
+  filled.keys().sorted().map(column => name_of(headings, column))
+}
+
+fn name_of(headings: Headings, column: Size) -> Text {
+  name = cell_at(headings.names, column)
+  if name.is_blank() { "column {column + 1}" } else { name }
 }
 
 // A row is one line. CSV lets a quoted cell run on, but then two ditto marks would swallow the
@@ -77,20 +100,21 @@ fn cell_at(cells: [Text], column: Int) -> Str { cells.get(column)?.trim() else "
 // A diameter, or a volume in cubic feet, looks just like one in cubic meters, and a remark looks
 // like a species. Only their headings can tell them apart.
 fn check_headings(cells: [Text]) {
-  (second, third) = (cell_at(cells, 1).lower_ascii(), cell_at(cells, 2).lower_ascii())
-  if not second.contains("vol") {
+  volume = cell_at(cells, volume_column).lower_ascii()
+  species = cell_at(cells, species_column).lower_ascii()
+  if not volume.contains("vol") {
     fail Unreadable {
       message: "The second column has to be the volume, with a heading such as “Volume”.",
     }
   }
 
-  if not (second is "vol" | "volume" or second.ends_with("(m³)") or second.ends_with("(m3)")) {
+  if not (volume is "vol" | "volume" or volume.ends_with("(m³)") or volume.ends_with("(m3)")) {
     fail Unreadable {
       message: "Volumes have to be in cubic meters, under a heading such as “Volume (m³)”.",
     }
   }
 
-  if not (third.is_blank() or third.contains("species")) {
+  if not (species.is_blank() or species.contains("species")) {
     fail Unreadable {
       message: "The third column has to be the species, with a heading such as “Species”.",
     }
@@ -113,13 +137,13 @@ fn tag_of(cell: Str) -> Tag {
 }
 
 fn reading_of(tag: Tag, cells: [Text], former_column: Size?) -> Reading {
-  finding = finding_of(cell_at(cells, 1)) else fail Unreadable {
+  finding = finding_of(cell_at(cells, volume_column)) else fail Unreadable {
     message: "Tree {tag} needs “dead”, “harvested” or a volume from 0.001 to 2,000, with up to three decimals.",
   }
 
   // Some crews measure a dead tree too, and have another column for what became of it.
   for column, cell in cells {
-    if column < 2 or former_column == column { continue }
+    if column <= volume_column or former_column == column { continue }
     if finding is :standing(_) and finding_of(cell.trim()) is some(:dead | :harvested) {
       fate = cell.trim().lower_ascii()
       fail Unreadable {
@@ -129,7 +153,7 @@ fn reading_of(tag: Tag, cells: [Text], former_column: Size?) -> Reading {
   }
 
   // A decimal comma in a file that's split at commas would put half of a volume in this column.
-  if Species.of(cell_at(cells, 2)) is some(species) and species.to_float() is none {
+  if Species.of(cell_at(cells, species_column)) is some(species) and species.to_float() is none {
     return Reading { finding, species, former_tag: former_tag_of(cells, former_column) }
   }
 
