@@ -8,9 +8,14 @@ pub type Volume = CubicMeters where 0 < it <= 2_000, "Enter a volume above 0, up
 
 const tag_characters = ascii_set_where(c => c is 'A'..='Z' | '0'..='9' | '-')
 
+// A form shows the message after a `where`, which Stet wants written out. Code that refuses a tag
+// or a species by itself uses the constant below the type.
 pub type Tag = Text where 1 <= it.size <= 12, "Enter a tag of up to 12 letters, digits and dashes."
+pub const bad_tag = "Enter a tag of up to 12 letters, digits and dashes."
 
 pub type Species = Text where it.char_count() <= 60, "Keep the species to 60 characters."
+pub const long_species = "Keep the species to 60 characters."
+
 pub type Note = Text where it.char_count() <= 300, "Keep the note to 300 characters."
 
 pub type Reason = Text

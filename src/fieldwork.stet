@@ -162,10 +162,7 @@ export mutation record(
   saved
 }
 
-fn read_tag(typed: Str) -> Tag {
-  trees.read_tag(typed)
-    else fail calls.invalid("Enter a tag of up to 12 letters, digits and dashes.")
-}
+fn read_tag(typed: Str) -> Tag { trees.read_tag(typed) else fail calls.invalid(trees.bad_tag) }
 
 // Records every row of a file, or none of them. It never replaces an entry, so the same file can be
 // imported again once it has more rows.

@@ -20,7 +20,7 @@ pub view QuickEntry(sheet: Sheet, on.open: Opening) {
 
   fn save(finding: Finding) {
     species = Species.of(@known?.species else Text(@typed_species.trim()))
-      else fail calls.invalid("Keep the species to 60 characters.")
+      else fail calls.invalid(trees.long_species)
     entry = Edit.of(none, some(Reading { finding, species }))
     _ = await Server.fieldwork.record(sheet.id, @typed_tag, entry)
     @last_saved = @tag else ""

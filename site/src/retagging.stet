@@ -19,8 +19,7 @@ pub view NewTagDialog(lines: List<Line>, former: Tag, on.choose: Tag, on.close) 
   var typed = ""
 
   fn choose() {
-    tag = trees.read_tag(@typed)
-      else fail calls.invalid("Enter a tag of up to 12 letters, digits and dashes.")
+    tag = trees.read_tag(@typed) else fail calls.invalid(trees.bad_tag)
 
     // Its entry is about to be opened, so that mustn't be another tree's.
     if lines.first_where(it => it.tag == tag) is some(line) {

@@ -1,6 +1,7 @@
 // Correcting the previous survey, and changing an entry.
 import test_tabs { css }
 import server/scenarios { becomes_true, wait }
+import ../../share/trees
 import ../fieldwork
 import ../forest { open_second_survey, publish_survey, record, start_survey, surveyed_forest }
 import ../main { play }
@@ -100,6 +101,18 @@ test "whatever its past and its fate, a tree that's entered as overlooked is a c
 
     changes = site.crew.send(Server.fieldwork.sheet(id)).bridge.changes
     expect changes.corrections == 24 and changes.new_trees == 0
+  })
+}
+
+test "an entry's fields refuse a bad tag or a long species in the same words as the sheet" {
+  play(() => {
+    site = surveyed_forest()
+    tab = site.crew.open_tab("/surveys/{open_second_survey(site)}")
+    tab.click("Edit tree 11")
+    tab.type("Former tag", "1234567890123")
+    tab.type("Its species", "x".repeat(61))
+    tab.click("Save")
+    expect tab.is_visible(trees.bad_tag) and tab.is_visible(trees.long_species)
   })
 }
 
