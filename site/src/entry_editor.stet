@@ -10,25 +10,29 @@ import ./layout { Field }
 import ./retagging { TagField }
 import ./status { Causes }
 
-// `is_retagged` is set if the crew has said that `tag` is a new tag on an old tree, and
-// `former_tag` if they've said which.
-pub data Opening { tag: Tag, is_retagged: Bool = false, former_tag: Tag? = none }
+// Which entry is opened, and why.
+pub data Opening { tag: Tag, purpose: Purpose = :entering }
 
-pub view EntryEditor(sheet: Sheet, line: Line, opening: Opening, on.retag, on.close) {
+pub type Purpose =
+  | entering
+  // The crew has said that its tag is a new one on an old tree, and perhaps which tree.
+  | retagging(Tag?)
+
+pub view EntryEditor(sheet: Sheet, line: Line, purpose: Purpose, on.retag, on.close) {
   var draft = Draft.of(line.reading).preset((edit new) => {
     if line.reading is none {
       new.switch(true)
       new.species.set(line.species)
 
       // A tree that neither survey has is only opened here because it was overlooked or retagged.
-      if line.reported is none and not opening.is_retagged { new.correction.switch(true) }
+      if line.reported is none and purpose is :entering { new.correction.switch(true) }
 
       // Choosing a case takes a value, which is then cleared for the crew to fill in.
       new.finding.set(:standing(1))
       editing.enter(edit new.finding.standing, "")
     }
 
-    if opening.former_tag is some(former) { new.former_tag.set(former) }
+    if purpose is :retagging(some(former)) { new.former_tag.set(former) }
   })
 
   // Clearing is refused if a colleague has changed the entry since this opened.
@@ -58,7 +62,7 @@ pub view EntryEditor(sheet: Sheet, line: Line, opening: Opening, on.retag, on.cl
           label="Former tag"
           text={@draft.former_tag.text()}
           likely={sheet.lines.filter(it => it.is_missing())}
-          required={opening.is_retagged}
+          required={purpose is :retagging(_)}
           form-part={edit @draft.former_tag}
           on.type={editing.enter(edit @draft.former_tag, value.trim(), shown: value)}
         />

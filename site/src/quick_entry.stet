@@ -6,7 +6,7 @@ import ../../share/lines { Line }
 import ../../share/trees { Finding, Reading, Species, Volume }
 import ../../src/fieldwork { Sheet }
 import ./amounts
-import ./entry_editor { Opening }
+import ./entry_editor { Opening, Purpose }
 import ./status
 
 pub view QuickEntry(sheet: Sheet, on.open: Opening) {
@@ -27,8 +27,8 @@ pub view QuickEntry(sheet: Sheet, on.open: Opening) {
     @typed_tag = ""
   }
 
-  fn open(is_retagged: Bool = false) {
-    on.open(Opening { tag: @tag else return, is_retagged })
+  fn open(purpose: Purpose) {
+    on.open(Opening { tag: @tag else return, purpose })
     @typed_tag = ""
   }
 
@@ -87,7 +87,7 @@ pub view QuickEntry(sheet: Sheet, on.open: Opening) {
           type="button"
           class="link"
           on.click={
-            open()
+            open(:entering)
             form.reset()
           }
         >
@@ -101,7 +101,7 @@ pub view QuickEntry(sheet: Sheet, on.open: Opening) {
           type="button"
           class="link"
           on.click={
-            open()
+            open(:entering)
             form.reset()
           }
         >
@@ -111,7 +111,7 @@ pub view QuickEntry(sheet: Sheet, on.open: Opening) {
           type="button"
           class="link"
           on.click={
-            open(is_retagged: true)
+            open(:retagging(none))
             form.reset()
           }
         >

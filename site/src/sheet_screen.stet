@@ -22,15 +22,16 @@ table Part | label: Str {
   changes  | "What the owner will see"
 }
 
+// The sheet has one dialog open at a time. `new_tag` has the tag that was lost.
+type Dialog = closed | importing | new_tag(Tag) | entry(Opening)
+
 view SheetScreen(id: Text) at "/surveys/{id}" in Shell {
   live me = await Server.account.me()
   live sheet = await Server.fieldwork.sheet(id)
   live ordered = tree_table.in_tag_order(@sheet.lines)
   live is_locked = @sheet.stage is :handed_in
   var part = Part.trees
-  var is_importing = false
-  var opening: Opening? = none
-  var lost_tag: Tag? = none
+  var dialog = Dialog.closed
 
   <title>"Survey of {@sheet.plot}"</title>
   <BackLink href="/plots/{@sheet.plot_id}">{@sheet.plot}</BackLink>
@@ -41,7 +42,7 @@ view SheetScreen(id: Text) at "/surveys/{id}" in Shell {
     </hgroup>
     <div class="row">
       if not @is_locked {
-        <button on.click={@is_importing = true}><Icon name={icons.upload}/>"Import"</button>
+        <button on.click={@dialog = :importing}><Icon name={icons.upload}/>"Import"</button>
       }
       <Decisions sheet={@sheet} is_chief={@me.role is :chief}/>
     </div>
@@ -51,9 +52,9 @@ view SheetScreen(id: Text) at "/surveys/{id}" in Shell {
   }
   <ProgressBar tally={lines.tally(@ordered)}/>
   <div class="desk">
-    if not @is_locked { <QuickEntry sheet={@sheet} on.open={@opening = value}/> }
+    if not @is_locked { <QuickEntry sheet={@sheet} on.open={@dialog = :entry(value)}/> }
     <div class="stack">
-      <Flags ordered={@ordered} is_locked={@is_locked} on.open={@opening = Opening { tag: value }}/>
+      <Flags ordered={@ordered} is_locked={@is_locked} on.open={@dialog = :entry(Opening { tag: value })}/>
     </div>
   </div>
   <tabs.Tabs
@@ -70,40 +71,33 @@ view SheetScreen(id: Text) at "/surveys/{id}" in Shell {
       :trees => <Trees
         ordered={@ordered}
         is_locked={@is_locked}
-        on.open={@opening = Tag.of(value).map(tag => Opening { tag })}
+        on.open={if Tag.of(value) is some(tag) { @dialog = :entry(Opening { tag }) }}
       />
       :changes => <Preview sheet={@sheet}/>
     }
   </tabs.Panel>
-  if @is_importing {
-    <ImportDialog sheet={@sheet} on.close={@is_importing = false}/>
-  }
-  if @lost_tag is some(former) {
-    <NewTagDialog
+  match @dialog {
+    :closed => {}
+    :importing => <ImportDialog sheet={@sheet} on.close={@dialog = :closed}/>
+    :new_tag(former) => <NewTagDialog
       lines={@ordered}
       former={former}
-      on.choose={
-        @lost_tag = none
-        @opening = Opening { tag: value, is_retagged: true, former_tag: former }
-      }
-      on.close={@lost_tag = none}
+      on.choose={@dialog = :entry(Opening { tag: value, purpose: :retagging(former) })}
+      on.close={@dialog = :closed}
     />
-  }
-  if @opening is some(opening) {
-    tag = opening.tag
-    line = @ordered.first_where(it => it.tag == tag)
-      else Line { tag, reported: none, reading: none }
-    <EntryEditor
-      key={tag}
-      sheet={@sheet}
-      line={line}
-      opening={opening}
-      on.retag={
-        @opening = none
-        @lost_tag = tag
-      }
-      on.close={@opening = none}
-    />
+    :entry(opening) => {
+      tag = opening.tag
+      line = @ordered.first_where(it => it.tag == tag)
+        else Line { tag, reported: none, reading: none }
+      <EntryEditor
+        key={tag}
+        sheet={@sheet}
+        line={line}
+        purpose={opening.purpose}
+        on.retag={@dialog = :new_tag(tag)}
+        on.close={@dialog = :closed}
+      />
+    }
   }
 }
 
