@@ -5,9 +5,8 @@ import widgets/combobox
 import ../../share/lines { Line }
 import ../../share/trees { Finding, Reading, Species, Volume }
 import ../../src/fieldwork { Sheet }
-import ./amounts
 import ./entry_editor { Opening, Purpose }
-import ./status
+import ./hints
 
 pub view QuickEntry(sheet: Sheet, on.open: Opening) {
   var typed_tag = ""
@@ -17,6 +16,7 @@ pub view QuickEntry(sheet: Sheet, on.open: Opening) {
   live known: Line? = sheet.lines.first_where(line => @tag == line.tag)
   live is_new = @tag is not none and @known is none
   live is_missing = @known?.is_missing() else false
+  live hint = hints.of(sheet, @tag, @known, @last_saved)
 
   fn save(finding: Finding) {
     species = Species.of(@known?.species else Text(@typed_species.trim()))
@@ -81,69 +81,24 @@ pub view QuickEntry(sheet: Sheet, on.open: Opening) {
       </div>
     </div>
     <p class="muted hint" role="status">
-      if @known is some(line) {
-        <span>{describe(line)}</span>
+      <span>{@hint.text}</span>
+      for i, link in @hint.links key i {
         <button
           type="button"
           class="link"
           on.click={
-            open(:entering)
+            open(link.purpose)
             form.reset()
           }
         >
-          if line.is_missing() { "Was that a mistake?" } else { "Change its entry" }
+          {link.label}
         </button>
-      } else if @is_new and sheet.lines.first_where(it => it.former_tag() == @tag) is some(line) {
-        <span>"Tree {line.earlier_tag()} has been retagged as {line.tag}."</span>
-      } else if @is_new and sheet.previous_date is not none {
-        <span>"No tree with that tag was standing last time."</span>
-        <button
-          type="button"
-          class="link"
-          on.click={
-            open(:entering)
-            form.reset()
-          }
-        >
-          "Was it overlooked?"
-        </button>
-        <button
-          type="button"
-          class="link"
-          on.click={
-            open(:retagging(none))
-            form.reset()
-          }
-        >
-          "Was it retagged?"
-        </button>
-      } else if sheet.lines.first_where(line => line.tag == @last_saved) is some(line) {
-        <span>{describe(line)}</span>
-      } else {
-        "Type a tag and its volume, and press Enter."
       }
     </p>
   </form>
 }
 
 type Outcome = standing | dead | harvested
-
-fn describe(line: Line) -> Text {
-  tree: Text = if line.species.is_empty() {
-    "Tree {line.tag}"
-  } else {
-    "Tree {line.tag} ({line.species})"
-  }
-
-  before = amounts.or_dash(line.restated())
-  match line.reading?.finding {
-    none => "{tree} had {before} m³ last time."
-    some(:standing(now)) if line.is_shrinking() =>
-      "{tree} is recorded at {amounts.plain(now)} m³, down from {before}. Check it."
-    some(:standing(now)) => "{tree} is recorded at {amounts.plain(now)} m³."
-    some(_) => "{tree} is recorded as {status.of(line).label.lower_ascii()}."
-  }
-}
 
 // Suggests the species that the plot already has, so that each is spelled one way.
 view SpeciesField(lines: List<Line>, edit typed: Text) {
