@@ -43,6 +43,9 @@ pub data Bridge {
   new_total: CubicMeters = 0,
 }
 
+// What has happened in the forest, which is all of the change but the corrections.
+pub fn Bridge.real_change(self) -> CubicMeters { @new_total - @old_total - @changes.corrections }
+
 // The old total plus the listed changes equals the new total, exactly.
 pub spec fn Bridge.adds_up(self) -> Bool {
   Changes { corrections, growth, new_trees, death, harvest } = @changes

@@ -6,7 +6,7 @@ import ./rounding { Precision }
 import ./waterfall { Bar }
 
 pub view Headline(whole: Bridge, precision: Precision = :liter) {
-  live real_change = whole.new_total - whole.old_total - whole.changes.corrections
+  live real_change = whole.real_change()
   live gap =
     precision.gap(whole.old_total, [whole.changes.corrections, @real_change], whole.new_total)
 

@@ -2,15 +2,17 @@
 import icons { Icon }
 import locale
 import ../../src/reports { Report }
+import ./amendments { Corrections, Retaggings }
 import ./amounts
 import ./chart { Chart, Headline }
 import ./layout { BackLink, Shell }
 import ./spreadsheet
-import ./tree_table { Corrections, Formerly, Retaggings, TreeCell, TreeTable }
+import ./tag_order { in_tag_order }
+import ./tree_table { Formerly, TreeCell, TreeTable }
 
 view ReportScreen(id: Text, number: Int) at "/plots/{id}/surveys/{number}" in Shell {
   live report = await Server.reports.survey(id, number)
-  live lines = tree_table.in_tag_order(@report.lines)
+  live lines = in_tag_order(@report.lines)
 
   fn download() {
     name = "{@report.plot} {@report.date}.csv"

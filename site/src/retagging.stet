@@ -7,7 +7,7 @@ import ../../share/lines { Line }
 import ../../share/trees { Tag }
 import ./amounts
 import ./layout { Buttons }
-import ./tree_table
+import ./tag_order { in_tag_order }
 
 // An earlier survey has this line's own tag, so it can't be a new one.
 pub fn has_old_tag(line: Line) -> Bool {
@@ -52,8 +52,7 @@ pub view NewTagDialog(lines: List<Line>, former: Tag, on.choose: Tag, on.close) 
 // Takes any tag, and suggests those of `likely`.
 pub view TagField(label: Str, text: Str, likely: List<Line>, on.type: Text, ...input) {
   live typed: Text = trees.read_tag(text) else Text(text.trim())
-  live offered =
-    tree_table.in_tag_order(likely.filter(line => text_search.contains(line.tag, @typed)))
+  live offered = in_tag_order(likely.filter(line => text_search.contains(line.tag, @typed)))
 
   <div>
     <label>

@@ -6,6 +6,7 @@ import ../../share/lines { Line }
 import ../../share/trees { Tag }
 import ../../src/account
 import ../../src/fieldwork { Sheet }
+import ./amendments { Corrections, Retaggings }
 import ./chart { Chart, Headline }
 import ./decisions { Decisions }
 import ./entry_editor { EntryEditor, Opening }
@@ -15,7 +16,8 @@ import ./layout { BackLink, Shell }
 import ./quick_entry { QuickEntry }
 import ./retagging { NewTagDialog }
 import ./survey_card { ProgressBar, StageBadge }
-import ./tree_table { Corrections, Retaggings, TreeCell, TreeTable }
+import ./tag_order { in_tag_order }
+import ./tree_table { TreeCell, TreeTable }
 
 table Part | label: Str {
   trees    | "Trees"
@@ -28,7 +30,7 @@ type Dialog = closed | importing | new_tag(Tag) | entry(Opening)
 view SheetScreen(id: Text) at "/surveys/{id}" in Shell {
   live me = await Server.account.me()
   live sheet = await Server.fieldwork.sheet(id)
-  live ordered = tree_table.in_tag_order(@sheet.lines)
+  live ordered = in_tag_order(@sheet.lines)
   live is_locked = @sheet.stage is :handed_in
   var part = Part.trees
   var dialog = Dialog.closed

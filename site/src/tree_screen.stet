@@ -2,10 +2,10 @@
 import locale
 import ../../src/plots
 import ../../src/reports { Sighting }
+import ./amendments
 import ./amounts
 import ./layout { BackLink, Shell }
 import ./status { Causes }
-import ./tree_table
 
 view TreeScreen(id: Text, tag: Text) at "/plots/{id}/trees/{tag}" in Shell {
   live plot = await Server.plots.one(id)
@@ -36,7 +36,7 @@ view SightingRow(plot_id: Str, sighting: Sighting) {
         <small>"Its tag changed from {former} to {@line.tag}."</small>
       }
       if reading.mistake() is some(reason) {
-        <small>"Last time it {tree_table.what_was_wrong(@line)}: {reason}"</small>
+        <small>"Last time it {amendments.what_was_wrong(@line)}: {reason}"</small>
       }
       if not reading.note.is_blank() { <small>{reading.note}</small> }
     </div>

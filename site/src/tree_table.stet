@@ -1,14 +1,16 @@
 // The table of a survey's trees, which the crew's sheet and the published report share.
 import fields
-import locale
 import extra/data_table { Column, DataTable, FilterOption, Query }
-import ../../share/lines { Line, WriteOff }
+import ../../share/lines { Line }
 import ../../share/trees { CubicMeters }
 import ./amounts { Change }
 import ./status { Status, StatusLabel }
 
-// `change` is what has really happened to the tree, and leaves out any correction. Search only
-// matches text, so `searched_as` has any word of the search that's a tag of this tree's with zeros.
+// `change` leaves out any correction.
+//
+// The table's search only matches text, so “007” wouldn't find tree 7, and no row could hold every
+// way of padding its tag. So the rows are made again for each search: a word that's one of a tree's
+// tags with zeros in front is copied into its `searched_as`, which is searched but never drawn.
 pub data TreeRow {
   tag: Text,
   former_tag: Text,
@@ -32,8 +34,8 @@ pub view TreeTable(
   has_actions: Bool = false,
 ) {
   var query = Query {}
-  live padded = @query.search_words().filter(word => word.starts_with("0"))
-  live rows = lines.map(line => row_of(line, @padded))
+  live padded_words = @query.search_words().filter(word => word.starts_with("0"))
+  live rows = lines.map(line => row_of(line, @padded_words))
   live all_columns = columns(has_actions)
   live table =
     data_table.table(@rows, row => row.tag, @all_columns, @query, on.query: @query = value)
@@ -41,29 +43,24 @@ pub view TreeTable(
   <DataTable table={@table} label="Trees" empty={empty} cell={cell}/>
 }
 
-fn row_of(line: Line, padded: [Text]) -> TreeRow {
-  own = padded.filter(
+fn row_of(line: Line, padded_words: [Text]) -> TreeRow {
+  own_words = padded_words.filter(
     word => trees.read_tag(word) == line.tag or trees.read_tag(word) == line.earlier_tag()
   )
   explained = line.explain()
   TreeRow {
     tag: line.tag,
     former_tag: line.former_tag() else "",
-    searched_as: own.join(" "),
+    searched_as: own_words.join(" "),
     species: line.species,
     status: status.of(line),
     is_corrected: line.reading?.mistake() is not none,
     reported: line.reported,
     correction: explained.changes.corrections,
-    change: explained.new_total - explained.old_total - explained.changes.corrections,
+    change: explained.real_change(),
     now: line.reading?.volume(),
     note: line.reading?.note else "",
   }
-}
-
-pub fn in_tag_order(take lines: List<Line>) -> List<Line> {
-  locale.sort_by(edit lines, line => line.tag)
-  lines
 }
 
 fn columns(has_actions: Bool) -> List<Column> {
@@ -102,51 +99,4 @@ pub view TreeCell(row: TreeRow, field: Str) {
 
 pub view Formerly(row: TreeRow) {
   if not row.former_tag.is_empty() { <small class="muted">" formerly {row.former_tag}"</small> }
-}
-
-pub view Retaggings(lines: List<Line>) {
-  live retagged = in_tag_order(lines.filter(line => line.former_tag() is not none))
-
-  if @retagged.is_empty() { return }
-  <section>
-    <h2>"Retagged trees"</h2>
-    <ul class="retaggings">
-      for line in @retagged { <li>"Tree {line.earlier_tag()} is now tree {line.tag}"</li> }
-    </ul>
-  </section>
-}
-
-// Each mistake that a survey puts right, with the crew's reason.
-pub view Corrections(lines: List<Line>) {
-  live corrected = in_tag_order(lines.filter(line => line.reading?.mistake() is not none))
-
-  if @corrected.is_empty() { return }
-  <section>
-    <h2>"Corrections to the previous survey"</h2>
-    <ul class="list corrections">
-      for line in @corrected {
-        <li>
-          <div>
-            <span>"Tree {line.tag} {what_was_wrong(line)}"</span>
-            <small>{line.reading?.mistake() else ""}</small>
-          </div>
-          <strong class="number">"{amounts.signed(line.explain().changes.corrections)} m³"</strong>
-        </li>
-      }
-    </ul>
-  </section>
-}
-
-pub fn what_was_wrong(line: Line) -> Text {
-  correction = line.reading?.correction else return "shouldn't have been counted"
-  had = amounts.plain(correction.volume)
-  reported = line.reported else return "{why_not_counted(line.written_off)}, but had {had} m³"
-  "was reported as {amounts.plain(reported)} m³, but had {had}"
-}
-
-table why_not_counted(written_off: WriteOff?) -> Str {
-  none              => "was left out"
-  some(:dead)       => "had been reported as dead"
-  some(:harvested)  => "had been reported as harvested"
-  some(:struck_off) => "had been struck off"
 }
