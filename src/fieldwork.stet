@@ -7,7 +7,7 @@ import ../share/bridge { Bridge }
 import ../share/field_file
 import ../share/lines { Line }
 import ../share/trees { Reading, Readings, Tag }
-import ./access { Fieldwork, Timeline }
+import ./access { Fieldwork }
 import ./account
 import ./blank_species
 import ./matching
@@ -53,9 +53,9 @@ export query sheet(user: User, db: State, id: Text) -> Sheet {
   }
 
   Fieldwork { plot_id, survey, .. } = access.fieldwork(db, user, id)
-  plot = access.plot(db, user, plot_id)
-  Timeline { history, dates } = access.timeline(db, user, plot_id)
-  before: Readings = history.last() else Map()
+  (plot, previous) = (access.plot(db, user, plot_id), access.latest(db, user, plot_id))
+  before: Readings = previous?.readings else Map()
+  history = access.timeline(db, user, plot_id).history
   Sheet {
     id,
     revision: survey.revision,
@@ -63,7 +63,7 @@ export query sheet(user: User, db: State, id: Text) -> Sheet {
     plot: plot.name,
     owner: account.name_of(db, plot.owner_id),
     date: survey.date,
-    previous_date: dates.last(),
+    previous_date: previous?.date,
     stage: survey.stage,
     lines: write_offs.mark(history, matching.match_tags(before, survey.readings)),
     bridge: matching.restate(before, survey.readings),
@@ -188,6 +188,18 @@ export mutation record_many(user: User, edit db: State, id: Text, rows: Text) {
 
 // The trees of a file that have no entry. It's refused if any of the others disagrees with theirs.
 fn not_yet_entered(entries: Readings, in_file: Readings) -> Readings {
+  claim if succeeds {
+    every tag: Tag {
+      result.get(tag) == if entries.has(tag) { none } else { in_file.get(tag) }
+    }
+  }
+
+  claim if succeeds {
+    every tag, listed in in_file {
+      if entries.get(tag) is some(saved) { saved.finding == listed.finding }
+    }
+  }
+
   for tag, listed in in_file {
     saved = entries.get(tag) else continue
     is_same_tree = listed.former_tag is none or listed.former_tag == saved.former_tag

@@ -54,9 +54,15 @@ view SheetScreen(id: Text) at "/surveys/{id}" in Shell {
   }
   <ProgressBar tally={lines.tally(@ordered)}/>
   <div class="desk">
-    if not @is_locked { <QuickEntry sheet={@sheet} on.open={@dialog = :entry(value)}/> }
+    if not @is_locked {
+      <QuickEntry sheet={@sheet} on.open={@dialog = :entry(value)}/>
+    }
     <div class="stack">
-      <Flags ordered={@ordered} is_locked={@is_locked} on.open={@dialog = :entry(Opening { tag: value })}/>
+      <Flags
+        ordered={@ordered}
+        is_locked={@is_locked}
+        on.open={@dialog = :entry(Opening { tag: value })}
+      />
     </div>
   </div>
   <tabs.Tabs
