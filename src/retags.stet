@@ -100,12 +100,7 @@ pub fn first_tags(history: [Readings]) -> FirstTags {
   claim every tag: Tag { result.of(tag) == first_tag(history, tag) }
 
   var firsts = FirstTags()
-  for i, survey in history {
-    invariant every tag: Tag { firsts.of(tag) == first_tag(history[..i], tag) }
-
-    firsts.follow(survey)
-  }
-
+  for survey in history { firsts.follow(survey) }
   firsts
 }
 

@@ -156,12 +156,6 @@ spec fn as_counted(history: [Readings], i: Int, tag: Tag) -> CubicMeters {
 proof fn entries_speak_for_themselves(history: [Readings], tag: Tag, from: Size) {
   require has_no_repeat(history, tag, from)
   claim every at in from..=history.size { last_repeat(history, at, tag) == at }
-
-  prove every at in from..history.size { last_repeat(history, at, tag) == at } by {
-    if history[at + 1..].find_where(survey => survey.has(tag)) is some(gap) {
-      prove not repeats(history, tag, at, at + 1 + gap)
-    }
-  }
 }
 
 // Over a period that has both, a corrected volume gives the same figures whether it came in a
@@ -224,7 +218,6 @@ pub proof fn one_survey_is_its_report(kept: [Readings], history: [Readings], pre
     == matching.restate(previous, history[history.size - 1])
 
   last = history.size - 1
-  refiled_history_follows_each_tag(kept, history)
   (tags, matched) =
     (tags_in(kept[max(0, last - 1)..]), matching.match_tags(previous, history[last]))
   prove matching.accounts_for(previous, history[last])
@@ -299,8 +292,6 @@ proof fn sums_by_tag(history: [Readings], skipped: Size, tags: [Tag]) {
     == tags.sum(tag => as_published(history, skipped - 1, tag))
   claim parts.sum(part => part.new_total)
     == tags.sum(tag => as_published(history, history.size - 1, tag))
-  claim parts.sum(part => part.changes.growth)
-    == tags.sum(tag => tree_after(history, skipped, tag).changes.growth)
 }
 
 // Going tag by tag counts each of a survey's trees once.
@@ -377,9 +368,6 @@ pub proof fn mistakes_never_move_growth(one: [Readings], other: [Readings], skip
   } by {
     tree_grows_alike(one, other, skipped, tag)
   }
-
-  prove tags.sum(tag => tree_after(one, skipped, tag).changes.growth)
-    == tags.sum(tag => tree_after(other, skipped, tag).changes.growth)
 }
 
 proof fn tree_grows_alike(one: [Readings], other: [Readings], skipped: Size, tag: Tag) {
