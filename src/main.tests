@@ -12,5 +12,7 @@ pub fn play(scene: fn()) {
     "SITE_URL=https://app.example",
   ]
 
-  scenarios.run(main, settings: settings, scene)
+  play_with(settings, scene)
 }
+
+pub fn play_with(settings: [Str], scene: fn()) { scenarios.run(main, settings: settings, scene) }
