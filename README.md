@@ -63,7 +63,7 @@ The four promises in SPEC.md are **proved**:
 - **Owners see only published surveys of their own plots.** The eight queries that they can send today answer the same whether or not a survey is under way. How long those take isn't covered.
 
 These are proved too:
-- Each tree is counted once, and its changes and flags follow the rules in NOTES.md. Retagging moves no figure, and an overlooked tree is never new.
+- Each tree is counted once, and its five changes are as NOTES.md gives them. It's flagged as missing exactly when it stood last time and has no entry, and as shrinking exactly when it lowers growth. Retagging moves no figure, and an overlooked tree is never new.
 - Only foresters work on a survey, and only a chief forester changes a plot, or publishes, discards or sends back a survey. One that's handed in is locked, and one that's published never changes.
 - Nobody replaces an entry, or publishes a version of a survey, other than the one that their request names.
 - A typed entry is saved as it was entered, except that its former tag is read as any tag is, and a blank species may be filled in. An accepted import replaces no entry, and leaves one for every tree that was read from its file.
